@@ -1,0 +1,39 @@
+# Notes
+
+## Open questions
+- **Is one boat to a server enough?** The brief speaks of one boat, so everyone with an account is its crew, and nobody joins without an invitation.
+- **Is there always room on deck?** The lift list takes it that there is, so a tub that's set aside waits there until its species is landed.
+- **Must a species be landed by catch day?** The brief orders only species. The catch day just breaks ties between stacks, so newer cod may go on older cod.
+- **Are these the right species?** They're cod, haddock, ling, tusk, wolffish, redfish, saithe, Greenland halibut and "other". The crew can't add one.
+
+## Rules that always hold
+Who may see and do what:
+- A visitor, or someone whose account is disabled, sees nothing of the boat and changes nothing.
+- A deckhand sees the hold, the lift list, the catch and the log, and can record, correct, move and land any tub.
+- Only the mate or the skipper sets the landing order, lays out the hold, says that the boat is in port, or ends a trip.
+- Only the mate or the skipper sees email addresses, and invites or disables deckhands. Only a skipper gives roles.
+
+The hold:
+- Only a stack's top tub can be removed.
+- No stack exceeds its height, even when two deckhands save at once.
+- A suggestion never buries an earlier species if some stack with room would avoid it.
+- Nobody buries an earlier species without being warned, even if their screen is out of date.
+- No tub goes missing. Each one that was recorded is in a stack, on deck, landed or taken back.
+- Tubs are only landed in port, and never while an earlier species is still aboard.
+- The lift list lands every tub, and sets aside only those that are on top of an earlier species.
+- A trip can't end with tubs aboard.
+- Every change to the hold is logged in the name of whoever made it, and the log is never rewritten.
+
+## Other rules
+- A tub buries every tub under it whose species is landed sooner, and not just the one that it rests on.
+- Of the stacks that bury the fewest tubs, the suggestion is the one that will be dug into soonest, which saves empty stacks for later species. Ties go to a top tub of the same species and catch day, then to the taller stack, and then to the first by name.
+- A deckhand may use any stack with room, whatever is suggested.
+- Once a species is picked, the stack on the Stow button never changes by itself, since the tub may be on its way there.
+- A catch day is today or one of the 30 days before, by Iceland's clock, which is UTC.
+- Tubs are numbered as they're recorded, and a number is never used again.
+- A tub's species and catch day can be corrected while it's aboard, even if it's buried. A tub that was recorded by mistake can be taken back from the top of a stack or from the deck.
+- Tubs can be recorded, restacked and set aside both at sea and in port.
+- A landing can be undone until the trip ends, while the boat is in port.
+- A boat that has landed part of its catch can go back to sea on the same trip.
+- The hold has up to 6 rows, lettered from port to starboard, and 16 bays, numbered from the bow. A stack is up to 8 tubs high, and a height of 0 closes its place, as for a ladder.
+- A stack can't be lowered below its tubs, or removed while it has any.
