@@ -1,0 +1,41 @@
+// Tubs, and the stacks that they stand in.
+import json { Json }
+import time
+import ./species { Species }
+
+pub const max_rows = 6
+pub const max_bays = 16
+pub const max_height = 8
+
+// Rows run the length of the boat, and the first is on the port side. The first bay is at the bow.
+pub type Row = Int where 1 <= it <= max_rows, "Choose from 1 to 6 rows."
+pub type Bay = Int where 1 <= it <= max_bays, "Choose from 1 to 16 bays."
+
+// How many tubs a stack has room for. It's 0 where nothing can stand, as under a ladder.
+pub type Height = Int where 0 <= it <= max_height, "Choose a height of up to 8 tubs."
+
+pub data Place { row: Row, bay: Bay }
+
+pub Place is Ordered
+
+pub fn row_letter(row: Row) -> Text { "{Char(u8('A') + u8(row - 1))}" }
+
+// What the crew call a stack, such as "B3".
+pub fn Place.name(self) -> Text { "{row_letter(@row)}{@bay}" }
+
+// What's in a tub.
+pub data Lot { species: Species, caught: time.Date }
+
+pub data Tub { key number: Int, lot: Lot }
+
+// These three are saved just as the crew see them, and have nothing private.
+pub Place is Json
+pub Lot is Json
+pub Tub is Json
+
+// `tubs` goes from the floor up, so a tub's index is its level.
+pub data Stack { key place: Place, height: Height, tubs: List<Tub> }
+
+pub fn Stack.has_room(self) -> Bool { @tubs.size < @height }
+
+expect Place { row: 2, bay: 13 }.name() == "B13"

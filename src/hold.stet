@@ -1,0 +1,9 @@
+// What the crew see of the hold.
+import server/backend { User }
+import ../share/stacks { Stack }
+import ./access
+import ./state { State }
+
+pub data Chart { stacks: List<Stack> }
+
+export query chart(user: User, db: State) -> Chart { Chart { stacks: access.all_stacks(db, user) } }

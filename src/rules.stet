@@ -1,0 +1,22 @@
+// What each rule in `State.rules` tests. Each compares the State before a change with the State
+// after it.
+import ../share/stacks { Tub }
+import ./state { SavedStack, State }
+
+pub fn only_tops_move(before: State, after: State) -> Bool {
+  after.stacks.all_changes(before.stacks, (_, old_stack, new_stack) => {
+    differs_only_on_top(tubs_in(old_stack), tubs_in(new_stack))
+  })
+}
+
+fn tubs_in(stack: SavedStack?) -> List<Tub> { stack?.tubs else [] }
+
+// This goes by the tubs' numbers, since what's written on a buried tub can still be corrected.
+fn differs_only_on_top(was: [Tub], now: [Tub]) -> Bool {
+  if (was.size - now.size).abs() > 1 { return false }
+  for level in 0..min(was.size, now.size) {
+    if was[level].number != now[level].number { return false }
+  }
+
+  true
+}
