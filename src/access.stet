@@ -2,9 +2,20 @@
 //
 // Nobody joins without an invitation, so every User is one of the crew, and may see all that's
 // aboard. Each function that gives rows takes a User, which a visitor's call doesn't have.
+import calls
 import server/backend { User }
 import ../share/stacks { Stack }
+import ./roles { Role }
 import ./state { State }
+
+// The skipper may do whatever the mate may.
+pub fn is_mate(rank: Int) -> Bool { rank >= Role.mate.rank() }
+
+pub fn check_is_mate(rank: Int) {
+  if not is_mate(rank) {
+    fail calls.forbidden("Only the mate or the skipper can do that.")
+  }
+}
 
 // Every stack, row by row from the port side, and from bow to stern in each.
 pub fn all_stacks(db: State, _user: User) -> List<Stack> {

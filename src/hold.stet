@@ -4,6 +4,8 @@ import ../share/stacks { Stack }
 import ./access
 import ./state { State }
 
-pub data Chart { stacks: List<Stack> }
+pub data Chart { stacks: List<Stack>, is_mate: Bool }
 
-export query chart(user: User, db: State) -> Chart { Chart { stacks: access.all_stacks(db, user) } }
+export query chart(user: User, db: State) -> Chart {
+  Chart { stacks: access.all_stacks(db, user), is_mate: access.is_mate(user.role) }
+}

@@ -20,3 +20,8 @@ fn differs_only_on_top(was: [Tub], now: [Tub]) -> Bool {
 
   true
 }
+
+pub fn mates_decisions_stand(before: State, after: State) -> Bool {
+  after.dimensions == before.dimensions
+    and after.stacks.all_changes(before.stacks, (_, was, now) => was?.height == now?.height)
+}

@@ -1,9 +1,10 @@
 // What the server saves, and the rules that it follows. Rows are held in memory, and each change is
 // synced to a log on disk before the reply is sent.
+import calls
 import server/members
 import server/saved_state
 import server/store
-import ../share/stacks { Height, Place, Stack, Tub }
+import ../share/stacks { Bay, Height, Place, Row, Stack, Tub }
 import ./roles { Role }
 import ./rules
 
@@ -16,13 +17,22 @@ pub data SavedStack { height: Height, tubs: List<Tub> } where tubs.size <= heigh
 
 pub fn SavedStack.at(self, place: Place) -> Stack { Stack { place, height: @height, tubs: @tubs } }
 
+pub data Dimensions { rows: Row = 3, bays: Bay = 8, height: Height = 4 }
+
 pub type State {
   // By user id. Show these to others, and not email addresses.
   pub names: store.Table<Text, UserName> = store.Table(),
   pub stacks: store.Table<Place, SavedStack> = store.Table(),
+  pub dimensions: Dimensions = Dimensions {},
 }
 
 pub State is store.Tables
+
+pub fn State.stack(self, place: Place) -> Stack {
+  saved =
+    @stacks.get(place) else fail calls.invalid("The hold no longer has a stack {place.name()}.")
+  saved.at(place)
+}
 
 pub const database = saved_state.Database<State>.new()
 
@@ -45,7 +55,7 @@ pub State is saved_state.Stored {
   // saved. Each `proved require` shows that no mutation can break that rule.
   fn rules(before: State, after: State, edit tx: saved_state.Tx) {
     // A new field won't compile until it's listed here, as a reminder to give it a rule.
-    State { names, stacks: _ } = after
+    State { names, stacks: _, dimensions: _ } = after
     is_mate = tx.role >= Role.mate.rank()
 
     only_own_name = names.all_changes(before.names, (member_id, _, _) => member_id == tx.user_id)
@@ -54,5 +64,11 @@ pub State is saved_state.Stored {
     kept_tops =
       tx.keeps_rule("only a stack's top tub can be removed", rules.only_tops_move(before, after))
     proved require kept_tops
+
+    kept_command = tx.keeps_rule(
+      "only the mate makes the mate's decisions",
+      is_mate or rules.mates_decisions_stand(before, after),
+    )
+    proved require kept_command
   }
 }

@@ -47,3 +47,12 @@ test "only a stack's top tub can be removed" {
   expect broken_rule(:skipper, db => restack(edit db, [2, 1, 3], [])) == rule
   expect broken_rule(:skipper, db => db.stacks.remove(a1)) == rule
 }
+
+test "only the mate lays out the hold" {
+  rule = "only the mate makes the mate's decisions"
+  taller = SavedStack { height: 8, tubs: [] }
+  expect broken_rule(:mate, db => db.stacks.put(a2, taller)) is none
+  expect broken_rule(:deckhand, db => db.stacks.put(a2, taller)) == rule
+  expect broken_rule(:deckhand, db => db.stacks.remove(a2)) == rule
+  expect broken_rule(:deckhand, db => { db.dimensions.rows = 1 }) == rule
+}

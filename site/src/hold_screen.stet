@@ -9,7 +9,19 @@ view HoldScreen() at "/" in Shell {
   <main class="flow">
     <h1>"The hold"</h1>
     if @chart.stacks.is_empty() {
-      <div class="empty"><h2>"The hold hasn't been laid out yet"</h2></div>
+      <NoStacks is_mate={@chart.is_mate}/>
     }
   </main>
+}
+
+view NoStacks(is_mate: Bool) {
+  <div class="empty">
+    <h2>"The hold hasn't been laid out yet"</h2>
+    if is_mate {
+      <p>"Say how many stacks it has and how high they go, and the crew can start stowing."</p>
+      <a class="button primary" href="/layout">"Lay out the hold"</a>
+    } else {
+      <p>"You can start stowing as soon as the mate has done that."</p>
+    }
+  </div>
 }

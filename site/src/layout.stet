@@ -43,6 +43,7 @@ pub view Shell(children: view()) in Layout {
       <nav>
         <NavLink section=""><Icon name={icons.boxes}/>"Hold"</NavLink>
         if @is_mate {
+          <NavLink section="layout"><Icon name={icons.ruler}/>"Layout"</NavLink>
           <NavLink section="people"><Icon name={icons.users}/>"Crew"</NavLink>
         }
       </nav>

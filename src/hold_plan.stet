@@ -1,0 +1,60 @@
+// Laying out the hold: where stacks stand, and how high each may be.
+import calls { Edit }
+import server/backend { Tx, User }
+import ../share/stacks { Bay, Height, max_bays, max_rows, Place, Row, Stack, Tub }
+import ./access
+import ./state { SavedStack, State }
+
+// `height` is the usual one. A stack that has been given its own keeps that.
+pub data Dimensions { rows: Row, bays: Bay, height: Height }
+
+pub data HoldPlan { dimensions: Dimensions, stacks: List<Stack> }
+
+fn shown(saved: state.Dimensions) -> Dimensions {
+  Dimensions { rows: saved.rows, bays: saved.bays, height: saved.height }
+}
+
+export query plan(user: User, db: State) -> HoldPlan {
+  access.check_is_mate(user.role)
+  HoldPlan { dimensions: shown(db.dimensions), stacks: access.all_stacks(db, user) }
+}
+
+export mutation resize(edit db: State, edit tx: Tx, change: Edit<Dimensions>) -> Dimensions {
+  access.check_is_mate(tx.role)
+  wanted = change.over(shown(db.dimensions))
+  for row in 1..=max_rows {
+    for bay in 1..=max_bays { fit(edit db, Place { row, bay }, wanted) }
+  }
+
+  db.dimensions = state.Dimensions { rows: wanted.rows, bays: wanted.bays, height: wanted.height }
+  wanted
+}
+
+// allow(mass-assignment): A Place only says which stack is meant.
+export mutation set_height(edit db: State, edit tx: Tx, place: Place, height: Height) {
+  access.check_is_mate(tx.role)
+  change_height(edit db, place, db.stack(place).tubs, height)
+}
+
+// Adds, removes or adjusts the stack in one place, to suit the hold's new dimensions.
+fn fit(edit db: State, place: Place, wanted: Dimensions) {
+  stack = db.stacks.get(place) else SavedStack { height: db.dimensions.height, tubs: [] }
+  if place.row > wanted.rows or place.bay > wanted.bays {
+    if not stack.tubs.is_empty() {
+      fail calls.invalid("{place.name()} has tubs in it. Move them before you shrink the hold.")
+    }
+
+    db.stacks.remove(place)
+  } else if stack.height == db.dimensions.height {
+    change_height(edit db, place, stack.tubs, wanted.height)
+  }
+}
+
+fn change_height(edit db: State, place: Place, take tubs: List<Tub>, height: Height) {
+  if tubs.size > height {
+    count = tubs.size.with_noun("tub", "tubs")
+    fail calls.invalid("{place.name()} has {count} in it, so it can't be lowered to {height}.")
+  }
+
+  db.stacks.put(place, SavedStack { height, tubs })
+}
