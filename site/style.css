@@ -2,6 +2,27 @@
 
 @palette { color: #14568c; gray: cool }
 
+/* A species has the same color in light and dark, and each is pale enough for dark lettering. */
+:root { --tub-ink: #10202e }
+.species-cod { --species: #6db6f2 }
+.species-haddock { --species: #f7cf4f }
+.species-ling { --species: #86cf82 }
+.species-tusk { --species: #e0a36e }
+.species-wolffish { --species: #bba4f0 }
+.species-redfish { --species: #fb8a80 }
+.species-saithe { --species: #5ed6cc }
+.species-halibut { --species: #f5aedb }
+.species-other { --species: #b9c3cc }
+
+.species-name { display: inline-flex; gap: .45em; align-items: center; font-weight: 600 }
+.species-name::before {
+  content: "";
+  width: 1.2em;
+  height: .85em;
+  background: var(--species);
+  clip-path: polygon(0 0, 100% 0, 88% 100%, 12% 100%);
+}
+
 .gangway { display: grid; gap: 1.5rem; max-width: 26rem; margin: 0 auto; padding: 12dvh 1rem 2rem }
 .gangway > hgroup { text-align: center }
 .gangway .wordmark { display: flex; gap: .5rem; align-items: center; justify-content: center; color: var(--primary-text); font-size: 1.9rem; font-weight: 700 }

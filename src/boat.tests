@@ -1,8 +1,12 @@
 // What the scenes share: a boat with a crew, and short ways to name things.
-import calls { Edit }
+import calls { Edit, Seen }
 import server/scenarios { TestClient }
+import ../share/landing_order { LandingOrder }
+import ../share/species { Species }
 import ../share/stacks { Bay, Height, Place, Row }
+import ./hold
 import ./hold_plan { Dimensions }
+import ./order
 import ./people { invited }
 
 pub fn deckhand(name: Str) -> TestClient { invited(name).0 }
@@ -22,4 +26,14 @@ pub fn resize_hold(mate: TestClient, wanted: Dimensions) {
 // Reads a name such as "B3".
 pub fn place(name: Str) -> Place {
   Place { row: Int(name[0] - 'A') + 1, bay: name[1..].to_int() else panic("not a stack's name") }
+}
+
+// The usual order, with these species moved to the front.
+pub fn starting_with(first: List<Species>) -> LandingOrder {
+  LandingOrder.of(first + Species.all.filter(species => not first.has(species))) else never
+}
+
+pub fn set_order(mate: TestClient, first: List<Species>) {
+  seen = Seen.of(mate.send(Server.hold.chart()).order)
+  mate.send(Server.order.set(seen, starting_with(first)))
 }

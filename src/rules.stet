@@ -23,5 +23,6 @@ fn differs_only_on_top(was: [Tub], now: [Tub]) -> Bool {
 
 pub fn mates_decisions_stand(before: State, after: State) -> Bool {
   after.dimensions == before.dimensions
+    and after.order == before.order
     and after.stacks.all_changes(before.stacks, (_, was, now) => was?.height == now?.height)
 }

@@ -4,6 +4,8 @@ import calls
 import server/members
 import server/saved_state
 import server/store
+import ../share/landing_order { LandingOrder }
+import ../share/species { Species }
 import ../share/stacks { Bay, Height, Place, Row, Stack, Tub }
 import ./roles { Role }
 import ./rules
@@ -24,6 +26,7 @@ pub type State {
   pub names: store.Table<Text, UserName> = store.Table(),
   pub stacks: store.Table<Place, SavedStack> = store.Table(),
   pub dimensions: Dimensions = Dimensions {},
+  pub order: LandingOrder = Species.all.map(species => species),
 }
 
 pub State is store.Tables
@@ -55,7 +58,7 @@ pub State is saved_state.Stored {
   // saved. Each `proved require` shows that no mutation can break that rule.
   fn rules(before: State, after: State, edit tx: saved_state.Tx) {
     // A new field won't compile until it's listed here, as a reminder to give it a rule.
-    State { names, stacks: _, dimensions: _ } = after
+    State { names, stacks: _, dimensions: _, order: _ } = after
     is_mate = tx.role >= Role.mate.rank()
 
     only_own_name = names.all_changes(before.names, (member_id, _, _) => member_id == tx.user_id)

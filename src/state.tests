@@ -56,3 +56,10 @@ test "only the mate lays out the hold" {
   expect broken_rule(:deckhand, db => db.stacks.remove(a2)) == rule
   expect broken_rule(:deckhand, db => { db.dimensions.rows = 1 }) == rule
 }
+
+test "only the mate sets the landing order" {
+  backward = LandingOrder.of(Species.all.reversed()) else never
+  expect broken_rule(:mate, db => { db.order = backward }) is none
+  expect broken_rule(:deckhand, db => { db.order = backward })
+    == "only the mate makes the mate's decisions"
+}

@@ -1,0 +1,93 @@
+// The landing order, which everyone can read and the mate can rearrange.
+import calls
+import extra/sortable { Sortable }
+import widgets/toasts
+import ../../share/landing_order { LandingOrder }
+import ../../share/species { Species }
+import ../../share/stacks { Stack }
+import ../../src/hold
+import ../../src/order
+import ./labels { SpeciesName, tub_count }
+import ./layout { Shell }
+
+// An order that hasn't been saved yet, and the one that it began from.
+data Proposal { seen: LandingOrder, order: LandingOrder }
+
+view OrderScreen() at "/order" in Shell {
+  live chart = await Server.hold.chart()
+  var proposal: Proposal? = none
+  live shown = @proposal?.order else @chart.order
+
+  fn rearrange(move: sortable.Move<Int>) {
+    var species: List<Species> = @shown
+    move.apply(edit species, one => Int(one))
+    rearranged = LandingOrder.of(species) else panic("a move keeps every row")
+    @proposal = Proposal { seen: @proposal?.seen else @chart.order, order: rearranged }
+  }
+
+  <title>"Landing order"</title>
+  <main class="flow narrow">
+    <hgroup>
+      <h1>"Landing order"</h1>
+      <p>
+        "The species at the top goes ashore first. "
+        if @chart.is_mate { "Drag one to move it." } else { "The mate sets the order." }
+      </p>
+    </hgroup>
+    if @chart.is_mate {
+      <Sortable
+        class="turns"
+        items={@shown}
+        id={species => Int(species)}
+        name={species => species.label}
+        label="Landing order"
+        on.move={rearrange(value)}
+      >
+        view row(species) { <Turn species={species} stacks={@chart.stacks}/> }
+      </Sortable>
+    } else {
+      <ul class="list turns">
+        for species in @shown key species {
+          <li><Turn species={species} stacks={@chart.stacks}/></li>
+        }
+      </ul>
+    }
+    if @proposal is some(proposal) {
+      <SaveButtons proposal={proposal} saved={@chart.order} on.done={@proposal = none}/>
+    }
+  </main>
+}
+
+view Turn(species: Species, stacks: [Stack]) {
+  live count = stacks.sum(stack => stack.tubs.count(tub => tub.lot.species == species))
+
+  <div class="turn">
+    <SpeciesName species={species}/>
+    <span class="muted" lang="is">{species.icelandic}</span>
+    <span class="end muted count">
+      if @count > 0 { {tub_count(@count)} }
+    </span>
+  </div>
+}
+
+view SaveButtons(proposal: Proposal, saved: LandingOrder, on.done) {
+  live is_overtaken = proposal.seen != saved and proposal.order != saved
+
+  if @is_overtaken {
+    names = saved.map(species => species.label).join(", ")
+    <p class="alert warning">"Meanwhile, someone else has changed the order to {names}."</p>
+  }
+  <div class="row">
+    <button
+      class="primary"
+      on.click={
+        await Server.order.set(calls.Seen.of(saved), proposal.order)
+        toasts.show("The landing order is saved.", kind: :success)
+        await on.done()
+      }
+    >
+      if @is_overtaken { "Save mine instead" } else { "Save order" }
+    </button>
+    <button on.click={on.done()}>"Cancel"</button>
+  </div>
+}

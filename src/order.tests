@@ -1,0 +1,56 @@
+import test_tabs { BrowserTab, css }
+import server/scenarios
+import ./boat { deckhand, mate_with_hold, set_order, starting_with }
+import ./hold
+import ./main { play }
+
+fn first_three(tab: BrowserTab) -> Text { tab.texts(css(".turn .species-name"))[..3].join(" ") }
+
+fn move_down(tab: BrowserTab, species: Str) {
+  tab.press_in(test_tabs.in_row(species, css("button")), "space")
+  tab.press("down")
+  tab.press("space")
+}
+
+test "the mate rearranges the order, and a deckhand sees it once it's saved"
+    with scenarios, test_tabs {
+  play(() => {
+    (bridge, deck) =
+      (mate_with_hold(1, 2, 3).open_tab("/order"), deckhand("jon").open_tab("/order"))
+    move_down(bridge, "Cod")
+    expect first_three(bridge) == "Haddock Cod Ling" and first_three(deck) == "Cod Haddock Ling"
+    bridge.click("Cancel")
+    move_down(bridge, "Haddock")
+    bridge.click("Save order")
+    expect test_tabs.becomes_true(15s, () => first_three(deck) == "Cod Ling Haddock")
+    expect deck.count(css("main button")) == 0 and not bridge.is_visible("Save order")
+  })
+}
+
+test "the mate is told if the order changes while they rearrange it" with scenarios, test_tabs {
+  play(() => {
+    mate = mate_with_hold(1, 2, 3)
+    tab = mate.open_tab("/order")
+    move_down(tab, "Cod")
+    set_order(mate, [:tusk])
+    expect test_tabs.becomes_true(15s, () => tab.is_visible("Save mine instead"))
+    expect tab.has_text(css(".alert"), "changed the order to Tusk, Cod, Haddock")
+    tab.click("Save mine instead")
+    expect mate.send(Server.hold.chart()).order == starting_with([:haddock])
+  })
+}
+
+test "the server refuses an order from a deckhand, a late one, and one that's incomplete"
+    with scenarios {
+  play(() => {
+    (mate, usual) = (mate_with_hold(1, 2, 3), starting_with([]))
+    ling_first = Server.order.set(Seen.of(usual), starting_with([:ling]))
+    expect deckhand("jon").send(ling_first) fails e and e.kind is :forbidden
+    ling_twice = ling_first.body.replace(`"ling","cod"`, `"ling","ling"`)
+    expect mate.post(ling_first.path, ling_twice).contains("List each species once.")
+
+    set_order(mate, [:tusk])
+    expect mate.send(ling_first) fails e
+      and e.message == "Someone else has just changed the landing order."
+  })
+}
