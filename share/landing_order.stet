@@ -1,10 +1,16 @@
 // The order in which species are landed.
 import ./species { Species }
+import ./stacks { Tub }
 
 // The first species is landed first.
 pub type LandingOrder = List<Species>
   where it.size == Species.all.size and Species.all.all(species => it.has(species)),
     "List each species once."
+
+// What the claims mean by an earlier species. It doesn't use `turn_of`, so that they check that too.
+pub spec fn lands_before(order: [Species], earlier: Species, later: Species) -> Bool {
+  any at in 0..order.size { order[at] == earlier and every i in 0..=at { order[i] != later } }
+}
 
 // Counts from 0, for the species that's landed first.
 pub fn turn_of(order: [Species], species: Species) -> Size {
@@ -12,6 +18,11 @@ pub fn turn_of(order: [Species], species: Species) -> Size {
   claim result == order.size or order[result] == species
 
   order.find(species) else order.size
+}
+
+// The first turn in which any of these tubs is landed. With no tubs, that's after every species.
+pub fn first_turn(tubs: [Tub], order: [Species]) -> Size {
+  tubs.map(tub => turn_of(order, tub.lot.species)).min() else order.size
 }
 
 expect turn_of([:ling, :cod, :tusk], :cod) == 1

@@ -1,0 +1,42 @@
+// Where the next tub should go.
+import ./landing_order { first_turn, lands_before, turn_of }
+import ./species { Species }
+import ./stacks { Lot, Stack, Tub }
+
+// Whether a tub of this species would cover one that's landed sooner, if it went on this stack.
+pub spec fn would_bury(stack: Stack, species: Species, order: [Species]) -> Bool {
+  any tub in stack.tubs { lands_before(order, tub.lot.species, species) }
+}
+
+// The tubs that it would cover.
+pub fn buried_by(stack: Stack, species: Species, order: [Species]) -> List<Tub> {
+  claim result.is_empty() != would_bury(stack, species, order)
+
+  stack.tubs.filter(tub => turn_of(order, tub.lot.species) < turn_of(order, species))
+}
+
+pub fn suggest(stacks: [Stack], lot: Lot, order: [Species]) -> Stack? {
+  // There's a suggestion unless the hold is full, and it's a stack that has room.
+  claim (result is none) == every stack in stacks { stack.tubs.size >= stack.height }
+  claim if result is some(chosen) { stacks.has(chosen) and chosen.tubs.size < chosen.height }
+
+  // It never buries an earlier species if some stack with room would avoid it.
+  claim if result is some(chosen) and would_bury(chosen, lot.species, order) {
+    every stack in stacks {
+      stack.tubs.size >= stack.height or would_bury(stack, lot.species, order)
+    }
+  }
+
+  stacks.filter(stack => stack.has_room()).min_by(stack => drawbacks(stack, lot, order))
+}
+
+// What counts against a stack, with the worst first. Smaller is better.
+fn drawbacks(stack: Stack, lot: Lot, order: [Species]) -> (Int, Int, Bool, Int) {
+  (
+    buried_by(stack, lot.species, order).size,
+    // The later a stack is dug into, the more species it can take, so it's worth saving.
+    first_turn(stack.tubs, order),
+    stack.tubs.last()?.lot != lot,
+    -stack.tubs.size,
+  )
+}
