@@ -7,9 +7,12 @@ pub type LandingOrder = List<Species>
   where it.size == Species.all.size and Species.all.all(species => it.has(species)),
     "List each species once."
 
-// What the claims mean by an earlier species. It doesn't use `turn_of`, so that they check that too.
+// What the claims mean by an earlier species. It doesn't use `turn_of`, so that they check that
+// too.
 pub spec fn lands_before(order: [Species], earlier: Species, later: Species) -> Bool {
-  any at in 0..order.size { order[at] == earlier and every i in 0..=at { order[i] != later } }
+  any at in 0..order.size {
+    order[at] == earlier and every i in 0..=at { order[i] != later }
+  }
 }
 
 // Counts from 0, for the species that's landed first.

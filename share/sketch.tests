@@ -14,7 +14,8 @@ pub fn row_of(height: Int, contents: [List<Species>]) -> List<Stack> {
   for index, species in contents[..min(contents.size, max_bays)] {
     bay = index + 1
     count = min(species.size, height)
-    tubs = List.filled_by(count, level => Tub { number: bay * 10 + level + 1, lot: lot(species[level]) })
+    tubs =
+      List.filled_by(count, level => Tub { number: bay * 10 + level + 1, lot: lot(species[level]) })
     stacks.push(Stack { place: Place { row: 1, bay }, height, tubs })
   }
 

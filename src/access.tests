@@ -1,8 +1,11 @@
+import calls { Seen }
 import server/access_test { Customer }
 import server/scenarios { anonymous }
 import server/two_worlds
 import ./account { joined, signed_in }
+import ./boat { set_order, starting_with }
 import ./main { play }
+import ./order
 import ./people { invited }
 
 // This fails if a user can see or change what's another's, or use what's only for staff. It finds
@@ -30,6 +33,10 @@ test "only staff can tell what a member's email address is" with scenarios {
       () => admin.post_call(Server.people.invite("Ann", "ann@example.com", :deckhand)),
       () => admin.post_call(Server.people.invite("Ann", "amy@example.com", :deckhand)),
     )
+
+    // The test can't make up a landing order by itself.
+    reordering = Server.order.set(Seen.of(starting_with([])), starting_with([:ling]))
+    for outsider in [bo, anonymous()] { _ = outsider.post_call(reordering) }
   })
 }
 
@@ -46,6 +53,7 @@ fn set_up_users(name: Str) -> Customer {
   expect signed_out.post("/_calls/sign_out", "").status() == 204
   ((clerk, _), (leaver, leaver_id)) =
     (invited("clerk-{name}", :mate), invited("left-{name}", :mate))
+  set_order(admin, [])
   Customer {
     people: [user],
     staff: [copy admin, copy clerk],  // They may see every user's data.

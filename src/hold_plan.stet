@@ -22,8 +22,10 @@ export query plan(user: User, db: State) -> HoldPlan {
 export mutation resize(edit db: State, edit tx: Tx, change: Edit<Dimensions>) -> Dimensions {
   access.check_is_mate(tx.role)
   wanted = change.over(shown(db.dimensions))
-  for row in 1..=max_rows {
-    for bay in 1..=max_bays { fit(edit db, Place { row, bay }, wanted) }
+  for index in 0..max_rows * max_bays {
+    invariant has_same_tubs(old db, db)
+
+    fit(edit db, Place { row: index / max_bays + 1, bay: index % max_bays + 1 }, wanted)
   }
 
   db.dimensions = state.Dimensions { rows: wanted.rows, bays: wanted.bays, height: wanted.height }
@@ -57,4 +59,10 @@ fn change_height(edit db: State, place: Place, take tubs: List<Tub>, height: Hei
   }
 
   db.stacks.put(place, SavedStack { height, tubs })
+}
+
+spec fn has_same_tubs(before: State, after: State) -> Bool {
+  every place: Place {
+    (after.stacks.row(place)?.tubs else []) == (before.stacks.row(place)?.tubs else [])
+  }
 }

@@ -35,6 +35,10 @@ test "the mate is told if the order changes while they rearrange it" with scenar
     set_order(mate, [:tusk])
     expect test_tabs.becomes_true(15s, () => tab.is_visible("Save mine instead"))
     expect tab.has_text(css(".alert"), "changed the order to Tusk, Cod, Haddock")
+
+    // The first press is stopped, in case it was on its way before the warning came.
+    tab.click("Save mine instead")
+    expect mate.send(Server.hold.chart()).order == starting_with([:tusk])
     tab.click("Save mine instead")
     expect mate.send(Server.hold.chart()).order == starting_with([:haddock])
   })

@@ -13,6 +13,10 @@ fn tubs_in(stack: SavedStack?) -> List<Tub> { stack?.tubs else [] }
 
 // This goes by the tubs' numbers, since what's written on a buried tub can still be corrected.
 fn differs_only_on_top(was: [Tub], now: [Tub]) -> Bool {
+  claim result
+    == (-1 <= was.size - now.size <= 1
+      and every level in 0..min(was.size, now.size) { was[level].number == now[level].number })
+
   if (was.size - now.size).abs() > 1 { return false }
   for level in 0..min(was.size, now.size) {
     if was[level].number != now[level].number { return false }

@@ -71,6 +71,7 @@ view Turn(species: Species, stacks: [Stack]) {
 }
 
 view SaveButtons(proposal: Proposal, saved: LandingOrder, on.done) {
+  live decision = calls.deciding_on(saved)
   live is_overtaken = proposal.seen != saved and proposal.order != saved
 
   if @is_overtaken {
@@ -81,7 +82,7 @@ view SaveButtons(proposal: Proposal, saved: LandingOrder, on.done) {
     <button
       class="primary"
       on.click={
-        await Server.order.set(calls.Seen.of(saved), proposal.order)
+        await Server.order.set(@decision.seen, proposal.order)
         toasts.show("The landing order is saved.", kind: :success)
         await on.done()
       }
