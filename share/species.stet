@@ -12,3 +12,8 @@ pub table Species | label: Str | icelandic: Str | mark: Str {
   halibut         | "Halibut"  | "Grálúða"      | "Hal"
   other           | "Other"    | "Annað"        | "Oth"
 }
+
+// Its name in the middle of a sentence.
+pub fn Species.noun(self) -> Str {
+  if self is :other { "other fish" } else { @name }
+}

@@ -7,6 +7,9 @@ pub const max_rows = 6
 pub const max_bays = 16
 pub const max_height = 8
 
+// Iced fish doesn't keep for longer, so an older catch day is a slip of the finger.
+pub const max_age_days = 30
+
 // Rows run the length of the boat, and the first is on the port side. The first bay is at the bow.
 pub type Row = Int where 1 <= it <= max_rows, "Choose from 1 to 6 rows."
 pub type Bay = Int where 1 <= it <= max_bays, "Choose from 1 to 16 bays."

@@ -3,7 +3,8 @@ import server/access_test { Customer }
 import server/scenarios { anonymous }
 import server/two_worlds
 import ./account { joined, signed_in }
-import ./boat { set_order, starting_with }
+import ./boat { resize_hold, set_order, starting_with, stow_all }
+import ./hold_plan { Dimensions }
 import ./main { play }
 import ./order
 import ./people { invited }
@@ -17,6 +18,7 @@ test "each route keeps users apart" with scenarios {
     :shared("/_calls/account/join"),
     :shared("/_calls/reset/*"),
     :shared("/_calls/hold/*"),
+    :shared("/_calls/tubs/*"),
   ])
 }
 
@@ -53,7 +55,12 @@ fn set_up_users(name: Str) -> Customer {
   expect signed_out.post("/_calls/sign_out", "").status() == 204
   ((clerk, _), (leaver, leaver_id)) =
     (invited("clerk-{name}", :mate), invited("left-{name}", :mate))
+  resize_hold(admin, Dimensions { rows: 2, bays: 2, height: 8 })
   set_order(admin, [])
+
+  // The test repeats the first user's calls until their stack is full, so the second needs another.
+  stack = if name == access_test.names[0] { "A2" } else { "B2" }
+  stow_all(user, stack, [:cod])
   Customer {
     people: [user],
     staff: [copy admin, copy clerk],  // They may see every user's data.

@@ -2,12 +2,14 @@
 import calls { Edit, Seen }
 import server/scenarios { TestClient }
 import ../share/landing_order { LandingOrder }
+import ../share/sketch { lot }
 import ../share/species { Species }
 import ../share/stacks { Bay, Height, Place, Row }
 import ./hold
 import ./hold_plan { Dimensions }
 import ./order
 import ./people { invited }
+import ./tubs
 
 pub fn deckhand(name: Str) -> TestClient { invited(name).0 }
 
@@ -36,4 +38,19 @@ pub fn starting_with(first: List<Species>) -> LandingOrder {
 pub fn set_order(mate: TestClient, first: List<Species>) {
   seen = Seen.of(mate.send(Server.hold.chart()).order)
   mate.send(Server.order.set(seen, starting_with(first)))
+}
+
+// Stows a tub of each species, from the floor up, whatever that buries.
+pub fn stow_all(crew: TestClient, stack: Str, species: [Species], day: Int = 1) {
+  for one in species {
+    _ = crew.send(Server.tubs.stow(place(stack), lot(one, day), true))
+  }
+}
+
+// The stacks that have tubs, as in "A1: ling cod; B2: cod".
+pub fn contents(crew: TestClient) -> Text {
+  crew.send(Server.hold.chart()).stacks
+    .filter(stack => not stack.tubs.is_empty())
+    .map(stack => "{stack.place.name()}: {stack.tubs.map(tub => tub.lot.species.name).join(" ")}")
+    .join("; ")
 }

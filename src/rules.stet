@@ -30,3 +30,8 @@ pub fn mates_decisions_stand(before: State, after: State) -> Bool {
     and after.order == before.order
     and after.stacks.all_changes(before.stacks, (_, was, now) => was?.height == now?.height)
 }
+
+pub fn tubs_add_up(before: State, after: State) -> Bool {
+  stacked = after.stacks.total_change(before.stacks, stack => stack.tubs.size)
+  stacked == i128(after.recorded) - i128(before.recorded)
+}

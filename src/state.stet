@@ -27,6 +27,9 @@ pub type State {
   pub stacks: store.Table<Place, SavedStack> = store.Table(),
   pub dimensions: Dimensions = Dimensions {},
   pub order: LandingOrder = Species.all.map(species => species),
+
+  // How many tubs have ever been recorded, which is also the last one's number.
+  pub recorded: Int = 0,
 }
 
 pub State is store.Tables
@@ -58,7 +61,7 @@ pub State is saved_state.Stored {
   // saved. Each `proved require` shows that no mutation can break that rule.
   fn rules(before: State, after: State, edit tx: saved_state.Tx) {
     // A new field won't compile until it's listed here, as a reminder to give it a rule.
-    State { names, stacks: _, dimensions: _, order: _ } = after
+    State { names, stacks: _, dimensions: _, order: _, recorded: _ } = after
     is_mate = tx.role >= Role.mate.rank()
 
     only_own_name = names.all_changes(before.names, (member_id, _, _) => member_id == tx.user_id)
@@ -73,5 +76,11 @@ pub State is saved_state.Stored {
       is_mate or rules.mates_decisions_stand(before, after),
     )
     proved require kept_command
+  }
+
+  // This is proved too, and a release tests it on the rows that it starts with.
+  fn invariants(before: State, after: State, edit checks: saved_state.Checks) {
+    kept_count = checks.keeps_rule("no tub goes missing", rules.tubs_add_up(before, after))
+    proved require kept_count
   }
 }

@@ -18,6 +18,7 @@ fn set_stack(edit db: State, place: Place, numbers: [Int]) {
 // first rule that it breaks.
 fn broken_rule(role: Role, make_edit: fn(edit State)) -> Text? {
   var before = State {}
+  before.recorded = 3
   set_stack(edit before, a1, [1, 2, 3])
   set_stack(edit before, a2, [])
   var after = copy before, tx = saved_state.fake_tx("jon", Moment.epoch(), role.rank())
@@ -62,4 +63,9 @@ test "only the mate sets the landing order" {
   expect broken_rule(:mate, db => { db.order = backward }) is none
   expect broken_rule(:deckhand, db => { db.order = backward })
     == "only the mate makes the mate's decisions"
+}
+
+test "no tub goes missing, or is in two places" {
+  expect broken_rule(:skipper, db => restack(edit db, [1, 2], [])) == "no tub goes missing"
+  expect broken_rule(:skipper, db => restack(edit db, [1, 2, 3], [3])) == "no tub goes missing"
 }
