@@ -1,5 +1,6 @@
 // What the scenes share: a boat with a crew, and short ways to name things.
 import calls { Edit, Seen }
+import test_tabs { BrowserTab, css }
 import server/scenarios { TestClient }
 import ../share/landing_order { LandingOrder }
 import ../share/sketch { lot }
@@ -53,4 +54,14 @@ pub fn contents(crew: TestClient) -> Text {
     .filter(stack => not stack.tubs.is_empty())
     .map(stack => "{stack.place.name()}: {stack.tubs.map(tub => tub.lot.species.name).join(" ")}")
     .join("; ")
+}
+
+// What's drawn in a stack, from the top down. `part` narrows that down, as ".in-the-way" does.
+pub fn drawn(tab: BrowserTab, stack: Str, part: Str = ".tub") -> List<Text> {
+  tab.texts(css("[aria-label='Stack {stack}'] {part}"))
+}
+
+pub fn figures(tab: BrowserTab) -> Text {
+  (labels, counts) = (tab.texts(css(".stats dt")), tab.texts(css(".stats dd")))
+  List.filled_by(labels.size, i => "{labels[i]} {counts[i]}").join(", ")
 }

@@ -1,15 +1,22 @@
 // The first screen, where deckhands see the hold and stow tubs in it.
 import ../../src/hold
 import ./layout { Shell }
+import ./side_view { SideView }
+import ./totals { HoldTotals }
 
 view HoldScreen() at "/" in Shell {
   live chart = await Server.hold.chart()
 
   <title>"The hold"</title>
   <main class="flow">
-    <h1>"The hold"</h1>
+    <header>
+      <h1>"The hold"</h1>
+      <HoldTotals chart={@chart}/>
+    </header>
     if @chart.stacks.is_empty() {
       <NoStacks is_mate={@chart.is_mate}/>
+    } else {
+      <div><SideView stacks={@chart.stacks} order={@chart.order}/></div>
     }
   </main>
 }

@@ -1,7 +1,14 @@
 // How things are named on every screen.
+import locale
+import time
 import ../../share/species { Species }
+import ../../share/stacks { Lot }
 
 pub fn tub_count(count: Int) -> Text { count.with_noun("tub", "tubs") }
+
+pub fn day_text(day: time.Date) -> Text { locale.date(day, :month_and_day) }
+
+pub fn lot_text(lot: Lot) -> Text { "{lot.species.noun()} from {day_text(lot.caught)}" }
 
 pub view SpeciesName(species: Species) {
   <span class="species-name species-{species.name}">{species.label}</span>
