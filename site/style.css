@@ -2,8 +2,9 @@
 
 @palette { color: #14568c; gray: cool }
 
+:root { --tub-ink: #10202e; --spotlight: #ffd23f; --hazard: #c9281c }
+
 /* A species has the same color in light and dark, and each is pale enough for dark lettering. */
-:root { --tub-ink: #10202e }
 .species-cod { --species: #6db6f2 }
 .species-haddock { --species: #f7cf4f }
 .species-ling { --species: #86cf82 }
@@ -22,6 +23,11 @@
   background: var(--species);
   clip-path: polygon(0 0, 100% 0, 88% 100%, 12% 100%);
 }
+
+/* The chart, with a panel to work in beside it. On a narrow screen the panel comes first. */
+.workbench { display: grid; grid-template-columns: minmax(0, 1fr); gap: 1.5rem; align-items: start }
+@media screen and (width >= 56rem) { .workbench { grid-template-columns: 21rem minmax(0, 1fr) } }
+.big { height: 3.25rem; font-size: 1.1rem }
 
 .gangway { display: grid; gap: 1.5rem; max-width: 26rem; margin: 0 auto; padding: 12dvh 1rem 2rem }
 .gangway > hgroup { text-align: center }

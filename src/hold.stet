@@ -1,12 +1,19 @@
 // What the crew see of the hold.
-import server/backend { User }
+import time
+import server/backend { Now, User }
 import ../share/landing_order { LandingOrder }
 import ../share/stacks { Stack }
 import ./access
 import ./state { State }
 
-pub data Chart { stacks: List<Stack>, order: LandingOrder, is_mate: Bool }
+pub data Chart { stacks: List<Stack>, order: LandingOrder, today: time.Date, is_mate: Bool }
 
-export query chart(user: User, db: State) -> Chart {
-  Chart { stacks: access.all_stacks(db, user), order: db.order, is_mate: access.is_mate(user.role) }
+export query chart(user: User, now: Now, db: State) -> Chart {
+  // Iceland keeps UTC all year.
+  Chart {
+    stacks: access.all_stacks(db, user),
+    order: db.order,
+    today: time.date(now),
+    is_mate: access.is_mate(user.role),
+  }
 }

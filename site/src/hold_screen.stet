@@ -1,11 +1,20 @@
 // The first screen, where deckhands see the hold and stow tubs in it.
-import ../../src/hold
+import ../../src/hold { Chart }
 import ./layout { Shell }
-import ./side_view { SideView }
+import ./side_view { Highlight, SideView }
+import ./stow_panel { NextTub, StowPanel }
 import ./totals { HoldTotals }
 
 view HoldScreen() at "/" in Shell {
   live chart = await Server.hold.chart()
+
+  // Nothing is saved at midnight, so only this tells the screen that the catch day has changed.
+  task follow_the_date {
+    loop {
+      await sleep(1m)
+      Server.refresh()
+    }
+  }
 
   <title>"The hold"</title>
   <main class="flow">
@@ -16,9 +25,26 @@ view HoldScreen() at "/" in Shell {
     if @chart.stacks.is_empty() {
       <NoStacks is_mate={@chart.is_mate}/>
     } else {
-      <div><SideView stacks={@chart.stacks} order={@chart.order}/></div>
+      <Stowing chart={@chart}/>
     }
   </main>
+}
+
+view Stowing(chart: Chart) {
+  var next = NextTub {}
+  live highlight = @next.place.map(place => Highlight { place, incoming: @next.lot(chart.today) })
+
+  <div class="workbench">
+    <StowPanel chart={chart} next={edit @next}/>
+    <div>
+      <SideView
+        stacks={chart.stacks}
+        order={chart.order}
+        highlight={@highlight}
+        on.pick={if @next.species is not none { @next.place = value }}
+      />
+    </div>
+  </div>
 }
 
 view NoStacks(is_mate: Bool) {

@@ -1,15 +1,18 @@
 .side-view {
-  --hull: light-dark(#17395a, #3b638a);
-  --inside: light-dark(#f4fafd, #0d1822);
-  --sky: light-dark(#edf5fa, #141f2a);
-  --sea: light-dark(#bfdff0, #15324a);
+  --hull: #17395a;
+  --inside: #f9fdff;
+  --sky: #e9f3f9;
+  --sea: #b5d9ed;
   --keel: 1.6rem;
-  --spotlight: #ffd23f;
   display: grid;
   overflow-x: auto;
   border-radius: var(--radius);
   container-type: inline-size;
   print-color-adjust: exact;
+}
+
+@media screen and (prefers-color-scheme: dark) {
+  .side-view { --hull: #3b638a; --inside: #0d1822; --sky: #141f2a; --sea: #15324a }
 }
 
 .slice { padding: .4rem 1.5cqw .7rem; background: linear-gradient(to top, var(--sea) 4.2rem, var(--sky) 0); break-inside: avoid }
@@ -57,7 +60,7 @@
   font-weight: 400;
   line-height: 1;
 }
-.in-the-way { background-image: repeating-linear-gradient(135deg, #fff9 0 3px, transparent 3px 8px); box-shadow: 0 0 0 2px #d92d20 }
+.in-the-way { background-image: repeating-linear-gradient(135deg, #fff9 0 3px, transparent 3px 8px); box-shadow: 0 0 0 2px var(--hazard) }
 .incoming { outline: 2px dashed var(--foreground); animation: hover 1s ease-in-out infinite alternate }
 
 .key { display: flex; flex-wrap: wrap; gap: .25rem 1.5rem; margin-top: .5rem; font-size: .85rem }

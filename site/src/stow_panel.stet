@@ -1,0 +1,59 @@
+// Recording a tub takes two presses: its species, and then Stow.
+import time
+import widgets/toasts
+import ../../share/species { Species }
+import ../../share/stacks { Lot, Place }
+import ../../share/suggestion { suggest }
+import ../../src/hold { Chart }
+import ../../src/tubs
+import ./lot_fields { CatchDay, SpeciesButtons }
+import ./placement { Choice, Placement }
+
+// What's been picked so far. With no `earlier_day` it was caught today, whichever day that is.
+pub data NextTub { species: Species? = none, earlier_day: time.Date? = none, place: Place? = none }
+
+pub fn NextTub.lot(self, today: time.Date) -> Lot? {
+  Lot { species: try @species, caught: @earlier_day else today }
+}
+
+pub view StowPanel(chart: Chart, edit next: NextTub) {
+  fn pick(species: Species) {
+    @next.species = species
+    lot = @next.lot(chart.today) else return
+    @next.place = suggest(chart.stacks, lot, chart.order)?.place
+  }
+
+  fn clear() { @next = NextTub { earlier_day: @next.earlier_day } }
+
+  fn stow(lot: Lot, choice: Choice) {
+    sent = copy @next
+    number = await Server.tubs.stow(choice.place, lot, choice.may_bury)
+    toasts.show("Tub {number} is on {choice.place.name()}.", kind: :success, duration: 3s)
+
+    // On a slow line, they may have gone on to the next tub already.
+    if @next == sent { clear() }
+  }
+
+  <div class="card stack">
+    <h2>"Stow a tub"</h2>
+    <SpeciesButtons chosen={@next.species} on.pick={pick(value)}/>
+    <CatchDay
+      caught={@next.earlier_day else chart.today}
+      today={chart.today}
+      on.pick={@next.earlier_day = if value == chart.today { none } else { value }}
+    />
+    if @next.lot(chart.today) is some(lot) {
+      <Placement
+        stacks={chart.stacks}
+        order={chart.order}
+        lot={lot}
+        place={edit @next.place}
+        verb="Stow"
+        on.put={await stow(lot, value)}
+      />
+      <button class="ghost" on.click={clear()}>"Start again"</button>
+    } else {
+      <p class="muted">"Pick the species to get a stack for it."</p>
+    }
+  </div>
+}

@@ -1,0 +1,117 @@
+// Scenes of deckhands stowing tubs through the page.
+import test_tabs { BrowserTab, css }
+import server/scenarios { becomes_true, wait }
+import ./boat { contents, deckhand, drawn, mate_with_hold, set_order, stow_all }
+import ./main { play }
+
+with scenarios, test_tabs
+
+fn advice(tab: BrowserTab) -> Text { tab.texts(css(".advice b, .advice p")).join(" | ") }
+
+test "a deckhand follows the suggestions, which follow the mate's order" {
+  play(() => {
+    mate = mate_with_hold(1, 3, 3)
+    set_order(mate, [:ling])
+    tab = deckhand("jon").open_tab("/")
+    tab.click("Cod")
+    expect advice(tab) == "A1 | Suggested | Starts a new stack."
+    expect drawn(tab, "A1", ".incoming") == ["Cod 1"]
+    tab.click("Stow cod on A1")
+    expect tab.is_visible("Tub 1 is on A1.") and advice(tab) == ""
+
+    tab.click("Cod")
+    expect advice(tab) == "A1 | Suggested | On cod from the same day."
+    tab.click("Ling")
+    tab.type("Caught", "Yesterday, Feb 28")
+    tab.click("Stow ling on A1")
+    tab.click("Cod")
+    tab.click("Stow cod on A2")
+    expect drawn(tab, "A1") == ["Ling 28", "Cod 1"] and drawn(tab, "A2") == ["Cod 28"]
+  })
+}
+
+test "a deckhand picks another stack, and is asked before burying anything" {
+  play(() => {
+    mate = mate_with_hold(1, 3, 4)
+    stow_all(mate, "A1", [:tusk, :haddock, :cod])
+    tab = deckhand("jon").open_tab("/")
+    tab.click("Ling")
+    tab.type("Another stack", "A3")
+    expect advice(tab) == "A3 | This will do | Starts a new stack."
+    tab.click("Stack A1")
+    expect advice(tab)
+      == "A1 | Not a good place | Buries 2 tubs of cod and haddock, to be landed sooner."
+    tab.click("Stow ling on A1")
+    tab.click("Cancel")
+    expect contents(mate) == "A1: tusk haddock cod"
+    tab.click("Stow ling on A1")
+    tab.click("Put it there anyway")
+    expect contents(mate) == "A1: tusk haddock cod ling"
+  })
+}
+
+test "a deckhand is told when burying can't be avoided, and when the hold is full" {
+  play(() => {
+    mate = mate_with_hold(1, 1, 2)
+    stow_all(mate, "A1", [:cod])
+    tab = deckhand("jon").open_tab("/")
+    tab.click("Ling")
+    expect advice(tab) == "A1 | The best that's left | Buries 1 tub of cod, to be landed sooner."
+    stow_all(mate, "A1", [:cod])
+    expect becomes_true(15s, () => tab.is_visible("No stack has room for this tub."))
+    expect tab.is_disabled("Stow ling on A1")
+  })
+}
+
+test "the stack on the button stays put when someone else changes the suggestion" {
+  play(() => {
+    mate = mate_with_hold(1, 2, 3)
+    tab = deckhand("jon").open_tab("/")
+    tab.click("Ling")
+    stow_all(mate, "A1", [:cod])
+    expect becomes_true(15s, () => advice(tab).starts_with("A1 | Not a good place"))
+    tab.click("Use A2, as suggested")
+    tab.click("Stow ling on A2")
+    expect contents(mate) == "A1: cod; A2: ling"
+  })
+}
+
+test "a suggestion that goes stale on its way to the server buries nothing" {
+  play(() => {
+    mate = mate_with_hold(1, 2, 3)
+    (jon, ari) = (deckhand("jon").open_tab("/"), deckhand("ari").open_tab("/"))
+    jon.click("Ling")
+    ari.click("Cod")
+    jon.set_network(:late_request(2s))
+    jon.click("Stow ling on A1")
+    ari.click("Stow cod on A1")
+    refusal = "A1 now has cod in it, which is landed sooner, so nothing was saved."
+    expect becomes_true(10s, () => jon.has_text(css("body"), refusal))
+    expect contents(mate) == "A1: cod"
+  })
+}
+
+test "a tub is stowed once, whatever the network does" {
+  play(() => {
+    mate = mate_with_hold(1, 2, 3)
+    tab = mate.open_tab("/")
+    tab.click("Cod")
+    tab.set_network(each(:lost_request(1), :lost_reply(1), :repeat(5s)))
+    tab.click("Stow cod on A1")
+    wait(45s)
+    expect contents(mate) == "A1: cod" and advice(tab) == ""
+  })
+}
+
+test "a screen that's left open past midnight stows the new day's catch" {
+  play(() => {
+    mate = mate_with_hold(1, 2, 3)
+    wait(14h + 58m)
+    tab = mate.open_tab("/")
+    expect tab.value("Caught") == "2027-03-01"
+    wait(4m)
+    tab.click("Cod")
+    tab.click("Stow cod on A1")
+    expect drawn(tab, "A1") == ["Cod 2"]
+  })
+}
