@@ -27,7 +27,13 @@
 /* The chart, with a panel to work in beside it. On a narrow screen the panel comes first. */
 .workbench { display: grid; grid-template-columns: minmax(0, 1fr); gap: 1.5rem; align-items: start }
 @media screen and (width >= 56rem) { .workbench { grid-template-columns: 21rem minmax(0, 1fr) } }
-.big { height: 3.25rem; font-size: 1.1rem }
+.workbench .card { --gap: .85rem }
+.big { width: 100%; height: 3.25rem; font-size: 1.1rem; font-weight: 600 }
+
+.totals { display: flex; gap: 0 min(2rem, 4vw) }
+.totals > div { display: flex; flex-direction: column-reverse; text-align: end }
+.totals dt { color: var(--muted-foreground); font-size: .8rem }
+.totals dd { margin: 0; font-size: 1.5rem; font-weight: 700; line-height: 1.1 }
 
 .gangway { display: grid; gap: 1.5rem; max-width: 26rem; margin: 0 auto; padding: 12dvh 1rem 2rem }
 .gangway > hgroup { text-align: center }

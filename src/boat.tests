@@ -62,6 +62,6 @@ pub fn drawn(tab: BrowserTab, stack: Str, part: Str = ".tub") -> List<Text> {
 }
 
 pub fn figures(tab: BrowserTab) -> Text {
-  (labels, counts) = (tab.texts(css(".stats dt")), tab.texts(css(".stats dd")))
+  (labels, counts) = (tab.texts(css(".totals dt")), tab.texts(css(".totals dd")))
   List.filled_by(labels.size, i => "{labels[i]} {counts[i]}").join(", ")
 }

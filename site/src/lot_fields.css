@@ -12,4 +12,5 @@
 .species-buttons span { font-size: .78rem; font-weight: 400 }
 .species-buttons > [aria-pressed=true] { background: var(--species); box-shadow: 0 0 0 3px var(--foreground); color: var(--tub-ink) }
 
+.catch-day > select { grid-column: 2 }
 .catch-day { grid-template-columns: auto 1fr; gap: .75rem; align-items: center }

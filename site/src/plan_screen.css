@@ -10,7 +10,8 @@
   border-radius: min(7rem, 10vw) 1rem 1rem min(7rem, 10vw) / 50% 1rem 1rem 50%;
 }
 .end-label { padding: 0 min(1.75rem, 2vw); color: var(--muted-foreground); writing-mode: vertical-rl }
-.places { display: grid; flex: 1; gap: .5rem; overflow-x: auto }
+/* Seen from above with the bow on the left, the port side is at the bottom. */
+.places { display: flex; flex: 1; flex-direction: column-reverse; gap: .5rem; overflow-x: auto }
 .places > div { display: flex; gap: .5rem }
 .place { flex: 1 0 6.75rem; padding: .4rem; border-radius: var(--radius); background: var(--muted); text-align: center }
 .place.unusual { background: color-mix(in srgb, var(--primary) 22%, var(--background)) }

@@ -6,7 +6,7 @@ pub view HoldTotals(chart: Chart) {
   live stowed = chart.stacks.sum(stack => stack.tubs.size)
   live room = chart.stacks.sum(stack => stack.height) - @stowed
 
-  <dl class="stats totals">
+  <dl class="totals">
     <Figure label="In the hold" count={@stowed}/>
     <Figure label="Room for" count={@room}/>
     <Figure label="In the way" count={count_in_the_way(chart.stacks, chart.order)}/>
