@@ -31,8 +31,9 @@ pub fn first_turn(tubs: [Tub], order: [Species]) -> Size {
 // Whether the tub at this level has to be set aside to get at an earlier species.
 pub fn is_in_the_way(tubs: [Tub], level: Size, order: [Species]) -> Bool {
   require level < tubs.size
-  claim result
-    == any below in 0..level { lands_before(order, tubs[below].lot.species, tubs[level].lot.species) }
+  claim result == any below in 0..level {
+    lands_before(order, tubs[below].lot.species, tubs[level].lot.species)
+  }
 
   first_turn(tubs[..level], order) < turn_of(order, tubs[level].lot.species)
 }

@@ -31,7 +31,20 @@ pub data Lot { species: Species, caught: time.Date }
 
 pub data Tub { key number: Int, lot: Lot }
 
-// These three are saved just as the crew see them, and have nothing private.
+// Where a tub can be. One that's set aside waits on deck.
+pub type Spot = stack(Place) | deck
+
+// Finishes a sentence such as "The tub is…".
+pub fn Spot.phrase(self) -> Text {
+  match self {
+    :stack(place) => "on {place.name()}"
+    :deck => "on deck"
+  }
+}
+
+pub data PlacedTub { tub: Tub, spot: Spot }
+
+// These are saved just as the crew see them, and have nothing private.
 pub Place is Json
 pub Lot is Json
 pub Tub is Json

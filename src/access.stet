@@ -4,7 +4,7 @@
 // aboard. Each function that gives rows takes a User, which a visitor's call doesn't have.
 import calls
 import server/backend { User }
-import ../share/stacks { Stack }
+import ../share/stacks { PlacedTub, Stack, Tub }
 import ./roles { Role }
 import ./state { State }
 
@@ -20,4 +20,17 @@ pub fn check_is_mate(rank: Int) {
 // Every stack, row by row from the port side, and from bow to stern in each.
 pub fn all_stacks(db: State, _user: User) -> List<Stack> {
   db.stacks.all().map(row => row.value().at(row.key()))
+}
+
+pub fn on_deck(db: State, _user: User) -> List<Tub> { db.deck.all().values() }
+
+pub fn tub(db: State, user: User, number: Int) -> PlacedTub {
+  for stack in all_stacks(db, user) {
+    if stack.tubs.first_where(it => it.number == number) is some(found) {
+      return PlacedTub { tub: found, spot: :stack(stack.place) }
+    }
+  }
+
+  if db.deck.get(number) is some(found) { return PlacedTub { tub: found, spot: :deck } }
+  fail calls.not_found("Tub {number} is no longer aboard.")
 }

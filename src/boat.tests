@@ -5,7 +5,7 @@ import server/scenarios { TestClient }
 import ../share/landing_order { LandingOrder }
 import ../share/sketch { lot }
 import ../share/species { Species }
-import ../share/stacks { Bay, Height, Place, Row }
+import ../share/stacks { Bay, Height, Place, PlacedTub, Row, Spot }
 import ./hold
 import ./hold_plan { Dimensions }
 import ./order
@@ -48,12 +48,30 @@ pub fn stow_all(crew: TestClient, stack: Str, species: [Species], day: Int = 1) 
   }
 }
 
-// The stacks that have tubs, as in "A1: ling cod; B2: cod".
+// Where there are tubs, as in "A1: ling cod; B2: cod; deck: tusk".
 pub fn contents(crew: TestClient) -> Text {
-  crew.send(Server.hold.chart()).stacks
-    .filter(stack => not stack.tubs.is_empty())
-    .map(stack => "{stack.place.name()}: {stack.tubs.map(tub => tub.lot.species.name).join(" ")}")
+  chart = crew.send(Server.hold.chart())
+  var groups = chart.stacks.map(stack => (stack.place.name(), stack.tubs))
+  groups.push(("deck", chart.deck))
+  groups
+    .filter(((_, held)) => not held.is_empty())
+    .map(((name, held)) => "{name}: {held.map(tub => tub.lot.species.name).join(" ")}")
     .join("; ")
+}
+
+// A tub as the chart shows it now.
+pub fn aboard(crew: TestClient, number: Int) -> PlacedTub {
+  chart = crew.send(Server.hold.chart())
+  var everything = chart.deck.map(tub => PlacedTub { tub, spot: :deck })
+  for stack in chart.stacks {
+    everything.append(stack.tubs.map(tub => PlacedTub { tub, spot: :stack(stack.place) }))
+  }
+
+  everything.first_where(placed => placed.tub.number == number) else panic("it isn't aboard")
+}
+
+pub fn move_tub(crew: TestClient, number: Int, to: Spot) {
+  crew.send(Server.tubs.move(Seen.of(aboard(crew, number)), to, false))
 }
 
 // What's drawn in a stack, from the top down. `part` narrows that down, as ".in-the-way" does.

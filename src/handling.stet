@@ -1,11 +1,50 @@
 // Picking a tub up and putting it down, with a reason for the crew if that can't be done. Changes
 // are made one at a time, so what's tested here is still true when the tub is saved.
 import calls
-import ../share/stacks { Place, Tub }
+import ../share/stacks { Place, PlacedTub, Spot, Tub }
 import ../share/suggestion { buried_by, would_bury }
 import ./state { SavedStack, State }
 
-pub fn put_on_stack(edit db: State, place: Place, tub: Tub, may_bury: Bool) {
+pub fn pick_up(edit db: State, placed: PlacedTub) {
+  number = placed.tub.number
+  match placed.spot {
+    :stack(place) => take_off_stack(edit db, place, number)
+    :deck => db.deck.remove(number)
+  }
+}
+
+pub fn put_down(edit db: State, tub: Tub, spot: Spot, may_bury: Bool) {
+  match spot {
+    :stack(place) => put_on_stack(edit db, place, tub, may_bury)
+    :deck => db.deck.insert(tub.number, tub)
+  }
+}
+
+// Saves a tub's new label, and leaves it where it is.
+pub fn relabel(edit db: State, tub: Tub, spot: Spot) {
+  match spot {
+    :stack(place) => {
+      var stack = db.stack(place)
+      level = stack.tubs.find_where(it => it.number == tub.number) else panic("it was just found")
+      stack.tubs[level] = tub
+      db.stacks.put(place, SavedStack { height: stack.height, tubs: stack.tubs })
+    }
+    :deck => db.deck.put(tub.number, tub)
+  }
+}
+
+fn take_off_stack(edit db: State, place: Place, number: Int) {
+  var stack = db.stack(place)
+  if stack.tubs.pop()?.number != number {
+    fail calls.invalid(
+      "Tub {number} is under another. Only the top tub of {place.name()} can be lifted."
+    )
+  }
+
+  db.stacks.put(place, SavedStack { height: stack.height, tubs: stack.tubs })
+}
+
+fn put_on_stack(edit db: State, place: Place, tub: Tub, may_bury: Bool) {
   // Any stack with room takes the tub, unless that would bury something without a warning.
   claim succeeds
     == ((old db).stacks.row(place) is some(was)

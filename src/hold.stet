@@ -2,16 +2,23 @@
 import time
 import server/backend { Now, User }
 import ../share/landing_order { LandingOrder }
-import ../share/stacks { Stack }
+import ../share/stacks { Stack, Tub }
 import ./access
 import ./state { State }
 
-pub data Chart { stacks: List<Stack>, order: LandingOrder, today: time.Date, is_mate: Bool }
+pub data Chart {
+  stacks: List<Stack>,
+  deck: List<Tub>,
+  order: LandingOrder,
+  today: time.Date,
+  is_mate: Bool,
+}
 
 export query chart(user: User, now: Now, db: State) -> Chart {
   // Iceland keeps UTC all year.
   Chart {
     stacks: access.all_stacks(db, user),
+    deck: access.on_deck(db, user),
     order: db.order,
     today: time.date(now),
     is_mate: access.is_mate(user.role),

@@ -33,5 +33,7 @@ pub fn mates_decisions_stand(before: State, after: State) -> Bool {
 
 pub fn tubs_add_up(before: State, after: State) -> Bool {
   stacked = after.stacks.total_change(before.stacks, stack => stack.tubs.size)
-  stacked == i128(after.recorded) - i128(before.recorded)
+  on_deck = after.deck.total_change(before.deck, _ => 1)
+  gone = i128(after.taken_back) - i128(before.taken_back)
+  stacked + on_deck + gone == i128(after.recorded) - i128(before.recorded)
 }

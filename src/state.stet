@@ -25,11 +25,13 @@ pub type State {
   // By user id. Show these to others, and not email addresses.
   pub names: store.Table<Text, UserName> = store.Table(),
   pub stacks: store.Table<Place, SavedStack> = store.Table(),
+  pub deck: store.Table<Int, Tub> = store.Table(),  // by number
   pub dimensions: Dimensions = Dimensions {},
   pub order: LandingOrder = Species.all.map(species => species),
 
   // How many tubs have ever been recorded, which is also the last one's number.
   pub recorded: Int = 0,
+  pub taken_back: Int = 0,  // How many of those were mistakes.
 }
 
 pub State is store.Tables
@@ -61,7 +63,7 @@ pub State is saved_state.Stored {
   // saved. Each `proved require` shows that no mutation can break that rule.
   fn rules(before: State, after: State, edit tx: saved_state.Tx) {
     // A new field won't compile until it's listed here, as a reminder to give it a rule.
-    State { names, stacks: _, dimensions: _, order: _, recorded: _ } = after
+    State { names, stacks: _, deck: _, dimensions: _, order: _, recorded: _, taken_back: _ } = after
     is_mate = tx.role >= Role.mate.rank()
 
     only_own_name = names.all_changes(before.names, (member_id, _, _) => member_id == tx.user_id)

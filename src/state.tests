@@ -68,4 +68,5 @@ test "only the mate sets the landing order" {
 test "no tub goes missing, or is in two places" {
   expect broken_rule(:skipper, db => restack(edit db, [1, 2], [])) == "no tub goes missing"
   expect broken_rule(:skipper, db => restack(edit db, [1, 2, 3], [3])) == "no tub goes missing"
+  expect broken_rule(:skipper, db => db.deck.put(3, tub(3))) == "no tub goes missing"
 }

@@ -1,8 +1,9 @@
-// Recording tubs as they come aboard.
-import calls
+// Recording tubs as they come aboard, moving them, and mending mistakes. Any of the crew may.
+import calls { Edit, Seen }
 import time
-import server/backend { Tx }
-import ../share/stacks { Lot, max_age_days, Place, Tub }
+import server/backend { Tx, User }
+import ../share/stacks { Lot, max_age_days, Place, PlacedTub, Spot, Tub }
+import ./access
 import ./handling
 import ./state { State }
 
@@ -12,8 +13,52 @@ export mutation stow(edit db: State, edit tx: Tx, place: Place, lot: Lot, may_bu
   check_catch_day(lot.caught, today: time.date(tx.now))
   db.recorded += 1
   tub = Tub { number: db.recorded, lot }
-  handling.put_on_stack(edit db, place, tub, may_bury)
+  handling.put_down(edit db, tub, :stack(place), may_bury)
   tub.number
+}
+
+// allow(mass-assignment): The tub is only compared, and `to` only says where it goes.
+export mutation move(user: User, edit db: State, seen: Seen<PlacedTub>, to: Spot, may_bury: Bool) {
+  placed = unchanged_tub(db, user, seen)
+  if to == placed.spot {
+    fail calls.invalid("Tub {placed.tub.number} is already {to.phrase()}.")
+  }
+
+  handling.pick_up(edit db, placed)
+  handling.put_down(edit db, placed.tub, to, may_bury)
+}
+
+// For a tub that was recorded by mistake.
+// allow(mass-assignment): The tub is only compared.
+export mutation take_back(user: User, edit db: State, seen: Seen<PlacedTub>) {
+  placed = unchanged_tub(db, user, seen)
+  handling.pick_up(edit db, placed)
+  db.taken_back += 1
+}
+
+// allow(mass-assignment): The deckhand chooses all of a Lot.
+export mutation correct(
+  user: User,
+  edit db: State,
+  edit tx: Tx,
+  number: Int,
+  change: Edit<Lot>,
+) -> Lot {
+  placed = access.tub(db, user, number)
+  was = placed.tub.lot
+  lot = change.over(was)
+  if lot == was { return lot }
+  if lot.caught != was.caught { check_catch_day(lot.caught, today: time.date(tx.now)) }
+  handling.relabel(edit db, Tub { number, lot }, placed.spot)
+  lot
+}
+
+fn unchanged_tub(db: State, user: User, seen: Seen<PlacedTub>) -> PlacedTub {
+  number = seen.value.tub.number
+  placed = access.tub(db, user, number)
+  news = "It's now {placed.tub.lot.species.noun()}, {placed.spot.phrase()}."
+  seen.check_unchanged(placed, message: "Someone got to tub {number} first. {news}")
+  placed
 }
 
 fn check_catch_day(caught: time.Date, today: time.Date) {

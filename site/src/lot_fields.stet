@@ -29,10 +29,7 @@ pub view CatchDay(caught: time.Date, today: time.Date, on.pick: time.Date) {
 
   <label class="catch-day">
     "Caught"
-    <select
-      value={"{caught}"}
-      on.change={if time.Date.parse(value) is some(day) { on.pick(day) }}
-    >
+    <select value={"{caught}"} on.change={if time.Date.parse(value) is some(day) { on.pick(day) }}>
       for day in @oldest.through(today).reversed() key day.day_number() {
         <option value="{day}">{day_name(day, today)}</option>
       }

@@ -72,7 +72,10 @@ view StackSelect(stacks: [Stack], order: [Species], species: Species, edit place
 
 fn heading(stack: Stack, suggested: Place?, buries: Bool) -> Str {
   if not stack.has_room() { return "No room" }
-  if stack.place != suggested { return if buries { "Not a good place" } else { "This will do" } }
+  if stack.place != suggested {
+    return if buries { "Not a good place" } else { "This will do" }
+  }
+
   if buries { "The best that's left" } else { "Suggested" }
 }
 

@@ -13,4 +13,4 @@ pub view HoldTotals(chart: Chart) {
   </dl>
 }
 
-pub view Figure(label: Str, count: Int) {<div><dt>{label}</dt><dd>"{count}"</dd></div>}
+pub view Figure(label: Str, count: Int) { <div><dt>{label}</dt><dd>"{count}"</dd></div> }

@@ -1,0 +1,74 @@
+// Moving, correcting and taking back tubs, by calls to the server.
+import calls { Edit, Seen }
+import tasks
+import server/scenarios
+import ../share/sketch { lot }
+import ./boat { aboard, contents, deckhand, mate_with_hold, move_tub, place, stow_all }
+import ./main { play }
+import ./tubs
+
+with scenarios
+
+test "only the top tub can be moved or taken back" {
+  play(() => {
+    mate = mate_with_hold(1, 2, 3)
+    stow_all(mate, "A1", [:tusk, :ling, :cod])
+    is_buried = "Tub 2 is under another. Only the top tub of A1 can be lifted."
+    expect move_tub(mate, 2, :deck) fails e and e.message == is_buried
+    expect mate.send(Server.tubs.take_back(Seen.of(aboard(mate, 2)))) fails e
+      and e.message == is_buried
+
+    move_tub(mate, 3, :deck)
+    mate.send(Server.tubs.take_back(Seen.of(aboard(mate, 2))))
+    move_tub(mate, 1, :stack(place("A2")))
+    expect contents(mate) == "A2: tusk; deck: cod"
+    expect mate.send(Server.tubs.stow(place("A1"), lot(:cod), false)) == 4
+  })
+}
+
+test "a tub stays where it was if it can't be put down" {
+  play(() => {
+    mate = mate_with_hold(1, 3, 2)
+    stow_all(mate, "A1", [:ling])
+    stow_all(mate, "A2", [:tusk, :tusk])
+    stow_all(mate, "A3", [:cod])
+    expect move_tub(mate, 1, :stack(place("A1"))) fails e and e.message == "Tub 1 is already on A1."
+    expect move_tub(mate, 1, :stack(place("A2"))) fails e and e.message.contains("no room")
+    expect move_tub(mate, 1, :stack(place("A3"))) fails e and e.message.contains("landed sooner")
+    expect contents(mate) == "A1: ling; A2: tusk tusk; A3: cod"
+  })
+}
+
+test "of two deckhands who lift the same tub at once, one is told where it went" {
+  play(() => {
+    stow_all(mate_with_hold(1, 1, 3), "A1", [:ling, :cod])
+    crew = [deckhand("jon"), deckhand("ari")]
+    lifting = Server.tubs.move(Seen.of(aboard(crew[0], 2)), :deck, false)
+    replies = simulate(only: [], () => tasks.map_index(2, i => crew[i].post_call(lifting)))
+    expect replies.count(reply => reply.status() == 200) == 1
+    expect replies.any(
+      reply => reply.contains("Someone got to tub 2 first. It's now cod, on deck.")
+    )
+    expect contents(crew[0]) == "A1: ling; deck: cod"
+  })
+}
+
+test "a tub is corrected where it lies, and then can't be handled as it was" {
+  play(() => {
+    mate = mate_with_hold(1, 1, 3)
+    stow_all(mate, "A1", [:ling, :cod, :cod])
+    move_tub(mate, 3, :deck)
+    as_cod = Seen.of(aboard(mate, 3))
+    _ = mate.send(Server.tubs.correct(1, Edit.of(lot(:ling), lot(:tusk))))
+    _ = mate.send(Server.tubs.correct(3, Edit.of(lot(:cod), lot(:saithe))))
+    expect contents(mate) == "A1: tusk cod; deck: saithe"
+
+    expect mate.send(Server.tubs.take_back(as_cod)) fails e and e.code == "changed_elsewhere"
+    expect mate.send(Server.tubs.correct(1, Edit.of(lot(:ling), lot(:cod)))) fails e
+      and e.code == "changed_elsewhere"
+    expect mate.send(Server.tubs.correct(2, Edit.of(lot(:cod), lot(:cod, day: 2)))) fails e
+      and e.message == "The catch day can't be later than today."
+    expect mate.send(Server.tubs.correct(9, Edit.of(lot(:cod), lot(:ling)))) fails e
+      and e.message == "Tub 9 is no longer aboard."
+  })
+}
