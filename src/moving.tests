@@ -1,9 +1,10 @@
-// Moving, correcting and taking back tubs, by calls to the server.
+// Moving, correcting and taking back tubs.
 import calls { Edit, Seen }
 import tasks
+import test_tabs { css }
 import server/scenarios
 import ../share/sketch { lot }
-import ./boat { aboard, contents, deckhand, mate_with_hold, move_tub, place, stow_all }
+import ./boat { aboard, contents, deckhand, drawn, mate_with_hold, move_tub, place, stow_all }
 import ./main { play }
 import ./tubs
 
@@ -70,5 +71,48 @@ test "a tub is corrected where it lies, and then can't be handled as it was" {
       and e.message == "The catch day can't be later than today."
     expect mate.send(Server.tubs.correct(9, Edit.of(lot(:cod), lot(:ling)))) fails e
       and e.message == "Tub 9 is no longer aboard."
+  })
+}
+
+// ## Through the page
+
+test "a deckhand digs out the cod, by way of another stack and the deck" with test_tabs {
+  play(() => {
+    mate = mate_with_hold(1, 2, 3)
+    stow_all(mate, "A1", [:cod, :tusk, :ling])
+    tab = deckhand("jon").open_tab("/")
+    tab.click("Stack A1")
+    expect tab.texts(css(".facts span")).join(", ")
+      == "Ling, Caught Mar 1 · tub 3, In the way, Tusk, Caught Mar 1 · tub 2, In the way, Cod, Caught Mar 1 · tub 1"
+    for verb in ["Move", "Set aside", "Take back"] { expect not tab.is_visible("{verb} tub 2") }
+
+    tab.click("Set aside tub 3")
+    tab.click("Move tub 2")
+    tab.click("Put tusk on A2")
+    tab.click("Close")
+    expect tab.texts(css(".deck .tub")) == ["Ling 1"]
+    tab.click("On deck")
+    tab.click("Move tub 3")
+    tab.click("Put ling on A2")
+    expect contents(mate) == "A1: cod; A2: tusk ling"
+  })
+}
+
+test "a deckhand corrects a buried tub, and takes back one that was recorded twice" with test_tabs {
+  play(() => {
+    stow_all(mate_with_hold(1, 1, 3), "A1", [:ling, :cod, :cod])
+    tab = deckhand("jon").open_tab("/")
+    tab.click("Stack A1")
+    tab.click("Correct tub 1")
+    tab.type("Species in the tub", "Tusk")
+    tab.type("Catch day", "2026-02-27")
+    tab.click("Save")
+    expect tab.is_visible("That catch day is over 30 days ago. Check the date.")
+    tab.type("Catch day", "2027-02-27")
+    tab.click("Save")
+    tab.click("Take back tub 3")
+    tab.click("Take it back")
+    tab.click("Close")
+    expect drawn(tab, "A1") == ["Cod 1", "Tusk 27"]
   })
 }

@@ -1,7 +1,9 @@
 // The first screen, where deckhands see the hold and stow tubs in it.
+import ../../share/stacks { Spot }
 import ../../src/hold { Chart }
 import ./layout { Shell }
-import ./side_view { Highlight, SideView }
+import ./side_view { Deck, Highlight, SideView }
+import ./spot_dialog { SpotDialog }
 import ./stow_panel { NextTub, StowPanel }
 import ./totals { HoldTotals }
 
@@ -32,19 +34,22 @@ view HoldScreen() at "/" in Shell {
 
 view Stowing(chart: Chart) {
   var next = NextTub {}
+  var opened: Spot? = none
   live highlight = @next.place.map(place => Highlight { place, incoming: @next.lot(chart.today) })
 
   <div class="workbench">
     <StowPanel chart={chart} next={edit @next}/>
     <div>
+      <Deck tubs={chart.deck} on.pick={@opened = :deck}/>
       <SideView
         stacks={chart.stacks}
         order={chart.order}
         highlight={@highlight}
-        on.pick={if @next.species is not none { @next.place = value }}
+        on.pick={if @next.species is none { @opened = :stack(value) } else { @next.place = value }}
       />
     </div>
   </div>
+  if @opened is some(spot) { <SpotDialog chart={chart} spot={spot} on.close={@opened = none}/> }
 }
 
 view NoStacks(is_mate: Bool) {

@@ -63,6 +63,10 @@
 .in-the-way { background-image: repeating-linear-gradient(135deg, #fff9 0 3px, transparent 3px 8px); box-shadow: 0 0 0 2px var(--hazard) }
 .incoming { outline: 2px dashed var(--foreground); animation: hover 1s ease-in-out infinite alternate }
 
+.deck { display: flex; flex-wrap: wrap; gap: .4rem; align-items: center; justify-content: start; width: 100%; margin-bottom: .5rem; padding: .6rem .75rem; border-radius: var(--radius); background: var(--muted) }
+.deck > b { margin-right: .5rem }
+.deck .tub { width: 4rem }
+
 .key { display: flex; flex-wrap: wrap; gap: .25rem 1.5rem; margin-top: .5rem; font-size: .85rem }
 .key .tub { display: inline-block; width: 1.6rem; height: 1rem; margin-right: .5rem; vertical-align: middle }
 

@@ -1,7 +1,7 @@
 // The hold, drawn from the port side with the bow on the left. Each row is a slice of the boat.
 import ../../share/landing_order { is_in_the_way }
 import ../../share/species { Species }
-import ../../share/stacks { Lot, Place, Row, row_letter, Stack }
+import ../../share/stacks { Lot, Place, Row, row_letter, Stack, Tub }
 import ./labels { lot_text }
 
 // The stack to draw attention to, and the tub that's about to go on it, if one is.
@@ -38,6 +38,16 @@ pub view SideView(stacks: [Stack], order: [Species], highlight: Highlight? = non
     <span>"A tub shows its species and the day of the month it was caught."</span>
     <span><i class="tub in-the-way species-other"></i>"On top of an earlier species"</span>
   </p>
+}
+
+// The tubs that have been set aside.
+pub view Deck(tubs: [Tub], on.pick) {
+  if not tubs.is_empty() {
+    <button class="plain deck" aria-label="On deck" on.click={on.pick()}>
+      <b>"On deck"</b>
+      for tub in tubs { <TubShape lot={tub.lot}/> }
+    </button>
+  }
 }
 
 fn side_of(row: Row, last_row: Row) -> Str {
