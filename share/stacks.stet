@@ -32,13 +32,14 @@ pub data Lot { species: Species, caught: time.Date }
 pub data Tub { key number: Int, lot: Lot }
 
 // Where a tub can be. One that's set aside waits on deck.
-pub type Spot = stack(Place) | deck
+pub type Spot = stack(Place) | deck | ashore
 
 // Finishes a sentence such as "The tub is…".
 pub fn Spot.phrase(self) -> Text {
   match self {
     :stack(place) => "on {place.name()}"
     :deck => "on deck"
+    :ashore => "ashore"
   }
 }
 

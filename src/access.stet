@@ -24,6 +24,7 @@ pub fn all_stacks(db: State, _user: User) -> List<Stack> {
 
 pub fn on_deck(db: State, _user: User) -> List<Tub> { db.deck.all().values() }
 
+// Finds one of this trip's tubs.
 pub fn tub(db: State, user: User, number: Int) -> PlacedTub {
   for stack in all_stacks(db, user) {
     if stack.tubs.first_where(it => it.number == number) is some(found) {
@@ -32,5 +33,9 @@ pub fn tub(db: State, user: User, number: Int) -> PlacedTub {
   }
 
   if db.deck.get(number) is some(found) { return PlacedTub { tub: found, spot: :deck } }
+  if db.landed.get((db.trip, number)) is some(found) {
+    return PlacedTub { tub: found, spot: :ashore }
+  }
+
   fail calls.not_found("Tub {number} is no longer aboard.")
 }

@@ -10,6 +10,7 @@ import ./hold
 import ./hold_plan { Dimensions }
 import ./order
 import ./people { invited }
+import ./trips { Voyage }
 import ./tubs
 
 pub fn deckhand(name: Str) -> TestClient { invited(name).0 }
@@ -72,6 +73,12 @@ pub fn aboard(crew: TestClient, number: Int) -> PlacedTub {
 
 pub fn move_tub(crew: TestClient, number: Int, to: Spot) {
   crew.send(Server.tubs.move(Seen.of(aboard(crew, number)), to, false))
+}
+
+pub fn voyage(crew: TestClient) -> Seen<Voyage> { Seen.of(crew.send(Server.hold.chart()).voyage) }
+
+pub fn set_in_port(mate: TestClient, is_in_port: Bool) {
+  mate.send(Server.trips.set_in_port(voyage(mate), is_in_port))
 }
 
 // What's drawn in a stack, from the top down. `part` narrows that down, as ".in-the-way" does.

@@ -10,6 +10,10 @@ pub fn pick_up(edit db: State, placed: PlacedTub) {
   match placed.spot {
     :stack(place) => take_off_stack(edit db, place, number)
     :deck => db.deck.remove(number)
+    :ashore => {
+      check_in_port(db)
+      db.landed.remove((db.trip, number))
+    }
   }
 }
 
@@ -17,6 +21,7 @@ pub fn put_down(edit db: State, tub: Tub, spot: Spot, may_bury: Bool) {
   match spot {
     :stack(place) => put_on_stack(edit db, place, tub, may_bury)
     :deck => db.deck.insert(tub.number, tub)
+    :ashore => land(edit db, tub)
   }
 }
 
@@ -30,7 +35,30 @@ pub fn relabel(edit db: State, tub: Tub, spot: Spot) {
       db.stacks.put(place, SavedStack { height: stack.height, tubs: stack.tubs })
     }
     :deck => db.deck.put(tub.number, tub)
+    :ashore => fail already_landed(tub)
   }
+}
+
+pub fn already_landed(tub: Tub) -> calls.CallError {
+  calls.invalid("Tub {tub.number} has been landed. Undo that first.")
+}
+
+fn check_in_port(db: State) {
+  if not db.is_in_port {
+    fail calls.invalid("The boat is at sea, until the mate says it's in port.")
+  }
+}
+
+fn land(edit db: State, tub: Tub) {
+  check_in_port(db)
+  species = tub.lot.species
+  if db.species_ahead_of(species) is some(earlier) {
+    fail calls.invalid(
+      "There's still {earlier.noun()} aboard, which is landed before {species.noun()}."
+    )
+  }
+
+  db.landed.insert((db.trip, tub.number), tub)
 }
 
 fn take_off_stack(edit db: State, place: Place, number: Int) {

@@ -5,12 +5,14 @@ import ../share/landing_order { LandingOrder }
 import ../share/stacks { Stack, Tub }
 import ./access
 import ./state { State }
+import ./trips { Voyage }
 
 pub data Chart {
   stacks: List<Stack>,
   deck: List<Tub>,
   order: LandingOrder,
   today: time.Date,
+  voyage: Voyage,
   is_mate: Bool,
 }
 
@@ -21,6 +23,7 @@ export query chart(user: User, now: Now, db: State) -> Chart {
     deck: access.on_deck(db, user),
     order: db.order,
     today: time.date(now),
+    voyage: trips.current(db),
     is_mate: access.is_mate(user.role),
   }
 }

@@ -9,6 +9,7 @@ import ./order
 import ./people
 import ./reset
 import ./state { database }
+import ./trips
 import ./tubs
 
 // To keep one user from filling the server, add `calls_per_tenant` (`stet doc OVERLOAD`).
@@ -26,6 +27,7 @@ pub fn add(edit router: backend.Router) {
   order.add_routes(edit router)
   people.add_routes(edit router)
   reset.add_routes(edit router)
+  trips.add_routes(edit router)
   tubs.add_routes(edit router)
   backend.add_sign_out(edit router, database)
   router.background(() => account_mail.send_codes(database))

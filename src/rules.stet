@@ -28,12 +28,27 @@ fn differs_only_on_top(was: [Tub], now: [Tub]) -> Bool {
 pub fn mates_decisions_stand(before: State, after: State) -> Bool {
   after.dimensions == before.dimensions
     and after.order == before.order
+    and after.trip == before.trip
+    and after.is_in_port == before.is_in_port
     and after.stacks.all_changes(before.stacks, (_, was, now) => was?.height == now?.height)
+}
+
+pub fn lands_in_port(before: State, after: State) -> Bool {
+  after.landed.all_changes(before.landed, (key, _, _) => before.is_in_port and key.0 == before.trip)
+}
+
+pub fn lands_in_order(before: State, after: State) -> Bool {
+  after.landed.all_new_values(
+    before.landed,
+    tub => tub.lot.species,
+    species => after.species_ahead_of(species) is none,
+  )
 }
 
 pub fn tubs_add_up(before: State, after: State) -> Bool {
   stacked = after.stacks.total_change(before.stacks, stack => stack.tubs.size)
   on_deck = after.deck.total_change(before.deck, _ => 1)
-  gone = i128(after.taken_back) - i128(before.taken_back)
-  stacked + on_deck + gone == i128(after.recorded) - i128(before.recorded)
+  landed = after.landed.total_change(before.landed, _ => 1)
+  taken_back = i128(after.taken_back) - i128(before.taken_back)
+  stacked + on_deck + landed + taken_back == i128(after.recorded) - i128(before.recorded)
 }

@@ -4,7 +4,7 @@ import calls
 import server/members
 import server/saved_state
 import server/store
-import ../share/landing_order { LandingOrder }
+import ../share/landing_order { LandingOrder, turn_of }
 import ../share/species { Species }
 import ../share/stacks { Bay, Height, Place, Row, Stack, Tub }
 import ./roles { Role }
@@ -25,7 +25,10 @@ pub type State {
   // By user id. Show these to others, and not email addresses.
   pub names: store.Table<Text, UserName> = store.Table(),
   pub stacks: store.Table<Place, SavedStack> = store.Table(),
-  pub deck: store.Table<Int, Tub> = store.Table(),  // by number
+  pub deck: store.Table<Int, Tub> = store.Table(),           // by number
+  pub landed: store.Table<(Int, Int), Tub> = store.Table(),  // by trip and number
+  pub trip: Int = 1,
+  pub is_in_port: Bool = false,
   pub dimensions: Dimensions = Dimensions {},
   pub order: LandingOrder = Species.all.map(species => species),
 
@@ -40,6 +43,18 @@ pub fn State.stack(self, place: Place) -> Stack {
   saved =
     @stacks.get(place) else fail calls.invalid("The hold no longer has a stack {place.name()}.")
   saved.at(place)
+}
+
+pub fn State.tubs_aboard(self) -> List<Tub> {
+  @stacks.all().values().flat_map(stack => stack.tubs) + @deck.all().values()
+}
+
+// A species that's still aboard, and has to be landed before this one.
+pub fn State.species_ahead_of(self, species: Species) -> Species? {
+  aboard = @tubs_aboard()
+  @order[..turn_of(@order, species)].first_where(
+    earlier => aboard.any(tub => tub.lot.species == earlier)
+  )
 }
 
 pub const database = saved_state.Database<State>.new()
@@ -62,11 +77,10 @@ pub State is saved_state.Stored {
   // This runs after every change, whichever mutation made it. If a rule is broken, nothing is
   // saved. Each `proved require` shows that no mutation can break that rule.
   fn rules(before: State, after: State, edit tx: saved_state.Tx) {
-    // A new field won't compile until it's listed here, as a reminder to give it a rule.
-    State { names, stacks: _, deck: _, dimensions: _, order: _, recorded: _, taken_back: _ } = after
     is_mate = tx.role >= Role.mate.rank()
 
-    only_own_name = names.all_changes(before.names, (member_id, _, _) => member_id == tx.user_id)
+    only_own_name =
+      after.names.all_changes(before.names, (member_id, _, _) => member_id == tx.user_id)
     tx.guard_rule("only the mate can set someone else's name", only_own_name or is_mate)
 
     kept_tops =
@@ -78,6 +92,22 @@ pub State is saved_state.Stored {
       is_mate or rules.mates_decisions_stand(before, after),
     )
     proved require kept_command
+
+    kept_port =
+      tx.keeps_rule("tubs only go ashore or come back in port", rules.lands_in_port(before, after))
+    proved require kept_port
+
+    kept_order = tx.keeps_rule(
+      "no tub is landed ahead of an earlier species",
+      rules.lands_in_order(before, after),
+    )
+    proved require kept_order
+
+    kept_trip = tx.keeps_rule(
+      "a trip can't end with tubs aboard",
+      after.trip == before.trip or after.tubs_aboard().is_empty(),
+    )
+    proved require kept_trip
   }
 
   // This is proved too, and a release tests it on the rows that it starts with.

@@ -16,9 +16,8 @@ fn set_stack(edit db: State, place: Place, numbers: [Int]) {
 
 // Makes an edit as Jón, to a hold with tubs 1 to 3 in A1 and nothing in A2. Returns the name of the
 // first rule that it breaks.
-fn broken_rule(role: Role, make_edit: fn(edit State)) -> Text? {
-  var before = State {}
-  before.recorded = 3
+fn broken_rule(role: Role, is_in_port: Bool = false, make_edit: fn(edit State)) -> Text? {
+  var before = State { recorded: 3, is_in_port }
   set_stack(edit before, a1, [1, 2, 3])
   set_stack(edit before, a2, [])
   var after = copy before, tx = saved_state.fake_tx("jon", Moment.epoch(), role.rank())
@@ -69,4 +68,28 @@ test "no tub goes missing, or is in two places" {
   expect broken_rule(:skipper, db => restack(edit db, [1, 2], [])) == "no tub goes missing"
   expect broken_rule(:skipper, db => restack(edit db, [1, 2, 3], [3])) == "no tub goes missing"
   expect broken_rule(:skipper, db => db.deck.put(3, tub(3))) == "no tub goes missing"
+}
+
+fn land_top_tub(edit db: State, trip: Int, species: Species) {
+  var top = tub(3)
+  top.lot.species = species
+  restack(edit db, [1, 2], [])
+  db.landed.insert((trip, 3), top)
+}
+
+test "tubs are only landed in port, on this trip, and in order" {
+  only_in_port = "tubs only go ashore or come back in port"
+  expect broken_rule(:deckhand, is_in_port: true, db => land_top_tub(edit db, 1, :cod)) is none
+  expect broken_rule(:skipper, db => land_top_tub(edit db, 1, :cod)) == only_in_port
+  expect broken_rule(:skipper, is_in_port: true, db => land_top_tub(edit db, 0, :cod))
+    == only_in_port
+  expect broken_rule(:skipper, is_in_port: true, db => land_top_tub(edit db, 1, :ling))
+    == "no tub is landed ahead of an earlier species"
+}
+
+test "only the mate moves the boat, and a trip can't end with tubs aboard" {
+  rule = "only the mate makes the mate's decisions"
+  expect broken_rule(:deckhand, db => { db.is_in_port = true }) == rule
+  expect broken_rule(:deckhand, db => { db.trip = 2 }) == rule
+  expect broken_rule(:mate, db => { db.trip = 2 }) == "a trip can't end with tubs aboard"
 }

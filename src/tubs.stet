@@ -32,6 +32,7 @@ export mutation move(user: User, edit db: State, seen: Seen<PlacedTub>, to: Spot
 // allow(mass-assignment): The tub is only compared.
 export mutation take_back(user: User, edit db: State, seen: Seen<PlacedTub>) {
   placed = unchanged_tub(db, user, seen)
+  if placed.spot is :ashore { fail handling.already_landed(placed.tub) }
   handling.pick_up(edit db, placed)
   db.taken_back += 1
 }

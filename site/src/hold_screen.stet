@@ -49,7 +49,9 @@ view Stowing(chart: Chart) {
       />
     </div>
   </div>
-  if @opened is some(spot) { <SpotDialog chart={chart} spot={spot} on.close={@opened = none}/> }
+  if @opened is some(spot) {
+    <SpotDialog chart={chart} spot={spot} on.close={@opened = none}/>
+  }
 }
 
 view NoStacks(is_mate: Bool) {

@@ -77,7 +77,9 @@ view TubRow(chart: Chart, placed: PlacedTub, is_free: Bool, is_in_the_way: Bool)
         if is_free {
           <button
             aria-label="Take back {@name}"
-            on.click={if await confirm_taking_back(@name) { await Server.tubs.take_back(@decision.seen) }}
+            on.click={
+              if await confirm_taking_back(@name) { await Server.tubs.take_back(@decision.seen) }
+            }
           >
             "Take back"
           </button>

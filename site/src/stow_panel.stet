@@ -53,7 +53,9 @@ pub view StowPanel(chart: Chart, edit next: NextTub) {
       />
       <button class="ghost" on.click={clear()}>"Start again"</button>
     } else {
-      <p class="muted">"Pick the species to get a stack for it. To move or correct a tub, press its stack."</p>
+      <p class="muted">
+        "Pick the species to get a stack for it. To move or correct a tub, press its stack."
+      </p>
     }
   </div>
 }

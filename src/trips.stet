@@ -1,0 +1,29 @@
+// Coming into port, and leaving it.
+import calls { Seen }
+import server/backend { Tx }
+import ./access
+import ./state { State }
+
+pub data Voyage { trip: Int, is_in_port: Bool }
+
+pub fn current(db: State) -> Voyage { Voyage { trip: db.trip, is_in_port: db.is_in_port } }
+
+// Going back to sea this way carries on with the same trip.
+export mutation set_in_port(edit db: State, edit tx: Tx, seen: Seen<Voyage>, is_in_port: Bool) {
+  access.check_is_mate(tx.role)
+  seen.check_unchanged(current(db))
+  db.is_in_port = is_in_port
+}
+
+export mutation start_next(edit db: State, edit tx: Tx, seen: Seen<Voyage>) {
+  access.check_is_mate(tx.role)
+  seen.check_unchanged(current(db))
+  if not db.is_in_port { fail calls.invalid("A trip can only end in port.") }
+  left = db.tubs_aboard().size
+  if left > 0 {
+    fail calls.invalid("The trip can't end with {left.with_noun("tub", "tubs")} still aboard.")
+  }
+
+  db.trip += 1
+  db.is_in_port = false
+}
