@@ -23,12 +23,20 @@ pub fn lift_list(stacks: [Stack], deck: [Tub], order: [Species]) -> List<Lift> {
   digging = stacks.flat_map(stack => emptying(stack, order))
   set_aside = digging.filter(lift => lift.to is :deck).map(lift => lift.tub)
   var lifts = (deck + set_aside).map(tub => from_deck(tub, order)) + digging
+  prove every lift in lifts { is_in_turn(lift, order) }
   lifts.sort_by(lift => lift.turn)
+  prove every lift in lifts { is_in_turn(lift, order) }
   lifts
+}
+
+spec fn is_in_turn(lift: Lift, order: [Species]) -> Bool {
+  if lift.to is :ashore { lift.turn == turn_of(order, lift.tub.lot.species) }
 }
 
 // Lifts each of a stack's tubs, from the top down.
 fn emptying(stack: Stack, order: [Species]) -> List<Lift> {
+  claim every lift in result { is_in_turn(lift, order) }
+
   List.filled_by(stack.tubs.size, depth => from_stack(stack, stack.tubs.size - 1 - depth, order))
 }
 
@@ -42,7 +50,7 @@ fn from_stack(stack: Stack, level: Size, order: [Species]) -> Lift {
 
   claim result.tub == stack.tubs[level]
   claim if covers_earlier { result.to is :deck } else { result.to is :ashore }
-  claim if result.to is :ashore { result.turn == turn_of(order, result.tub.lot.species) }
+  claim is_in_turn(result, order)
 
   Lift {
     tub: stack.tubs[level],
