@@ -49,6 +49,7 @@ pub data PlacedTub { tub: Tub, spot: Spot }
 pub Place is Json
 pub Lot is Json
 pub Tub is Json
+pub Spot is Json
 
 // `tubs` goes from the floor up, so a tub's index is its level.
 pub data Stack { key place: Place, height: Height, tubs: List<Tub> }

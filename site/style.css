@@ -26,7 +26,10 @@
 
 /* The chart, with a panel to work in beside it. On a narrow screen the panel comes first. */
 .workbench { display: grid; grid-template-columns: minmax(0, 1fr); gap: 1.5rem; align-items: start }
-@media screen and (width >= 56rem) { .workbench { grid-template-columns: 21rem minmax(0, 1fr) } }
+@media screen and (min-width: 900px) {
+  .workbench { grid-template: auto 1fr / 21rem minmax(0, 1fr) }
+  .workbench > .chart { grid-area: 1 / 2 / span 2 }
+}
 .workbench .card { --gap: .85rem }
 .big { width: 100%; height: 3.25rem; font-size: 1.1rem; font-weight: 600 }
 

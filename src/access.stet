@@ -4,9 +4,10 @@
 // aboard. Each function that gives rows takes a User, which a visitor's call doesn't have.
 import calls
 import server/backend { User }
+import server/private_rows { Private }
 import ../share/stacks { PlacedTub, Stack, Tub }
 import ./roles { Role }
-import ./state { State }
+import ./state { LogRow, State }
 
 // The skipper may do whatever the mate may.
 pub fn is_mate(rank: Int) -> Bool { rank >= Role.mate.rank() }
@@ -38,4 +39,9 @@ pub fn tub(db: State, user: User, number: Int) -> PlacedTub {
   }
 
   fail calls.not_found("Tub {number} is no longer aboard.")
+}
+
+// The only way to look inside the log. Any of the crew may, whoever wrote the row.
+pub fn log_row(_user: User, stored: Private<LogRow>) -> LogRow {
+  stored.read(private_rows.read_as(stored.owner)) else panic("a row can be read as its owner")
 }

@@ -18,6 +18,7 @@ test "each route keeps users apart" with scenarios {
     :shared("/_calls/account/join"),
     :shared("/_calls/reset/*"),
     :shared("/_calls/hold/*"),
+    :shared("/_calls/logbook/*"),
     :shared("/_calls/tubs/*"),
   ])
 }

@@ -29,6 +29,7 @@ export mutation resize(edit db: State, edit tx: Tx, change: Edit<Dimensions>) ->
   }
 
   db.dimensions = state.Dimensions { rows: wanted.rows, bays: wanted.bays, height: wanted.height }
+  db.add_to_log(edit tx, :resized(wanted.rows, wanted.bays, wanted.height))
   wanted
 }
 
@@ -36,6 +37,7 @@ export mutation resize(edit db: State, edit tx: Tx, change: Edit<Dimensions>) ->
 export mutation set_height(edit db: State, edit tx: Tx, place: Place, height: Height) {
   access.check_is_mate(tx.role)
   change_height(edit db, place, db.stack(place).tubs, height)
+  db.add_to_log(edit tx, :height_set(place, height))
 }
 
 // Adds, removes or adjusts the stack in one place, to suit the hold's new dimensions.

@@ -10,4 +10,5 @@ export mutation set(edit db: State, edit tx: Tx, seen: Seen<LandingOrder>, order
   access.check_is_mate(tx.role)
   seen.check_unchanged(db.order, message: "Someone else has just changed the landing order.")
   db.order = order
+  db.add_to_log(edit tx, :reordered(order))
 }

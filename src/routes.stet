@@ -5,6 +5,7 @@ import ./account
 import ./account_mail
 import ./hold
 import ./hold_plan
+import ./logbook
 import ./order
 import ./people
 import ./reset
@@ -24,6 +25,7 @@ pub fn add(edit router: backend.Router) {
   account.add_routes(edit router)
   hold.add_routes(edit router)
   hold_plan.add_routes(edit router)
+  logbook.add_routes(edit router)
   order.add_routes(edit router)
   people.add_routes(edit router)
   reset.add_routes(edit router)

@@ -45,6 +45,16 @@ pub fn lands_in_order(before: State, after: State) -> Bool {
   )
 }
 
+pub fn is_logged(before: State, after: State, user_id: Str) -> Bool {
+  is_unchanged = mates_decisions_stand(before, after)
+    and after.stacks.all_changes(before.stacks, (_, _, _) => false)
+    and after.deck.all_changes(before.deck, (_, _, _) => false)
+    and after.landed.all_changes(before.landed, (_, _, _) => false)
+
+  is_signed = after.log.all_new_values(before.log, row => row.owner, owner => owner == user_id)
+  is_signed and (is_unchanged or after.log.size() > before.log.size())
+}
+
 pub fn tubs_add_up(before: State, after: State) -> Bool {
   stacked = after.stacks.total_change(before.stacks, stack => stack.tubs.size)
   on_deck = after.deck.total_change(before.deck, _ => 1)

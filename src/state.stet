@@ -2,8 +2,10 @@
 // synced to a log on disk before the reply is sent.
 import calls
 import server/members
+import server/private_rows { Private }
 import server/saved_state
 import server/store
+import ../share/events { Event }
 import ../share/landing_order { LandingOrder, turn_of }
 import ../share/species { Species }
 import ../share/stacks { Bay, Height, Place, Row, Stack, Tub }
@@ -21,6 +23,8 @@ pub fn SavedStack.at(self, place: Place) -> Stack { Stack { place, height: @heig
 
 pub data Dimensions { rows: Row = 3, bays: Bay = 8, height: Height = 4 }
 
+pub data LogRow { at: Moment, event: Event }
+
 pub type State {
   // By user id. Show these to others, and not email addresses.
   pub names: store.Table<Text, UserName> = store.Table(),
@@ -35,6 +39,10 @@ pub type State {
   // How many tubs have ever been recorded, which is also the last one's number.
   pub recorded: Int = 0,
   pub taken_back: Int = 0,  // How many of those were mistakes.
+
+  // By trip and id. A row's owner is whoever made the change. These are private since they show
+  // both what was caught and when each of the crew was working.
+  pub log: store.Table<(Int, Text), Private<LogRow>> = store.Table(),
 }
 
 pub State is store.Tables
@@ -43,6 +51,10 @@ pub fn State.stack(self, place: Place) -> Stack {
   saved =
     @stacks.get(place) else fail calls.invalid("The hold no longer has a stack {place.name()}.")
   saved.at(place)
+}
+
+pub fn State.add_to_log(edit self, edit tx: saved_state.Tx, take event: Event) {
+  @log.insert((@trip, tx.new_id()), Private(tx.user_id, LogRow { at: tx.now, event }))
 }
 
 pub fn State.tubs_aboard(self) -> List<Tub> {
@@ -108,6 +120,16 @@ pub State is saved_state.Stored {
       after.trip == before.trip or after.tubs_aboard().is_empty(),
     )
     proved require kept_trip
+
+    kept_logging = tx.keeps_rule(
+      "every change is logged in its maker's name",
+      rules.is_logged(before, after, tx.user_id),
+    )
+    proved require kept_logging
+
+    kept_log =
+      tx.keeps_rule("the log is never rewritten", after.log.all_old_rows(before.log, _ => false))
+    proved require kept_log
   }
 
   // This is proved too, and a release tests it on the rows that it starts with.

@@ -14,13 +14,19 @@ fn set_stack(edit db: State, place: Place, numbers: [Int]) {
   db.stacks.put(place, SavedStack { height: 3, tubs: numbers.map(tub) })
 }
 
-// Makes an edit as Jón, to a hold with tubs 1 to 3 in A1 and nothing in A2. Returns the name of the
-// first rule that it breaks.
+fn signed_by(user_id: Str) -> Private<LogRow> {
+  Private(user_id, LogRow { at: Moment.epoch(), event: :came_in })
+}
+
+// Makes and logs an edit as Jón, to a hold with tubs 1 to 3 in A1 and nothing in A2. Returns the
+// name of the first rule that it breaks.
 fn broken_rule(role: Role, is_in_port: Bool = false, make_edit: fn(edit State)) -> Text? {
   var before = State { recorded: 3, is_in_port }
   set_stack(edit before, a1, [1, 2, 3])
   set_stack(edit before, a2, [])
+  before.log.insert((1, "old"), signed_by("jon"))
   var after = copy before, tx = saved_state.fake_tx("jon", Moment.epoch(), role.rank())
+  after.log.insert((1, "new"), signed_by("jon"))
   make_edit(edit after)
   saved_state.run_rules(before, after, edit tx)
   tx.broken_rule.map(rule => "{rule.text()}")
@@ -92,4 +98,18 @@ test "only the mate moves the boat, and a trip can't end with tubs aboard" {
   expect broken_rule(:deckhand, db => { db.is_in_port = true }) == rule
   expect broken_rule(:deckhand, db => { db.trip = 2 }) == rule
   expect broken_rule(:mate, db => { db.trip = 2 }) == "a trip can't end with tubs aboard"
+}
+
+test "every change is logged in its maker's name, for good" {
+  rule = "every change is logged in its maker's name"
+  expect broken_rule(:skipper, db => db.log.put((1, "new"), signed_by("ari"))) == rule
+  expect broken_rule(:skipper, db => db.log.remove((1, "old"))) == "the log is never rewritten"
+
+  moves_a_tub = each(true, false)
+  unlogged = broken_rule(:skipper, db => {
+    if moves_a_tub { restack(edit db, [1, 2], [3]) } else { db.is_in_port = true }
+    db.log.remove((1, "new"))
+  })
+
+  expect unlogged == rule
 }

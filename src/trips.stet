@@ -12,7 +12,9 @@ pub fn current(db: State) -> Voyage { Voyage { trip: db.trip, is_in_port: db.is_
 export mutation set_in_port(edit db: State, edit tx: Tx, seen: Seen<Voyage>, is_in_port: Bool) {
   access.check_is_mate(tx.role)
   seen.check_unchanged(current(db))
+  if is_in_port == db.is_in_port { return }
   db.is_in_port = is_in_port
+  db.add_to_log(edit tx, if is_in_port { :came_in } else { :went_out })
 }
 
 export mutation start_next(edit db: State, edit tx: Tx, seen: Seen<Voyage>) {
@@ -24,6 +26,7 @@ export mutation start_next(edit db: State, edit tx: Tx, seen: Seen<Voyage>) {
     fail calls.invalid("The trip can't end with {left.with_noun("tub", "tubs")} still aboard.")
   }
 
+  db.add_to_log(edit tx, :trip_ended)
   db.trip += 1
   db.is_in_port = false
 }

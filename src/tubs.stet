@@ -14,11 +14,19 @@ export mutation stow(edit db: State, edit tx: Tx, place: Place, lot: Lot, may_bu
   db.recorded += 1
   tub = Tub { number: db.recorded, lot }
   handling.put_down(edit db, tub, :stack(place), may_bury)
+  db.add_to_log(edit tx, :stowed(tub, place))
   tub.number
 }
 
 // allow(mass-assignment): The tub is only compared, and `to` only says where it goes.
-export mutation move(user: User, edit db: State, seen: Seen<PlacedTub>, to: Spot, may_bury: Bool) {
+export mutation move(
+  user: User,
+  edit db: State,
+  edit tx: Tx,
+  seen: Seen<PlacedTub>,
+  to: Spot,
+  may_bury: Bool,
+) {
   placed = unchanged_tub(db, user, seen)
   if to == placed.spot {
     fail calls.invalid("Tub {placed.tub.number} is already {to.phrase()}.")
@@ -26,15 +34,17 @@ export mutation move(user: User, edit db: State, seen: Seen<PlacedTub>, to: Spot
 
   handling.pick_up(edit db, placed)
   handling.put_down(edit db, placed.tub, to, may_bury)
+  db.add_to_log(edit tx, :moved(placed.tub, placed.spot, to))
 }
 
 // For a tub that was recorded by mistake.
 // allow(mass-assignment): The tub is only compared.
-export mutation take_back(user: User, edit db: State, seen: Seen<PlacedTub>) {
+export mutation take_back(user: User, edit db: State, edit tx: Tx, seen: Seen<PlacedTub>) {
   placed = unchanged_tub(db, user, seen)
   if placed.spot is :ashore { fail handling.already_landed(placed.tub) }
   handling.pick_up(edit db, placed)
   db.taken_back += 1
+  db.add_to_log(edit tx, :taken_back(placed.tub, placed.spot))
 }
 
 // allow(mass-assignment): The deckhand chooses all of a Lot.
@@ -50,7 +60,9 @@ export mutation correct(
   lot = change.over(was)
   if lot == was { return lot }
   if lot.caught != was.caught { check_catch_day(lot.caught, today: time.date(tx.now)) }
-  handling.relabel(edit db, Tub { number, lot }, placed.spot)
+  corrected = Tub { number, lot }
+  handling.relabel(edit db, corrected, placed.spot)
+  db.add_to_log(edit tx, :corrected(corrected, was))
   lot
 }
 

@@ -2,6 +2,7 @@
 import ../../share/stacks { Spot }
 import ../../src/hold { Chart }
 import ./layout { Shell }
+import ./log_entries { LatestEntries }
 import ./side_view { Deck, Highlight, SideView }
 import ./spot_dialog { SpotDialog }
 import ./stow_panel { NextTub, StowPanel }
@@ -39,7 +40,7 @@ view Stowing(chart: Chart) {
 
   <div class="workbench">
     <StowPanel chart={chart} next={edit @next}/>
-    <div>
+    <div class="chart">
       <Deck tubs={chart.deck} on.pick={@opened = :deck}/>
       <SideView
         stacks={chart.stacks}
@@ -48,6 +49,7 @@ view Stowing(chart: Chart) {
         on.pick={if @next.species is none { @opened = :stack(value) } else { @next.place = value }}
       />
     </div>
+    <LatestEntries/>
   </div>
   if @opened is some(spot) {
     <SpotDialog chart={chart} spot={spot} on.close={@opened = none}/>
