@@ -33,6 +33,23 @@
 .workbench .card { --gap: .85rem }
 .big { width: 100%; height: 3.25rem; font-size: 1.1rem; font-weight: 600 }
 
+/* The stack to go to, in letters that can be read at arm's length. */
+.advice { display: flex; gap: .9rem; align-items: center; line-height: 1.3 }
+.advice p { color: var(--muted-foreground) }
+.target {
+  flex: none;
+  min-width: 5rem;
+  padding: .6rem;
+  border-radius: var(--radius);
+  background: var(--spotlight);
+  color: var(--tub-ink);
+  font-size: 2.25rem;
+  text-align: center;
+}
+.risky .target { background: var(--hazard); color: white }
+
+@media print { .screen-only { display: none } }
+
 .totals { display: flex; gap: 0 min(2rem, 4vw) }
 .totals > div { display: flex; flex-direction: column-reverse; text-align: end }
 .totals dt { color: var(--muted-foreground); font-size: .8rem }

@@ -25,6 +25,8 @@ pub fn all_stacks(db: State, _user: User) -> List<Stack> {
 
 pub fn on_deck(db: State, _user: User) -> List<Tub> { db.deck.all().values() }
 
+pub fn landed(db: State, _user: User, trip: Int) -> List<Tub> { db.landed.all().under(trip).values() }
+
 // Finds one of this trip's tubs.
 pub fn tub(db: State, user: User, number: Int) -> PlacedTub {
   for stack in all_stacks(db, user) {

@@ -90,3 +90,5 @@ pub fn figures(tab: BrowserTab) -> Text {
   (labels, counts) = (tab.texts(css(".totals dt")), tab.texts(css(".totals dd")))
   List.filled_by(labels.size, i => "{labels[i]} {counts[i]}").join(", ")
 }
+
+pub fn advice(tab: BrowserTab) -> Text { tab.texts(css(".advice b, .advice p")).join(" | ") }

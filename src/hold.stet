@@ -10,6 +10,7 @@ import ./trips { Voyage }
 pub data Chart {
   stacks: List<Stack>,
   deck: List<Tub>,
+  landed_count: Int,
   order: LandingOrder,
   today: time.Date,
   voyage: Voyage,
@@ -21,6 +22,7 @@ export query chart(user: User, now: Now, db: State) -> Chart {
   Chart {
     stacks: access.all_stacks(db, user),
     deck: access.on_deck(db, user),
+    landed_count: access.landed(db, user, db.trip).size,
     order: db.order,
     today: time.date(now),
     voyage: trips.current(db),

@@ -1,12 +1,10 @@
 // Scenes of deckhands stowing tubs through the page.
-import test_tabs { BrowserTab, css }
+import test_tabs { css }
 import server/scenarios { becomes_true, wait }
-import ./boat { contents, deckhand, drawn, mate_with_hold, set_order, stow_all }
+import ./boat { advice, contents, deckhand, drawn, mate_with_hold, set_order, stow_all }
 import ./main { play }
 
 with scenarios, test_tabs
-
-fn advice(tab: BrowserTab) -> Text { tab.texts(css(".advice b, .advice p")).join(" | ") }
 
 test "a deckhand follows the suggestions, which follow the mate's order" {
   play(() => {

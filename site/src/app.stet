@@ -5,6 +5,7 @@ import site
 import ./layout { Gangway }
 import ./account_screen
 import ./hold_screen
+import ./landing_screen
 import ./order_screen
 import ./people_screen
 import ./plan_screen

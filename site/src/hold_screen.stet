@@ -7,6 +7,7 @@ import ./side_view { Deck, Highlight, SideView }
 import ./spot_dialog { SpotDialog }
 import ./stow_panel { NextTub, StowPanel }
 import ./totals { HoldTotals }
+import ./voyage { VoyageHeading }
 
 view HoldScreen() at "/" in Shell {
   live chart = await Server.hold.chart()
@@ -22,7 +23,7 @@ view HoldScreen() at "/" in Shell {
   <title>"The hold"</title>
   <main class="flow">
     <header>
-      <h1>"The hold"</h1>
+      <VoyageHeading title="The hold" voyage={@chart.voyage}/>
       <HoldTotals chart={@chart}/>
     </header>
     if @chart.stacks.is_empty() {

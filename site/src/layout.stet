@@ -42,6 +42,7 @@ pub view Shell(children: view()) in Layout {
       <a class="brand" href="/"><Icon name={icons.ship}/>"Tubs in the Hold"</a>
       <nav>
         <NavLink section=""><Icon name={icons.boxes}/>"Hold"</NavLink>
+        <NavLink section="landing"><Icon name={icons.anchor}/>"Landing"</NavLink>
         <NavLink section="order"><Icon name={icons.list_ordered}/>"Order"</NavLink>
         if @is_mate {
           <NavLink section="layout"><Icon name={icons.ruler}/>"Layout"</NavLink>
