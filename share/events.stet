@@ -16,3 +16,23 @@ pub type Event =
   | trip_ended
 
 pub Event is Json
+
+// Whether it took a tub a step nearer to the shore.
+pub fn Event.is_lift(self) -> Bool { self is :moved(_, _, :ashore) | :moved(_, :stack(_), :deck) }
+
+// Whether both moved the same tub, or changed the top of the same stack.
+pub fn Event.overlaps(self, other: Event) -> Bool {
+  (number, spots) = @handled() else return false
+  (other_number, other_spots) = other.handled() else return false
+  number == other_number or spots.any(spot => spot is :stack(_) and other_spots.has(spot))
+}
+
+// The number of the tub that it moved, and the spots which that left or reached.
+fn Event.handled(self) -> (Int, List<Spot>)? {
+  match self {
+    :stowed(tub, place) => (tub.number, [:stack(place)])
+    :moved(tub, from, to) => (tub.number, [from, to])
+    :taken_back(tub, from) => (tub.number, [from])
+    else => none
+  }
+}

@@ -20,6 +20,7 @@ test "each route keeps users apart" with scenarios {
     :shared("/_calls/hold/*"),
     :shared("/_calls/logbook/*"),
     :shared("/_calls/tubs/*"),
+    :shared("/_calls/undo/*"),
   ])
 }
 

@@ -2,6 +2,7 @@
 import ../../share/lifts { Lift, lift_list }
 import ../../share/stacks { Spot }
 import ../../src/hold { Chart }
+import ./last_lifts { LastLifts }
 import ./layout { Shell }
 import ./lift_views { LiftList, NextLift }
 import ./side_view { Deck, Highlight, SideView }
@@ -41,6 +42,7 @@ view LandingScreen() at "/landing" in Shell {
           />
         </div>
       }
+      <LastLifts/>
     </div>
     if not @planned.is_empty() { <LiftList planned={@planned} chart={@chart}/> }
   </main>

@@ -1,0 +1,63 @@
+// Undoing a lift that was ticked off by mistake.
+import calls
+import server/backend { Tx, User }
+import ../share/events { Event }
+import ./access
+import ./handling
+import ./logbook { Entry }
+import ./state { State }
+
+// How many log entries to look back through, and how many lifts to offer from those.
+const look_back = 200
+const max_offered = 3
+
+// The newest is first.
+export query offered(user: User, db: State) -> List<Entry> {
+  var lifts = undoable(db, user).reversed()
+  lifts.truncate(max_offered)
+  lifts
+}
+
+export mutation lift(user: User, edit db: State, edit tx: Tx, entry_id: Text) {
+  some(:moved(tub, from, to)) = undoable(db, user).first_where(it => it.id == entry_id)?.event
+    else fail calls.invalid("That lift can't be undone now, since too much has happened after it.")
+
+  placed = access.tub(db, user, tub.number)
+  handling.pick_up(edit db, placed)
+
+  // The stack is as the tub left it, so this buries nothing that wasn't buried.
+  handling.put_down(edit db, placed.tub, from, may_bury: true)
+  db.add_to_log(edit tx, :moved(placed.tub, to, from))
+}
+
+// The lifts whose tub and stack haven't been touched since, with the oldest first.
+fn undoable(db: State, user: User) -> List<Entry> {
+  if not db.is_in_port { return [] }
+  entries = without_undone(logbook.newest(db, user, db.trip, look_back).reversed())
+  var lifts = List<Entry>()
+  for at, entry in entries {
+    is_untouched = not entries[at + 1..].any(later => later.event.overlaps(entry.event))
+    if entry.event.is_lift() and is_untouched { lifts.push(entry) }
+  }
+
+  lifts
+}
+
+// Leaves out each lift that was undone, and its undoing, so that the one before can be undone too.
+fn without_undone(entries: [Entry]) -> List<Entry> {
+  var standing = List<Entry>()
+  for entry in entries {
+    previous = standing.find_last_where(it => it.event.overlaps(entry.event))
+    if previous is some(at) and undoes(entry.event, standing[at].event) {
+      _ = standing.remove(at)
+    } else {
+      standing.push(entry)
+    }
+  }
+
+  standing
+}
+
+fn undoes(later: Event, earlier: Event) -> Bool {
+  earlier.is_lift() and earlier is :moved(tub, from, to) and later == :moved(tub, to, from)
+}

@@ -1,0 +1,50 @@
+import test_tabs { css }
+import server/scenarios
+import ./boat { contents, mate_with_hold, move_tub, set_in_port, stow_all }
+import ./main { play }
+
+with scenarios
+
+test "lifts are undone one by one, until the hold is as it was" with test_tabs {
+  play(() => {
+    mate = mate_with_hold(1, 2, 3)
+    stow_all(mate, "A1", [:cod, :ling])
+    stow_all(mate, "A2", [:cod])
+    set_in_port(mate, true)
+    move_tub(mate, 2, :deck)
+    for number in [1, 3, 2] { move_tub(mate, number, :ashore) }
+
+    tab = mate.open_tab("/landing")
+    landings = tab.texts(css(".latest .event"))
+    expect landings == [
+      "Landed tub 2 (ling) from the deck",
+      "Landed tub 3 (cod) from A2",
+      "Landed tub 1 (cod) from A1",
+    ]
+
+    for landing in landings { tab.click("Undo: {landing}") }
+    tab.click("Undo: Set aside tub 2 (ling) from A1")
+    expect contents(mate) == "A1: cod ling; A2: cod" and not tab.is_visible("Just lifted")
+  })
+}
+
+type Meanwhile = undone | next_lifted | stack_refilled | sailed
+
+test "an undo is neither offered nor accepted once things have moved on" {
+  play(() => {
+    mate = mate_with_hold(1, 1, 3)
+    stow_all(mate, "A1", [:cod, :cod])
+    set_in_port(mate, true)
+    move_tub(mate, 2, :ashore)
+    id = copy mate.send(Server.undo.offered())[0].id
+    match each(Meanwhile.undone, :next_lifted, :stack_refilled, :sailed) {
+      :undone => mate.send(Server.undo.lift(id))
+      :next_lifted => move_tub(mate, 1, :ashore)
+      :stack_refilled => stow_all(mate, "A1", [:cod])
+      :sailed => set_in_port(mate, false)
+    }
+
+    expect not mate.send(Server.undo.offered()).any(entry => entry.id == id)
+    expect mate.send(Server.undo.lift(id)) fails e and e.message.contains("can't be undone")
+  })
+}
