@@ -27,6 +27,18 @@ pub fn on_deck(db: State, _user: User) -> List<Tub> { db.deck.all().values() }
 
 pub fn landed(db: State, _user: User, trip: Int) -> List<Tub> { db.landed.all().under(trip).values() }
 
+// An earlier trip has none, since it couldn't have ended otherwise.
+pub fn aboard(db: State, _user: User, trip: Int) -> List<Tub> {
+  if trip == db.trip { db.tubs_aboard() } else { [] }
+}
+
+// The number of the trip that was asked for, or else of the one that's under way.
+pub fn trip_number(db: State, _user: User, asked: Int?) -> Int {
+  number = asked else db.trip
+  if not 1 <= number <= db.trip { fail calls.not_found("There's no trip {number}.") }
+  number
+}
+
 // Finds one of this trip's tubs.
 pub fn tub(db: State, user: User, number: Int) -> PlacedTub {
   for stack in all_stacks(db, user) {

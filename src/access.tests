@@ -19,6 +19,7 @@ test "each route keeps users apart" with scenarios {
     :shared("/_calls/reset/*"),
     :shared("/_calls/hold/*"),
     :shared("/_calls/logbook/*"),
+    :shared("/_calls/tally/*"),
     :shared("/_calls/tubs/*"),
     :shared("/_calls/undo/*"),
   ])

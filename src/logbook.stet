@@ -14,6 +14,11 @@ export query latest(user: User, db: State) -> List<Entry> {
   newest(db, user, db.trip, latest_count)
 }
 
+// The newest entry is first. With no trip, it's for the one that's under way.
+export query of_trip(user: User, db: State, trip: Int?) -> List<Entry> {
+  newest(db, user, access.trip_number(db, user, trip), limit: db.log.size())
+}
+
 pub fn newest(db: State, user: User, trip: Int, limit: Size) -> List<Entry> {
   db.log.all().under(trip).reversed().limit(limit).map(row => {
     stored = row.value()

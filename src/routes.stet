@@ -10,6 +10,7 @@ import ./order
 import ./people
 import ./reset
 import ./state { database }
+import ./tally
 import ./trips
 import ./tubs
 import ./undo
@@ -30,6 +31,7 @@ pub fn add(edit router: backend.Router) {
   order.add_routes(edit router)
   people.add_routes(edit router)
   reset.add_routes(edit router)
+  tally.add_routes(edit router)
   trips.add_routes(edit router)
   tubs.add_routes(edit router)
   undo.add_routes(edit router)

@@ -4,6 +4,7 @@ import calls { CallError }
 import site
 import ./layout { Gangway }
 import ./account_screen
+import ./catch_screen
 import ./hold_screen
 import ./landing_screen
 import ./order_screen

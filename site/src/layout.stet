@@ -44,6 +44,7 @@ pub view Shell(children: view()) in Layout {
         <NavLink section=""><Icon name={icons.boxes}/>"Hold"</NavLink>
         <NavLink section="landing"><Icon name={icons.anchor}/>"Landing"</NavLink>
         <NavLink section="order"><Icon name={icons.list_ordered}/>"Order"</NavLink>
+        <NavLink section="catch"><Icon name={icons.fish}/>"Catch"</NavLink>
         if @is_mate {
           <NavLink section="layout"><Icon name={icons.ruler}/>"Layout"</NavLink>
           <NavLink section="people"><Icon name={icons.users}/>"Crew"</NavLink>
