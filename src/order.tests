@@ -1,13 +1,13 @@
 import test_tabs { BrowserTab, css }
 import server/scenarios
-import ./boat { deckhand, mate_with_hold, set_order, starting_with }
+import ./boat { deckhand, drawn, mate_with_hold, move_tub, set_order, starting_with, stow_all }
 import ./hold
 import ./main { play }
 
 fn first_three(tab: BrowserTab) -> Text { tab.texts(css(".turn .species-name"))[..3].join(" ") }
 
 fn move_down(tab: BrowserTab, species: Str) {
-  tab.press_in(test_tabs.in_row(species, css("button")), "space")
+  tab.press_in(css(".turns li:has(.species-{species.lower_ascii()}) button"), "space")
   tab.press("down")
   tab.press("space")
 }
@@ -23,7 +23,7 @@ test "the mate rearranges the order, and a deckhand sees it once it's saved"
     move_down(bridge, "Haddock")
     bridge.click("Save order")
     expect test_tabs.becomes_true(15s, () => first_three(deck) == "Cod Ling Haddock")
-    expect deck.count(css("main button")) == 0 and not bridge.is_visible("Save order")
+    expect deck.count(css("main button:enabled")) == 0 and not bridge.is_visible("Save order")
   })
 }
 
@@ -56,5 +56,19 @@ test "the server refuses an order from a deckhand, a late one, and one that's in
     set_order(mate, [:tusk])
     expect mate.send(ling_first) fails e
       and e.message == "Someone else has just changed the landing order."
+  })
+}
+
+test "the mate sees what an order would put in the way before saving it" with scenarios, test_tabs {
+  play(() => {
+    mate = mate_with_hold(1, 1, 4)
+    stow_all(mate, "A1", [:haddock, :cod, :cod, :cod])
+    move_tub(mate, 4, :deck)
+    tab = mate.open_tab("/order")
+    expect tab.texts(css(".count"))[..2] == ["3 tubs", "1 tub"]
+    expect tab.is_visible("This order leaves 0 tubs in the way.")
+    move_down(tab, "Cod")
+    expect tab.is_visible("This order would leave 2 tubs in the way. The saved one leaves 0.")
+    expect drawn(tab, "A1", ".in-the-way").size == 2
   })
 }

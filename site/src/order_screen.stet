@@ -2,13 +2,13 @@
 import calls
 import extra/sortable { Sortable }
 import widgets/toasts
-import ../../share/landing_order { LandingOrder }
+import ../../share/landing_order { count_in_the_way, LandingOrder }
 import ../../share/species { Species }
-import ../../share/stacks { Stack }
-import ../../src/hold
+import ../../src/hold { Chart }
 import ../../src/order
 import ./labels { SpeciesName, tub_count }
 import ./layout { Shell }
+import ./side_view { SideView }
 
 // An order that hasn't been saved yet, and the one that it began from.
 data Proposal { seen: LandingOrder, order: LandingOrder }
@@ -26,7 +26,7 @@ view OrderScreen() at "/order" in Shell {
   }
 
   <title>"Landing order"</title>
-  <main class="flow narrow">
+  <main class="flow">
     <hgroup>
       <h1>"Landing order"</h1>
       <p>
@@ -34,32 +34,52 @@ view OrderScreen() at "/order" in Shell {
         if @chart.is_mate { "Drag one to move it." } else { "The mate sets the order." }
       </p>
     </hgroup>
-    if @chart.is_mate {
-      <Sortable
-        class="turns"
-        items={@shown}
-        id={species => Int(species)}
-        name={species => species.label}
-        label="Landing order"
-        on.move={rearrange(value)}
-      >
-        view row(species) { <Turn species={species} stacks={@chart.stacks}/> }
-      </Sortable>
-    } else {
-      <ul class="list turns">
-        for species in @shown key species {
-          <li><Turn species={species} stacks={@chart.stacks}/></li>
+    <div class="workbench">
+      <div class="stack">
+        <Turns shown={@shown} chart={@chart} on.move={rearrange(value)}/>
+        <p class="cost" role="status">{cost_text(@chart, @shown)}</p>
+        if @proposal is some(proposal) {
+          <SaveButtons proposal={proposal} saved={@chart.order} on.done={@proposal = none}/>
         }
-      </ul>
-    }
-    if @proposal is some(proposal) {
-      <SaveButtons proposal={proposal} saved={@chart.order} on.done={@proposal = none}/>
-    }
+      </div>
+      if not @chart.stacks.is_empty() {
+        <div class="chart"><SideView stacks={@chart.stacks} order={@shown} can_pick={false}/></div>
+      }
+    </div>
   </main>
 }
 
-view Turn(species: Species, stacks: [Stack]) {
-  live count = stacks.sum(stack => stack.tubs.count(tub => tub.lot.species == species))
+fn cost_text(chart: Chart, shown: [Species]) -> Text {
+  count = count_in_the_way(chart.stacks, shown)
+  if shown == chart.order { return "This order leaves {tub_count(count)} in the way." }
+  now = count_in_the_way(chart.stacks, chart.order)
+  "This order would leave {tub_count(count)} in the way. The saved one leaves {now}."
+}
+
+view Turns(shown: [Species], chart: Chart, on.move: sortable.Move<Int>) {
+  if chart.is_mate {
+    <Sortable
+      class="turns"
+      items={shown}
+      id={species => Int(species)}
+      name={species => species.label}
+      label="Landing order"
+      on.move={on.move(value)}
+    >
+      view row(species) { <Turn species={species} chart={chart}/> }
+    </Sortable>
+  } else {
+    <ul class="list turns">
+      for species in shown key species {
+        <li><Turn species={species} chart={chart}/></li>
+      }
+    </ul>
+  }
+}
+
+view Turn(species: Species, chart: Chart) {
+  live aboard = chart.stacks.flat_map(stack => stack.tubs) + chart.deck
+  live count = @aboard.count(tub => tub.lot.species == species)
 
   <div class="turn">
     <SpeciesName species={species}/>

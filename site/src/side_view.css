@@ -36,7 +36,8 @@
 }
 
 .column { display: flex; flex-direction: column; gap: 0; align-items: stretch; justify-content: end; min-width: 0; padding: 0; border-radius: 0; outline-offset: -2px }
-.column:hover { background: color-mix(in srgb, var(--primary) 14%, transparent) }
+.column:disabled { opacity: 1; cursor: default }
+.column:enabled:hover { background: color-mix(in srgb, var(--primary) 14%, transparent) }
 .levels { display: grid; flex: 1; gap: 2px; align-content: end; padding: .4rem max(1px, .5cqw) 2px }
 .closed .levels { background: repeating-linear-gradient(135deg, var(--sea) 0 2px, transparent 2px 8px) }
 .name { height: var(--keel); color: white; font-size: .85rem; font-weight: 600; line-height: var(--keel); text-align: center }
