@@ -50,6 +50,7 @@
 
 @media print { .screen-only { display: none } }
 
+header > hgroup:has(+ .totals) { flex: 1 1 6rem }
 .totals { display: flex; gap: 0 min(2rem, 4vw) }
 .totals > div { display: flex; flex-direction: column-reverse; text-align: end }
 .totals dt { color: var(--muted-foreground); font-size: .8rem }
@@ -58,6 +59,7 @@
 .gangway { display: grid; gap: 1.5rem; max-width: 26rem; margin: 0 auto; padding: 12dvh 1rem 2rem }
 .gangway > hgroup { text-align: center }
 .gangway .wordmark { display: flex; gap: .5rem; align-items: center; justify-content: center; color: var(--primary-text); font-size: 1.9rem; font-weight: 700 }
+.gangway h1 { font-size: 1.25rem }
 .me { color: inherit; text-decoration: none }
 
 .sign-in { width: 100%; max-width: 24rem; margin-inline: auto }

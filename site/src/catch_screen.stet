@@ -49,7 +49,8 @@ view TallyTable(counted: Tally) {
   live lines = counted.rows.map(row => TallyLine { species: row.species, total: row.total, landed: row.landed })
   live table = data_table.table(@lines, line => line.species.name, @columns)
 
-  <data_table.Table table={@table} label="Tubs by species and catch day" empty="No tubs were recorded." class="tally">
+  <data_table.Table table={@table} label="Tubs by species and catch day" empty="No tubs were recorded." cards={false}
+    class="tally pin-first">
     view cell(line, field) {
       match field {
         "species" => <SpeciesName species={line.species}/>

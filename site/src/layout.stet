@@ -20,7 +20,9 @@ pub view Layout(children: view()) {
 }
 
 // Goes around the screens that a visitor can see.
-pub view Gangway(children: view()) in Layout {
+pub view VisitorLayout(children: view()) in Layout { <Gangway>children()</Gangway> }
+
+pub view Gangway(children: view()) {
   <main class="gangway">
     <hgroup>
       <p class="wordmark"><Icon name={icons.ship}/>"Tubs in the Hold"</p>

@@ -45,7 +45,7 @@
 .highlighted .name { background: var(--spotlight); color: var(--tub-ink) }
 
 .tub, .free { height: 1.9rem; border-radius: 2px 2px 7px 7px }
-.free { border: 1px dashed color-mix(in srgb, var(--hull) 40%, transparent) }
+.free { border: 1px dashed color-mix(in srgb, var(--foreground) 32%, transparent) }
 
 /* The pale band along a tub's top is its ice. */
 .tub {
@@ -68,7 +68,7 @@
 .deck > b { margin-right: .5rem }
 .deck .tub { width: 4rem }
 
-.key { display: flex; flex-wrap: wrap; gap: .25rem 1.5rem; margin-top: .5rem; font-size: .85rem }
+.key { display: flex; max-width: none; flex-wrap: wrap; gap: .25rem 1.5rem; margin-top: .5rem; font-size: .85rem }
 .key .tub { display: inline-block; width: 1.6rem; height: 1rem; margin-right: .5rem; vertical-align: middle }
 
 @keyframes hover { to { translate: 0 -4px } }

@@ -37,7 +37,7 @@ pub view SideView(stacks: [Stack], order: [Species], highlight: Highlight? = non
   </div>
   <p class="key muted">
     <span>"A tub shows its species and the day of the month it was caught."</span>
-    <span><i class="tub in-the-way species-other"></i>"On top of an earlier species"</span>
+    <span><i class="tub in-the-way species-other"></i>"In the way of an earlier species"</span>
   </p>
 }
 

@@ -8,7 +8,7 @@ pub view HoldTotals(chart: Chart) {
 
   <dl class="totals">
     <Figure label="In the hold" count={@stowed}/>
-    <Figure label="Room for" count={@room}/>
+    <Figure label="Room left" count={@room}/>
     <Figure label="In the way" count={count_in_the_way(chart.stacks, chart.order)}/>
   </dl>
 }
