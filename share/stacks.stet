@@ -16,6 +16,7 @@ pub type Bay = Int where 1 <= it <= max_bays, "Choose from 1 to 16 bays."
 
 // How many tubs a stack has room for. It's 0 where nothing can stand, as under a ladder.
 pub type Height = Int where 0 <= it <= max_height, "Choose a height of up to 8 tubs."
+pub type UsualHeight = Int where 1 <= it <= max_height, "Choose a height of 1 to 8 tubs."
 
 pub data Place { row: Row, bay: Bay }
 

@@ -1,12 +1,12 @@
 // Laying out the hold: where stacks stand, and how high each may be.
 import calls { Edit }
 import server/backend { Tx, User }
-import ../share/stacks { Bay, Height, max_bays, max_rows, Place, Row, Stack, Tub }
+import ../share/stacks { Bay, Height, max_bays, max_rows, Place, Row, Stack, Tub, UsualHeight }
 import ./access
 import ./state { SavedStack, State }
 
-// `height` is the usual one. A stack that has been given its own keeps that.
-pub data Dimensions { rows: Row, bays: Bay, height: Height }
+// A stack that has been given a height of its own keeps that.
+pub data Dimensions { rows: Row, bays: Bay, height: UsualHeight }
 
 pub data HoldPlan { dimensions: Dimensions, stacks: List<Stack> }
 
@@ -37,21 +37,28 @@ export mutation resize(edit db: State, edit tx: Tx, change: Edit<Dimensions>) ->
 export mutation set_height(edit db: State, edit tx: Tx, place: Place, height: Height) {
   access.check_is_mate(tx.role)
   change_height(edit db, place, db.stack(place).tubs, height)
+  if height == db.dimensions.height {
+    db.own_heights.remove(place)
+  } else {
+    db.own_heights.put(place, height)
+  }
+
   db.add_to_log(edit tx, :height_set(place, height))
 }
 
 // Adds, removes or adjusts the stack in one place, to suit the hold's new dimensions.
 fn fit(edit db: State, place: Place, wanted: Dimensions) {
-  stack = db.stacks.get(place) else SavedStack { height: db.dimensions.height, tubs: [] }
-  if place.row > wanted.rows or place.bay > wanted.bays {
-    if not stack.tubs.is_empty() {
-      fail calls.invalid("{place.name()} has tubs in it. Move them before you shrink the hold.")
-    }
-
-    db.stacks.remove(place)
-  } else if stack.height == db.dimensions.height {
-    change_height(edit db, place, stack.tubs, wanted.height)
+  tubs = db.stacks.get(place)?.tubs else []
+  if place.row <= wanted.rows and place.bay <= wanted.bays {
+    return change_height(edit db, place, tubs, db.own_heights.get(place) else wanted.height)
   }
+
+  if not tubs.is_empty() {
+    fail calls.invalid("{place.name()} has tubs in it. Move them before you shrink the hold.")
+  }
+
+  db.stacks.remove(place)
+  db.own_heights.remove(place)
 }
 
 fn change_height(edit db: State, place: Place, take tubs: List<Tub>, height: Height) {

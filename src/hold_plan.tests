@@ -34,6 +34,14 @@ test "a stack keeps a height of its own when the hold is resized" with scenarios
     mate.send(Server.hold_plan.set_height(place("A1"), 2))
     resize_hold(mate, Dimensions { rows: 1, bays: 3, height: 5 })
     expect heights(mate) == "A1:2 A2:5 A3:5"
+
+    // The hull is no higher there just because the usual height matched it for a while.
+    for height in [2, 4] { resize_hold(mate, Dimensions { rows: 1, bays: 3, height }) }
+    expect heights(mate) == "A1:2 A2:4 A3:4"
+
+    mate.send(Server.hold_plan.set_height(place("A1"), 4))
+    resize_hold(mate, Dimensions { rows: 1, bays: 2, height: 3 })
+    expect heights(mate) == "A1:3 A2:3"
   })
 }
 

@@ -27,6 +27,7 @@ fn differs_only_on_top(was: [Tub], now: [Tub]) -> Bool {
 
 pub fn mates_decisions_stand(before: State, after: State) -> Bool {
   after.dimensions == before.dimensions
+    and after.own_heights.all_changes(before.own_heights, (_, _, _) => false)
     and after.order == before.order
     and after.trip == before.trip
     and after.is_in_port == before.is_in_port

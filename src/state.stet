@@ -8,7 +8,7 @@ import server/store
 import ../share/events { Event }
 import ../share/landing_order { LandingOrder, turn_of }
 import ../share/species { Species }
-import ../share/stacks { Bay, Height, Place, Row, Stack, Tub }
+import ../share/stacks { Bay, Height, Place, Row, Stack, Tub, UsualHeight }
 import ./roles { Role }
 import ./rules
 
@@ -21,20 +21,25 @@ pub data SavedStack { height: Height, tubs: List<Tub> } where tubs.size <= heigh
 
 pub fn SavedStack.at(self, place: Place) -> Stack { Stack { place, height: @height, tubs: @tubs } }
 
-pub data Dimensions { rows: Row = 3, bays: Bay = 8, height: Height = 4 }
+pub data Dimensions { rows: Row = 3, bays: Bay = 8, height: UsualHeight = 4 }
 
 pub data LogRow { at: Moment, event: Event }
 
 pub type State {
   // By user id. Show these to others, and not email addresses.
   pub names: store.Table<Text, UserName> = store.Table(),
+
+  // The mate decides these.
+  pub dimensions: Dimensions = Dimensions {},
+  pub own_heights: store.Table<Place, Height> = store.Table(),  // which a resize leaves alone
+  pub order: LandingOrder = Species.all.map(species => species),
+  pub trip: Int = 1,
+  pub is_in_port: Bool = false,
+
+  // Each tub is in one of these, unless it has been taken back.
   pub stacks: store.Table<Place, SavedStack> = store.Table(),
   pub deck: store.Table<Int, Tub> = store.Table(),           // by number
   pub landed: store.Table<(Int, Int), Tub> = store.Table(),  // by trip and number
-  pub trip: Int = 1,
-  pub is_in_port: Bool = false,
-  pub dimensions: Dimensions = Dimensions {},
-  pub order: LandingOrder = Species.all.map(species => species),
 
   // How many tubs have ever been recorded, which is also the last one's number.
   pub recorded: Int = 0,

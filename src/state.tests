@@ -60,6 +60,7 @@ test "only the mate lays out the hold" {
   expect broken_rule(:mate, db => db.stacks.put(a2, taller)) is none
   expect broken_rule(:deckhand, db => db.stacks.put(a2, taller)) == rule
   expect broken_rule(:deckhand, db => db.stacks.remove(a2)) == rule
+  expect broken_rule(:deckhand, db => db.own_heights.put(a2, 8)) == rule
   expect broken_rule(:deckhand, db => { db.dimensions.rows = 1 }) == rule
 }
 
