@@ -25,7 +25,9 @@ pub fn all_stacks(db: State, _user: User) -> List<Stack> {
 
 pub fn on_deck(db: State, _user: User) -> List<Tub> { db.deck.all().values() }
 
-pub fn landed(db: State, _user: User, trip: Int) -> List<Tub> { db.landed.all().under(trip).values() }
+pub fn landed(db: State, _user: User, trip: Int) -> List<Tub> {
+  db.landed.all().under(trip).values()
+}
 
 // An earlier trip has none, since it couldn't have ended otherwise.
 pub fn aboard(db: State, _user: User, trip: Int) -> List<Tub> {

@@ -1,9 +1,20 @@
 // Picking a tub up and putting it down, with a reason for the crew if that can't be done. Changes
 // are made one at a time, so what's tested here is still true when the tub is saved.
 import calls
+import server/backend { Tx }
 import ../share/stacks { Place, PlacedTub, Spot, Tub }
 import ../share/suggestion { buried_by, would_bury }
 import ./state { SavedStack, State }
+
+pub fn carry(edit db: State, edit tx: Tx, placed: PlacedTub, to: Spot, may_bury: Bool) {
+  if to == placed.spot {
+    fail calls.invalid("Tub {placed.tub.number} is already {to.phrase()}.")
+  }
+
+  pick_up(edit db, placed)
+  put_down(edit db, placed.tub, to, may_bury)
+  db.add_to_log(edit tx, :moved(placed.tub, placed.spot, to))
+}
 
 pub fn pick_up(edit db: State, placed: PlacedTub) {
   number = placed.tub.number

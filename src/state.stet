@@ -6,7 +6,7 @@ import server/private_rows { Private }
 import server/saved_state
 import server/store
 import ../share/events { Event }
-import ../share/landing_order { LandingOrder, turn_of }
+import ../share/landing_order { LandingOrder, lands_before, turn_of }
 import ../share/species { Species }
 import ../share/stacks { Bay, Height, Place, Row, Stack, Tub, UsualHeight }
 import ./roles { Role }
@@ -63,11 +63,26 @@ pub fn State.add_to_log(edit self, edit tx: saved_state.Tx, take event: Event) {
 }
 
 pub fn State.tubs_aboard(self) -> List<Tub> {
+  // The rules and the mutations both call this and the next, so only their claims would notice a
+  // mistake in them.
+  claim every place: Place {
+    if @stacks.row(place) is some(stack) {
+      every tub in stack.tubs { result.has(tub) }
+    }
+  }
+
+  claim every number: Int {
+    if @deck.row(number) is some(tub) { result.has(tub) }
+  }
+
   @stacks.all().values().flat_map(stack => stack.tubs) + @deck.all().values()
 }
 
 // A species that's still aboard, and has to be landed before this one.
 pub fn State.species_ahead_of(self, species: Species) -> Species? {
+  claim (result is none)
+    == every tub in @tubs_aboard() { not lands_before(@order, tub.lot.species, species) }
+
   aboard = @tubs_aboard()
   @order[..turn_of(@order, species)].first_where(
     earlier => aboard.any(tub => tub.lot.species == earlier)

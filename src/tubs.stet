@@ -27,14 +27,7 @@ export mutation move(
   to: Spot,
   may_bury: Bool,
 ) {
-  placed = unchanged_tub(db, user, seen)
-  if to == placed.spot {
-    fail calls.invalid("Tub {placed.tub.number} is already {to.phrase()}.")
-  }
-
-  handling.pick_up(edit db, placed)
-  handling.put_down(edit db, placed.tub, to, may_bury)
-  db.add_to_log(edit tx, :moved(placed.tub, placed.spot, to))
+  handling.carry(edit db, edit tx, unchanged_tub(db, user, seen), to, may_bury)
 }
 
 // For a tub that was recorded by mistake.

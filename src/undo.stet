@@ -23,11 +23,10 @@ export mutation lift(user: User, edit db: State, edit tx: Tx, entry_id: Text) {
     else fail calls.invalid("That lift can't be undone now, since too much has happened after it.")
 
   placed = access.tub(db, user, tub.number)
-  handling.pick_up(edit db, placed)
+  if (placed.tub.number, placed.spot) != (tub.number, to) { panic("the log has missed a move") }
 
-  // The stack is as the tub left it, so this buries nothing that wasn't buried.
-  handling.put_down(edit db, placed.tub, from, may_bury: true)
-  db.add_to_log(edit tx, :moved(placed.tub, to, from))
+  // The stack is as the tub left it, so this buries nothing that wasn't under it before.
+  handling.carry(edit db, edit tx, placed, from, may_bury: true)
 }
 
 // The lifts whose tub and stack haven't been touched since, with the oldest first.

@@ -42,15 +42,27 @@ data TallyLine { species: Species, total: Int, landed: Int }
 TallyLine is fields.Fields
 
 view TallyTable(counted: Tally) {
-  live day_columns = counted.days.map(day => data_table.column("{day}", day_text(day), numeric: true, has_data: false))
+  live day_columns = counted.days.map(
+    day => data_table.column("{day}", day_text(day), numeric: true, has_data: false)
+  )
   live columns = [data_table.column("species", "Species")]
     + @day_columns
     + [data_table.column("total", "Total"), data_table.column("landed", "Landed")]
-  live lines = counted.rows.map(row => TallyLine { species: row.species, total: row.total, landed: row.landed })
+  live lines = counted.rows.map(row => TallyLine {
+    species: row.species,
+    total: row.total,
+    landed: row.landed,
+  })
+
   live table = data_table.table(@lines, line => line.species.name, @columns)
 
-  <data_table.Table table={@table} label="Tubs by species and catch day" empty="No tubs were recorded." cards={false}
-    class="tally pin-first">
+  <data_table.Table
+    table={@table}
+    label="Tubs by species and catch day"
+    empty="No tubs were recorded."
+    cards={false}
+    class="tally pin-first"
+  >
     view cell(line, field) {
       match field {
         "species" => <SpeciesName species={line.species}/>
@@ -79,7 +91,13 @@ view LogTable(entries: [Entry]) {
     data_table.column("author", "Who", filter: true),
     data_table.column("at", "When"),
   ]
-  live lines = entries.map(it => EntryRow { id: it.id, at: it.at, author: it.author, what: event_text(it.event) })
+  live lines = entries.map(it => EntryRow {
+    id: it.id,
+    at: it.at,
+    author: it.author,
+    what: event_text(it.event),
+  })
+
   live table = data_table.table(@lines, line => line.id, @columns)
 
   <DataTable table={@table} label="Log" empty="Nothing has happened yet." class="log">

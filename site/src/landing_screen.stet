@@ -28,8 +28,14 @@ view LandingScreen() at "/landing" in Shell {
     </header>
     <div class="workbench screen-only">
       <div class="card stack">
-        if @next is some(lift) { <NextLift lift={lift} order={@chart.order}/> } else { <Idle chart={@chart}/> }
-        if @chart.is_mate { <VoyageButton voyage={@chart.voyage} is_empty={@planned.is_empty()}/> }
+        if @next is some(lift) {
+          <NextLift lift={lift} order={@chart.order}/>
+        } else {
+          <Idle chart={@chart}/>
+        }
+        if @chart.is_mate {
+          <VoyageButton voyage={@chart.voyage} is_empty={@planned.is_empty()}/>
+        }
       </div>
       if not @chart.stacks.is_empty() {
         <div class="chart">
@@ -46,7 +52,9 @@ view LandingScreen() at "/landing" in Shell {
     </div>
     if not @planned.is_empty() { <LiftList planned={@planned} chart={@chart}/> }
   </main>
-  if @opened is some(spot) { <SpotDialog chart={@chart} spot={spot} on.close={@opened = none}/> }
+  if @opened is some(spot) {
+    <SpotDialog chart={@chart} spot={spot} on.close={@opened = none}/>
+  }
 }
 
 fn source_of(lift: Lift?) -> Highlight? {

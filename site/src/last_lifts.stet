@@ -12,7 +12,10 @@ pub view LastLifts() {
         for entry in entries {
           <li>
             <EntryLine entry={entry}/>
-            <button aria-label="Undo: {event_text(entry.event)}" on.click={await Server.undo.lift(entry.id)}>
+            <button
+              aria-label="Undo: {event_text(entry.event)}"
+              on.click={await Server.undo.lift(entry.id)}
+            >
               "Undo"
             </button>
           </li>

@@ -20,7 +20,11 @@ pub view NextLift(lift: Lift, order: [Species]) {
     <div>
       <b>"{verb(lift)} {lot_text(lift.tub.lot)}"</b>
       <p>
-        if lift.to is :deck { "There's {order[lift.turn].noun()} under it." } else { "It goes ashore." }
+        if lift.to is :deck {
+          "There's {order[lift.turn].noun()} under it."
+        } else {
+          "It goes ashore."
+        }
       </p>
     </div>
   </div>
@@ -33,7 +37,9 @@ pub view LiftList(planned: [Lift], chart: Chart) {
   <section>
     <header>
       <h2>"Lift list"</h2>
-      <button class="screen-only" on.click={Window.print()}><Icon name={icons.printer}/>"Print"</button>
+      <button class="screen-only" on.click={Window.print()}>
+        <Icon name={icons.printer}/>"Print"
+      </button>
     </header>
     <div class="turns">
       for turn, species in chart.order key species {
@@ -82,6 +88,10 @@ fn is_within_reach(lift: Lift, chart: Chart) -> Bool {
   chart.deck.has(lift.tub) or chart.stacks.any(stack => stack.tubs.last() == lift.tub)
 }
 
-fn verb(lift: Lift) -> Str { if lift.to is :deck { "Set aside" } else { "Land" } }
+fn verb(lift: Lift) -> Str {
+  if lift.to is :deck { "Set aside" } else { "Land" }
+}
 
-fn source(lift: Lift) -> Text { if lift.from is :stack(place) { place.name() } else { "Deck" } }
+fn source(lift: Lift) -> Text {
+  if lift.from is :stack(place) { place.name() } else { "Deck" }
+}

@@ -7,7 +7,13 @@ import ./labels { lot_text }
 // The stack to draw attention to, and the tub that's about to go on it, if one is.
 pub data Highlight { place: Place, incoming: Lot? = none }
 
-pub view SideView(stacks: [Stack], order: [Species], highlight: Highlight? = none, can_pick: Bool = true, on.pick: Place) {
+pub view SideView(
+  stacks: [Stack],
+  order: [Species],
+  highlight: Highlight? = none,
+  can_pick: Bool = true,
+  on.pick: Place,
+) {
   live last_row = stacks.last()?.place.row else 1
 
   <div class="side-view">

@@ -21,7 +21,9 @@ pub view VoyageButton(voyage: Voyage, is_empty: Bool) {
     if is_empty {
       <button
         class="primary big"
-        on.click={if await confirm_ending(voyage.trip) { await Server.trips.start_next(@decision.seen) }}
+        on.click={
+          if await confirm_ending(voyage.trip) { await Server.trips.start_next(@decision.seen) }
+        }
       >
         "Start trip {voyage.trip + 1}"
       </button>
