@@ -1,17 +1,20 @@
 import calls { Seen }
 import server/access_test { Customer }
-import server/scenarios { anonymous }
+import server/scenarios { TestClient, anonymous }
 import server/two_worlds
+import ../share/sketch { lot }
 import ./account { joined, signed_in }
-import ./boat { resize_hold, set_order, starting_with, stow_all }
+import ./boat { mate_with_hold, place, resize_hold, set_order, starting_with, stow_all }
 import ./hold_plan { Dimensions }
 import ./main { play }
 import ./order
 import ./people { invited }
+import ./trips { Voyage }
+import ./tubs
+import ./undo
 
-// This fails if a user can see or change what's another's, or use what's only for staff. It finds
-// each export by itself, so keep it when you replace the example. If the app is meant to share
-// something, list that here.
+// This fails if a user can see or change what's another's, or use what's only for the mate. It
+// finds each export by itself. The whole crew share the hold, so its routes are listed here.
 test "each route keeps users apart" with scenarios {
   set_time_limit(5m)
   access_test.run(play, set_up_users, [
@@ -28,7 +31,7 @@ test "each route keeps users apart" with scenarios {
 // The test above lets a `:shared` route send anything. This one plays a scene twice, changing only
 // a secret, and fails if any route then sends an outsider something different. Copy it for each
 // thing that your app hides, such as a private title or a bid.
-test "only staff can tell what a member's email address is" with scenarios {
+test "a deckhand can't tell what anyone's email address is" with scenarios {
   set_time_limit(5m)
   two_worlds.run(play, worlds => {
     (admin, (bo, _)) = (signed_in("admin"), invited("bo"))
@@ -39,10 +42,33 @@ test "only staff can tell what a member's email address is" with scenarios {
       () => admin.post_call(Server.people.invite("Ann", "amy@example.com", :deckhand)),
     )
 
-    // The test can't make up a landing order by itself.
-    reordering = Server.order.set(Seen.of(starting_with([])), starting_with([:ling]))
-    for outsider in [bo, anonymous()] { _ = outsider.post_call(reordering) }
+    for outsider in [bo, anonymous()] { send_hard_calls(outsider) }
   })
+}
+
+test "neither a visitor nor someone who has left can tell what's been caught" with scenarios {
+  set_time_limit(5m)
+  two_worlds.run(play, worlds => {
+    (mate, (leaver, leaver_id)) = (mate_with_hold(1, 1, 3), invited("ari"))
+    mate.send(Server.people.set_disabled(leaver_id, true))
+    _ = worlds.secretly(
+      owner: mate,
+      outsiders: [leaver, anonymous()],
+      () => mate.post_call(Server.tubs.stow(place("A1"), lot(:halibut), false)),
+    )
+
+    for outsider in [leaver, anonymous()] {
+      expect stow_all(outsider, "A1", [:cod]) fails e and e.kind is :signed_out
+      send_hard_calls(outsider)
+    }
+  })
+}
+
+// `two_worlds` can't make up the arguments for these by itself.
+fn send_hard_calls(outsider: TestClient) {
+  _ = outsider.post_call(Server.order.set(Seen.of(starting_with([])), starting_with([:ling])))
+  _ = outsider.post_call(Server.trips.start_next(Seen.of(Voyage { trip: 1, is_in_port: true })))
+  _ = outsider.post_call(Server.undo.lift("a-guess"))
 }
 
 // List what a lower role may use after `except`, so that a route that's added later is refused too.

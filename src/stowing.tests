@@ -37,6 +37,7 @@ test "a deckhand picks another stack, and is asked before burying anything" {
     tab.type("Another stack", "A3")
     expect advice(tab) == "A3 | This will do | Starts a new stack."
     tab.click("Stack A1")
+    expect tab.value("Another stack") == ""
     expect advice(tab)
       == "A1 | Not a good place | Buries 2 tubs of cod and haddock, to be landed sooner."
     tab.click("Stow ling on A1")
