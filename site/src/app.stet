@@ -19,15 +19,13 @@ const config = site.Config {}
 // This takes a screen's place if there's no such address, or if a query that the screen awaits is
 // refused.
 view ErrorPage(error: CallError) at else in Layout {
-  <Gangway>
-    // If a session has just ended, the layout is already offering a sign-in.
-    if error.kind is :signed_out and not Server.session_ended {
-      <SignInForm/>
-    } else {
-      <div class="card stack">
-        <h1>{error.message}</h1>
-        <a href="/">"Go to the hold"</a>
-      </div>
-    }
-  </Gangway>
+  // If a session has just ended, the layout is already offering a sign-in.
+  if error.kind is :signed_out and not Server.session_ended {
+    <Gangway><SignInForm/></Gangway>
+  } else {
+    <main class="flow narrow">
+      <h1>{error.message}</h1>
+      <a href="/">"Go to the hold"</a>
+    </main>
+  }
 }
