@@ -1,0 +1,73 @@
+#!/usr/bin/env python3
+"""Overfills the largest hold from eight threads on the built server, and then lands it all."""
+import datetime
+import json
+import os
+import subprocess
+import urllib.error
+import urllib.request
+import uuid
+from concurrent.futures import ThreadPoolExecutor
+
+ROWS, BAYS, HEIGHT = 6, 16, 8
+SKIPPER = {"email": "skipper@example.com", "password": "a-password"}
+
+browser = urllib.request.build_opener(
+    urllib.request.HTTPCookieProcessor(), urllib.request.ProxyHandler({})
+)
+
+
+def call(export, **arguments):
+    request = urllib.request.Request(
+        f"{os.environ['URL'].rstrip('/')}/_calls/{export}",
+        json.dumps(arguments).encode(),
+        {"content-type": "application/json", "idempotency-key": str(uuid.uuid4())},
+    )
+    with browser.open(request, timeout=30) as reply:
+        return json.load(reply)
+
+
+def try_stow(place):
+    today = datetime.datetime.now(datetime.timezone.utc).date().isoformat()
+    try:
+        call("tubs/stow", place=place, lot={"species": "cod", "caught": today}, may_bury=False)
+        return True
+    except urllib.error.HTTPError as refusal:
+        message = json.load(refusal)["message"]
+        assert "has no room left" in message, message
+        return False
+
+
+def overfill():
+    usual = call("hold_plan/plan")["dimensions"]
+    largest = {"rows": ROWS, "bays": BAYS, "height": HEIGHT}
+    call("hold_plan/resize", change={"was": usual, "now": largest})
+    places = [stack["place"] for stack in call("hold/chart")["stacks"] for _ in range(HEIGHT + 2)]
+    with ThreadPoolExecutor(8) as deckhands:
+        assert sum(deckhands.map(try_stow, places)) == ROWS * BAYS * HEIGHT
+
+
+def land_everything():
+    chart = call("hold/chart")
+    call("trips/set_in_port", seen=chart["voyage"], is_in_port=True)
+    for stack in chart["stacks"]:
+        assert len(stack["tubs"]) == HEIGHT, stack
+        for tub in reversed(stack["tubs"]):
+            seen = {"tub": tub, "spot": {"stack": stack["place"]}}
+            call("tubs/move", seen=seen, to="ashore", may_bury=False)
+
+    [cod] = call("tally/of_trip")["rows"]
+    assert cod["total"] == cod["landed"] == ROWS * BAYS * HEIGHT, cod
+    assert len(call("undo/offered")) == 3
+
+
+settings = {"ADMIN_EMAIL": SKIPPER["email"], "ADMIN_PASSWORD": SKIPPER["password"]}
+server = subprocess.Popen(os.environ["PROGRAM"], env=os.environ | settings, stdout=subprocess.PIPE)
+try:
+    assert server.stdout.readline().startswith(b"ready")
+    call("account/sign_in", **SKIPPER)
+    overfill()
+    land_everything()
+finally:
+    server.terminate()
+    server.wait()
