@@ -2,7 +2,7 @@
 import test_tabs { BrowserTab, css }
 import server/scenarios { TestClient, becomes_true, kill, start, wait }
 import ./boat {
-  advice, contents, deckhand, figures, mate_with_hold, set_in_port, set_order, stow_all,
+  advice, contents, deckhand, drawn, figures, mate_with_hold, set_in_port, set_order, stow_all,
 }
 import ./main { play }
 
@@ -74,6 +74,19 @@ test "any stack can be started on, but only from its top and for the species tha
     expect tab.count(css(".turn button")) == 2
     tab.click("Done: tub 5 from A2")
     expect tab.count(css(".turn button")) == 1 and tab.is_visible("Done: tub 3 from A1")
+  })
+}
+
+test "a tub that's in the way is marked, set aside, and later landed from the deck" {
+  play(() => {
+    mate = mate_with_hold(1, 1, 3)
+    stow_all(mate, "A1", [:ling, :tusk])
+    set_in_port(mate, true)
+    tab = deckhand("jon").open_tab("/landing")
+    expect advice(tab) == "A1 | Set aside tusk from Mar 1 | There's ling under it."
+    expect drawn(tab, "A1", ".in-the-way") == ["Tusk 1"]
+    for lift in ["2 from A1", "1 from A1", "2 from the deck"] { tab.click("Done: tub {lift}") }
+    expect tab.is_visible("Everything is ashore") and not tab.is_visible("Start trip 2")
   })
 }
 

@@ -88,6 +88,7 @@ test "a deckhand digs out the cod, by way of another stack and the deck" with te
 
     tab.click("Set aside tub 3")
     tab.click("Move tub 2")
+    expect tab.texts(css(".others option")) == ["Another stack…", "A2"]
     tab.click("Put tusk on A2")
     tab.click("Close")
     expect tab.texts(css(".deck .tub")) == ["Ling 1"]

@@ -34,6 +34,7 @@ test "a deckhand picks another stack, and is asked before burying anything" {
     stow_all(mate, "A1", [:tusk, :haddock, :cod])
     tab = deckhand("jon").open_tab("/")
     tab.click("Ling")
+    expect tab.texts(css(".others option"))[1..] == ["A1 (buries 2 tubs)", "A2", "A3"]
     tab.type("Another stack", "A3")
     expect advice(tab) == "A3 | This will do | Starts a new stack."
     tab.click("Stack A1")

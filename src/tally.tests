@@ -28,6 +28,9 @@ test "the catch is counted by species and day, whether it's stowed, on deck or l
     tab = deckhand("jon").open_tab("/catch")
     expect tab.is_visible("4 tubs, 1 landed")
     expect cells(tab) == "Species|Mar 1|Mar 2|Total|Landed|Cod|1|2|3|1|Ling|–|1|1|0"
+    expect tab.texts(css(".log td"))[..3]
+      == ["Set aside tub 2 (cod) from A1", "sigrun", "Mar 2, 2027, 09:00"]
+    expect tab.is_visible("Took back tub 5 (tusk) from A2")
   })
 }
 
