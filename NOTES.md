@@ -17,7 +17,7 @@ The hold:
 - Only a stack's top tub can be removed.
 - No stack exceeds its height, even when two deckhands save at once.
 - A suggestion never buries an earlier species if some stack with room would avoid it.
-- Nobody buries an earlier species without being warned, even if their screen is out of date.
+- Nobody stows or moves a tub onto an earlier species without being warned, even if their screen is out of date.
 - No tub goes missing. Each one that was recorded is in a stack, on deck, landed or taken back.
 - Tubs are only landed in port, and never while an earlier species is still aboard.
 - The lift list lands every tub, and sets aside only those that are on top of an earlier species.
@@ -27,9 +27,10 @@ The hold:
 ## Other rules
 - A tub buries every tub under it whose species is landed sooner, and not just the one that it rests on.
 - Of the stacks that bury the fewest tubs, the suggestion is the one that will be dug into soonest, which saves empty stacks for later species. Ties go to a top tub of the same species and catch day, then to the taller stack, and then to the first by name.
-- A deckhand may use any stack with room, whatever is suggested.
+- A deckhand may use any stack with room, whatever is suggested. For a tub that's being moved, the suggestion is the best of the other stacks.
 - Once a species is picked, the stack on the Stow button never changes by itself, since the tub may be on its way there.
 - A catch day is today or one of the 30 days before, by Iceland's clock, which is UTC.
+- An earlier catch day stays picked for the next tub, until it's changed or the person leaves the screen. "Today" moves on at midnight.
 - Tubs are numbered as they're recorded, and a number is never used again.
 - A tub's species and catch day can be corrected while it's aboard, even if it's buried. A tub that was recorded by mistake can be taken back from the top of a stack or from the deck.
 - Tubs can be recorded, restacked and set aside both at sea and in port.
