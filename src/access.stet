@@ -5,9 +5,10 @@
 import calls
 import server/backend { User }
 import server/private_rows { Private }
-import ../share/stacks { PlacedTub, Stack, Tub }
+import ../share/stacks { Place, PlacedTub, Spot, Stack, Tub }
 import ./roles { Role }
 import ./state { LogRow, State }
+import ./whereabouts { lies_at }
 
 // The skipper may do whatever the mate may.
 pub fn is_mate(rank: Int) -> Bool { rank >= Role.mate.rank() }
@@ -20,7 +21,19 @@ pub fn check_is_mate(rank: Int) {
 
 // Every stack, row by row from the port side, and from bow to stern in each.
 pub fn all_stacks(db: State, _user: User) -> List<Stack> {
-  db.stacks.all().map(row => row.value().at(row.key()))
+  claim every stack in result {
+    db.stacks.row(stack.place) is some(saved)
+      and stack.height == saved.height
+      and stack.tubs == saved.tubs
+  }
+
+  claim every place: Place {
+    if db.stacks.row(place) is some(saved) { result.has(saved.at(place)) }
+  }
+
+  claim result.all_distinct(stack => stack.place)
+
+  db.stacks.all().to_list().map(((place, saved)) => saved.at(place))
 }
 
 pub fn on_deck(db: State, _user: User) -> List<Tub> { db.deck.all().values() }
@@ -43,18 +56,25 @@ pub fn trip_number(db: State, _user: User, asked: Int?) -> Int {
 
 // Finds one of this trip's tubs.
 pub fn tub(db: State, user: User, number: Int) -> PlacedTub {
+  claim if succeeds {
+    result.tub.number == number and lies_at(db, result.tub, result.spot)
+  }
+
   for stack in all_stacks(db, user) {
     if stack.tubs.first_where(it => it.number == number) is some(found) {
       return PlacedTub { tub: found, spot: :stack(stack.place) }
     }
   }
 
-  if db.deck.get(number) is some(found) { return PlacedTub { tub: found, spot: :deck } }
-  if db.landed.get((db.trip, number)) is some(found) {
-    return PlacedTub { tub: found, spot: :ashore }
-  }
-
+  if db.deck.get(number) is some(found) { return filed_under(number, found, :deck) }
+  if db.landed.get((db.trip, number)) is some(found) { return filed_under(number, found, :ashore) }
   fail calls.not_found("Tub {number} is no longer aboard.")
+}
+
+// No mutation misfiles a tub, but the rules are proved for any saved rows at all.
+fn filed_under(number: Int, found: Tub, spot: Spot) -> PlacedTub {
+  if found.number != number { panic("a tub is saved under its own number") }
+  PlacedTub { tub: found, spot }
 }
 
 // The only way to look inside the log. Any of the crew may, whoever wrote the row.

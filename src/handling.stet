@@ -4,9 +4,15 @@ import calls
 import server/backend { Tx }
 import ../share/stacks { Place, PlacedTub, Spot, Tub }
 import ../share/suggestion { buried_by, would_bury }
+import ./rules
 import ./state { SavedStack, State }
+import ./whereabouts { lies_at }
 
 pub fn carry(edit db: State, edit tx: Tx, placed: PlacedTub, to: Spot, may_bury: Bool) {
+  claim if succeeds and lies_at(old db, placed.tub, placed.spot) {
+    gains(old db, db, placed.tub, 0)
+  }
+
   if to == placed.spot {
     fail calls.invalid("Tub {placed.tub.number} is already {to.phrase()}.")
   }
@@ -17,9 +23,13 @@ pub fn carry(edit db: State, edit tx: Tx, placed: PlacedTub, to: Spot, may_bury:
 }
 
 pub fn pick_up(edit db: State, placed: PlacedTub) {
+  claim if succeeds and lies_at(old db, placed.tub, placed.spot) {
+    gains(old db, db, placed.tub, -1)
+  }
+
   number = placed.tub.number
   match placed.spot {
-    :stack(place) => take_off_stack(edit db, place, number)
+    :stack(place) => take_off_stack(edit db, place, placed.tub)
     :deck => db.deck.remove(number)
     :ashore => {
       check_in_port(db)
@@ -29,6 +39,8 @@ pub fn pick_up(edit db: State, placed: PlacedTub) {
 }
 
 pub fn put_down(edit db: State, tub: Tub, spot: Spot, may_bury: Bool) {
+  claim if succeeds { gains(old db, db, tub, 1) }
+
   match spot {
     :stack(place) => put_on_stack(edit db, place, tub, may_bury)
     :deck => db.deck.insert(tub.number, tub)
@@ -72,11 +84,11 @@ fn land(edit db: State, tub: Tub) {
   db.landed.insert((db.trip, tub.number), tub)
 }
 
-fn take_off_stack(edit db: State, place: Place, number: Int) {
+fn take_off_stack(edit db: State, place: Place, tub: Tub) {
   var stack = db.stack(place)
-  if stack.tubs.pop()?.number != number {
+  if stack.tubs.pop() != tub {
     fail calls.invalid(
-      "Tub {number} is under another. Only the top tub of {place.name()} can be lifted."
+      "Tub {tub.number} is under another. Only the top tub of {place.name()} can be lifted."
     )
   }
 
@@ -103,4 +115,10 @@ fn put_on_stack(edit db: State, place: Place, tub: Tub, may_bury: Bool) {
 
   stack.tubs.push(tub)
   db.stacks.put(place, SavedStack { height: stack.height, tubs: stack.tubs })
+}
+
+// The proofs of `State.rules` need to know how many copies of a tub each step adds.
+spec fn gains(before: State, after: State, tub: Tub, copies: Int) -> Bool {
+  rules.gained(before, after, tub.number, none) == copies
+    and rules.gained(before, after, tub.number, tub.lot) == copies
 }

@@ -1,6 +1,6 @@
 // What each rule in `State.rules` tests. Each compares the State before a change with the State
 // after it.
-import ../share/stacks { Tub }
+import ../share/stacks { Lot, Tub }
 import ./state { SavedStack, State }
 
 pub fn only_tops_move(before: State, after: State) -> Bool {
@@ -62,4 +62,47 @@ pub fn tubs_add_up(before: State, after: State) -> Bool {
   landed = after.landed.total_change(before.landed, _ => 1)
   taken_back = i128(after.taken_back) - i128(before.taken_back)
   stacked + on_deck + landed + taken_back == i128(after.recorded) - i128(before.recorded)
+}
+
+// A tub that arrives somewhere has left somewhere else, or has a number that was never used. Since
+// the tubs also add up, none can be lost without being counted as taken back.
+pub fn no_tub_is_doubled(before: State, after: State) -> Bool {
+  after.recorded >= before.recorded and all_arrivals(before, after, tub => {
+    is_new = before.recorded < tub.number <= after.recorded
+    gained(before, after, tub.number, none) == if is_new { 1 } else { 0 }
+  })
+}
+
+pub fn moves_keep_labels(before: State, after: State) -> Bool {
+  all_arrivals(before, after, tub => {
+    tub.number > before.recorded or gained(before, after, tub.number, tub.lot) == 0
+  })
+}
+
+// Tests each tub that's somewhere it wasn't. One that's corrected aboard hasn't arrived, but any
+// edit ashore counts.
+fn all_arrivals(before: State, after: State, rule: fn(Tub) -> Bool) -> Bool {
+  in_stacks = after.stacks.all_changes(before.stacks, (_, old_stack, new_stack) => {
+    // Only tops move, so no other level can have a new tub.
+    tub = tubs_in(new_stack).get(tubs_in(old_stack).size) else return true
+    rule(tub)
+  })
+
+  on_deck = after.deck.all_changes(before.deck, (_, was, now) => {
+    tub = now else return true
+    was?.number == tub.number or rule(tub)
+  })
+
+  in_stacks and on_deck and after.landed.all_new_values(before.landed, tub => tub, tub => rule(tub))
+}
+
+// How many more tubs have this number than did. With a lot, it only counts those that hold that.
+pub fn gained(before: State, after: State, number: Int, lot: Lot?) -> i128 {
+  after.stacks.total_change(before.stacks, stack => stack.tubs.count(tub => fits(tub, number, lot)))
+    + after.deck.total_change(before.deck, tub => Int(fits(tub, number, lot)))
+    + after.landed.total_change(before.landed, tub => Int(fits(tub, number, lot)))
+}
+
+fn fits(tub: Tub, number: Int, lot: Lot?) -> Bool {
+  tub.number == number and (lot is none or lot == tub.lot)
 }

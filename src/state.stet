@@ -11,6 +11,7 @@ import ../share/species { Species }
 import ../share/stacks { Bay, Height, Place, Row, Stack, Tub, UsualHeight }
 import ./roles { Role }
 import ./rules
+import ./whereabouts { has_each_tub_once }
 
 // A form shows the message that follows each `where`.
 pub type UserName = Text
@@ -135,6 +136,16 @@ pub State is saved_state.Stored {
     )
     proved require kept_order
 
+    kept_numbers =
+      tx.keeps_rule("no tub is doubled or made up", rules.no_tub_is_doubled(before, after))
+    proved require kept_numbers
+
+    kept_labels = tx.keeps_rule(
+      "a tub keeps its species and catch day when it's moved",
+      rules.moves_keep_labels(before, after),
+    )
+    proved require kept_labels
+
     kept_trip = tx.keeps_rule(
       "a trip can't end with tubs aboard",
       after.trip == before.trip or after.tubs_aboard().is_empty(),
@@ -150,6 +161,11 @@ pub State is saved_state.Stored {
     kept_log =
       tx.keeps_rule("the log is never rewritten", after.log.all_old_rows(before.log, _ => false))
     proved require kept_log
+
+    // The claims on the mutations rest on this. Only tests that break a rule on purpose skip it.
+    if not tx.skips_proof {
+      proved require if has_each_tub_once(before) { has_each_tub_once(after) }
+    }
   }
 
   // This is proved too, and a release tests it on the rows that it starts with.

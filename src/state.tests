@@ -1,7 +1,7 @@
 // These tests break each rule on purpose. The mutations never do, so nothing else would notice if a
 // rule were weakened or removed.
 import time
-import ../share/stacks { Lot }
+import ../share/stacks { Lot, Spot }
 
 const a1 = Place { row: 1, bay: 1 }
 const a2 = Place { row: 1, bay: 2 }
@@ -71,10 +71,80 @@ test "only the mate sets the landing order" {
     == "only the mate makes the mate's decisions"
 }
 
-test "no tub goes missing, or is in two places" {
-  expect broken_rule(:skipper, db => restack(edit db, [1, 2], [])) == "no tub goes missing"
-  expect broken_rule(:skipper, db => restack(edit db, [1, 2, 3], [3])) == "no tub goes missing"
-  expect broken_rule(:skipper, db => db.deck.put(3, tub(3))) == "no tub goes missing"
+test "no tub goes missing, unless it's counted as taken back" {
+  rule = "no tub goes missing"
+  expect broken_rule(:skipper, db => restack(edit db, [1, 2], [])) == rule
+  expect broken_rule(:skipper, db => { db.taken_back = 1 }) == rule
+  expect broken_rule(:deckhand, db => {
+    restack(edit db, [1, 2], [])
+    db.taken_back = 1
+  }) is none
+}
+
+test "no tub is doubled or made up, even if the count comes out right" {
+  rule = "no tub is doubled or made up"
+  expect broken_rule(:skipper, db => restack(edit db, [1, 2, 3], [3])) == rule
+  expect broken_rule(:skipper, db => db.deck.put(3, tub(3))) == rule
+
+  // Tub 3 is lost, and another turns up in its stead.
+  (other, spot) = (tub(each(1, 9)), each(Spot.stack(a2), :deck, :ashore))
+  expect broken_rule(:skipper, is_in_port: true, db => replace_top_tub(edit db, other, spot))
+    == rule
+}
+
+test "a new tub takes a number that has never been used" {
+  rule = "no tub is doubled or made up"
+  expect broken_rule(:deckhand, db => {
+    set_stack(edit db, a2, [4])
+    db.recorded = 4
+  }) is none
+
+  expect broken_rule(:skipper, db => {
+    set_stack(edit db, a2, [3])
+    db.recorded = 4
+  }) == rule
+
+  expect broken_rule(:skipper, db => {
+    set_stack(edit db, a2, [5])
+    db.recorded = 4
+  }) == rule
+
+  expect broken_rule(:skipper, db => {
+    restack(edit db, [1, 2], [])
+    db.recorded = 2
+  }) == rule
+}
+
+test "a tub's species or catch day can be corrected where it lies, but not as it's moved" {
+  var relabeled = tub(3)
+  if each(true, false) {
+    relabeled.lot.species = :ling
+  } else {
+    relabeled.lot.caught = time.date(Moment.epoch() + 24h)
+  }
+
+  corrected = SavedStack { height: 3, tubs: [tub(1), tub(2), relabeled] }
+  expect broken_rule(:deckhand, db => db.stacks.put(a1, corrected)) is none
+
+  spot = each(Spot.stack(a2), :deck, :ashore)
+  expect broken_rule(:deckhand, is_in_port: true, db => replace_top_tub(edit db, tub(3), spot))
+    is none
+  expect broken_rule(:skipper, is_in_port: true, db => replace_top_tub(edit db, relabeled, spot))
+    == if spot is :ashore and relabeled.lot.species is :ling {
+      "no tub is landed ahead of an earlier species"
+    } else {
+      "a tub keeps its species and catch day when it's moved"
+    }
+}
+
+// Takes tub 3 off A1, and puts this one down.
+fn replace_top_tub(edit db: State, arriving: Tub, spot: Spot) {
+  set_stack(edit db, a1, [1, 2])
+  match spot {
+    :stack(place) => db.stacks.put(place, SavedStack { height: 3, tubs: [arriving] })
+    :deck => db.deck.put(arriving.number, arriving)
+    :ashore => db.landed.put((1, arriving.number), arriving)
+  }
 }
 
 fn land_top_tub(edit db: State, trip: Int, species: Species) {
