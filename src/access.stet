@@ -8,7 +8,7 @@ import server/private_rows { Private }
 import ../share/stacks { Place, PlacedTub, Spot, Stack, Tub }
 import ./roles { Role }
 import ./state { LogRow, State }
-import ./whereabouts { lies_at }
+import ./whereabouts { has_each_tub_once, lies_at }
 
 // The skipper may do whatever the mate may.
 pub fn is_mate(rank: Int) -> Bool { rank >= Role.mate.rank() }
@@ -58,6 +58,13 @@ pub fn trip_number(db: State, _user: User, asked: Int?) -> Int {
 pub fn tub(db: State, user: User, number: Int) -> PlacedTub {
   claim if succeeds {
     result.tub.number == number and lies_at(db, result.tub, result.spot)
+  }
+
+  // It finds any tub that's there, and in the one place where it is.
+  claim every wanted: PlacedTub {
+    if wanted.tub.number == number and lies_at(db, wanted.tub, wanted.spot) {
+      succeeds and if has_each_tub_once(db) { result == wanted }
+    }
   }
 
   for stack in all_stacks(db, user) {

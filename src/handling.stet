@@ -6,9 +6,20 @@ import ../share/stacks { Place, PlacedTub, Spot, Tub }
 import ../share/suggestion { buried_by, would_bury }
 import ./rules
 import ./state { SavedStack, State }
-import ./whereabouts { lies_at }
+import ./whereabouts { can_lift, can_put, is_due, lies_at, moves_only }
 
 pub fn carry(edit db: State, edit tx: Tx, placed: PlacedTub, to: Spot, may_bury: Bool) {
+  claim if lies_at(old db, placed.tub, placed.spot) {
+    succeeds
+      == (to != placed.spot
+        and can_lift(old db, placed.tub, placed.spot)
+        and can_put(old db, placed.tub.lot.species, to, may_bury))
+  }
+
+  claim if succeeds {
+    moves_only(old db, db, placed.tub, from: placed.spot, to: to)
+  }
+
   claim if succeeds and lies_at(old db, placed.tub, placed.spot) {
     gains(old db, db, placed.tub, 0)
   }
@@ -23,6 +34,14 @@ pub fn carry(edit db: State, edit tx: Tx, placed: PlacedTub, to: Spot, may_bury:
 }
 
 pub fn pick_up(edit db: State, placed: PlacedTub) {
+  claim if lies_at(old db, placed.tub, placed.spot) {
+    succeeds == can_lift(old db, placed.tub, placed.spot)
+  }
+
+  claim if succeeds {
+    moves_only(old db, db, placed.tub, from: placed.spot, to: none)
+  }
+
   claim if succeeds and lies_at(old db, placed.tub, placed.spot) {
     gains(old db, db, placed.tub, -1)
   }
@@ -39,6 +58,8 @@ pub fn pick_up(edit db: State, placed: PlacedTub) {
 }
 
 pub fn put_down(edit db: State, tub: Tub, spot: Spot, may_bury: Bool) {
+  claim succeeds == can_put(old db, tub.lot.species, spot, may_bury)
+  claim if succeeds { moves_only(old db, db, tub, from: none, to: spot) }
   claim if succeeds { gains(old db, db, tub, 1) }
 
   match spot {
@@ -73,6 +94,8 @@ fn check_in_port(db: State) {
 }
 
 fn land(edit db: State, tub: Tub) {
+  claim succeeds == (old db.is_in_port and is_due(old db, tub.lot.species))
+
   check_in_port(db)
   species = tub.lot.species
   if db.species_ahead_of(species) is some(earlier) {

@@ -11,7 +11,7 @@ import ../share/species { Species }
 import ../share/stacks { Bay, Height, Place, Row, Stack, Tub, UsualHeight }
 import ./roles { Role }
 import ./rules
-import ./whereabouts { has_each_tub_once }
+import ./whereabouts { has_each_tub_once, stacked_at }
 
 // A form shows the message that follows each `where`.
 pub type UserName = Text
@@ -74,6 +74,11 @@ pub fn State.tubs_aboard(self) -> List<Tub> {
 
   claim every number: Int {
     if @deck.row(number) is some(tub) { result.has(tub) }
+  }
+
+  claim every tub in result {
+    (any place: Place { stacked_at(self, place).has(tub) })
+      or any number: Int { @deck.row(number) == tub }
   }
 
   @stacks.all().values().flat_map(stack => stack.tubs) + @deck.all().values()

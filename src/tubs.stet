@@ -6,10 +6,21 @@ import ../share/stacks { Lot, max_age_days, Place, PlacedTub, Spot, Tub }
 import ./access
 import ./handling
 import ./state { State }
+import ./whereabouts { can_lift, can_put, has_each_tub_once, has_earlier, lies_at, moves_only }
 
 // Returns the tub's number. `may_bury` says that the person has been warned and has gone ahead.
 // allow(mass-assignment): The deckhand chooses all of a Place and a Lot.
 export mutation stow(edit db: State, edit tx: Tx, place: Place, lot: Lot, may_bury: Bool) -> Int {
+  claim succeeds
+    == (is_recent(lot.caught, time.date(old tx.now))
+      and can_put(old db, lot.species, :stack(place), may_bury))
+  claim if succeeds {
+    moves_only(old db, db, Tub { number: result, lot }, from: none, to: Spot.stack(place))
+  }
+
+  // Nobody buries an earlier species without having said so.
+  claim if succeeds and has_earlier(old db, place, lot.species) { may_bury }
+
   check_catch_day(lot.caught, today: time.date(tx.now))
   db.recorded += 1
   tub = Tub { number: db.recorded, lot }
@@ -27,12 +38,30 @@ export mutation move(
   to: Spot,
   may_bury: Bool,
 ) {
+  spec tub = seen.value.tub
+  spec from = seen.value.spot
+  spec is_valid =
+    to != from and can_lift(old db, tub, from) and can_put(old db, tub.lot.species, to, may_bury)
+  claim if is_valid and has_each_tub_once(old db) { succeeds }
+  claim if succeeds { is_valid and moves_only(old db, db, tub, from, to) }
+
+  // Nobody buries an earlier species without having said so.
+  claim if succeeds and to is :stack(place) and has_earlier(old db, place, tub.lot.species) {
+    may_bury
+  }
+
   handling.carry(edit db, edit tx, unchanged_tub(db, user, seen), to, may_bury)
 }
 
 // For a tub that was recorded by mistake.
 // allow(mass-assignment): The tub is only compared.
 export mutation take_back(user: User, edit db: State, edit tx: Tx, seen: Seen<PlacedTub>) {
+  spec tub = seen.value.tub
+  spec from = seen.value.spot
+  spec is_valid = from is not :ashore and can_lift(old db, tub, from)
+  claim if is_valid and has_each_tub_once(old db) { succeeds }
+  claim if succeeds { is_valid and moves_only(old db, db, tub, from, to: none) }
+
   placed = unchanged_tub(db, user, seen)
   if placed.spot is :ashore { fail handling.already_landed(placed.tub) }
   handling.pick_up(edit db, placed)
@@ -60,11 +89,20 @@ export mutation correct(
 }
 
 fn unchanged_tub(db: State, user: User, seen: Seen<PlacedTub>) -> PlacedTub {
+  spec is_there = lies_at(db, seen.value.tub, seen.value.spot)
+  claim if is_there and has_each_tub_once(db) { succeeds }
+  claim if succeeds { is_there and result == seen.value }
+
   number = seen.value.tub.number
   placed = access.tub(db, user, number)
   news = "It's now {placed.tub.lot.species.noun()}, {placed.spot.phrase()}."
   seen.check_unchanged(placed, message: "Someone got to tub {number} first. {news}")
   placed
+}
+
+// The 30 is from NOTES.md, and not from the constant that the code uses.
+spec fn is_recent(caught: time.Date, today: time.Date) -> Bool {
+  today.day_number() - 30 <= caught.day_number() <= today.day_number()
 }
 
 fn check_catch_day(caught: time.Date, today: time.Date) {

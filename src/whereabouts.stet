@@ -1,5 +1,7 @@
 // How the claims say where a tub is. None of this is built, and it shares no code with the
 // mutations, so that a slip in one can't hide a slip in the other.
+import ../share/landing_order { lands_before }
+import ../share/species { Species }
 import ../share/stacks { Place, Spot, Tub }
 import ./state { State }
 
@@ -13,6 +15,68 @@ pub spec fn lies_at(db: State, tub: Tub, spot: Spot) -> Bool {
     :deck => db.deck.row(tub.number) == tub
     :ashore => db.landed.row((db.trip, tub.number)) == tub
   }
+}
+
+// Whether it's where it's said to be, and within reach.
+pub spec fn can_lift(db: State, tub: Tub, from: Spot) -> Bool {
+  match from {
+    :stack(place) => stacked_at(db, place).last() == tub
+    :deck => lies_at(db, tub, from)
+    :ashore => db.is_in_port and lies_at(db, tub, from)
+  }
+}
+
+pub spec fn can_put(db: State, species: Species, to: Spot, may_bury: Bool) -> Bool {
+  match to {
+    :stack(place) => stacked_at(db, place).size < (db.stacks.row(place)?.height else 0)
+      and (may_bury or not has_earlier(db, place, species))
+    :deck => true
+    :ashore => db.is_in_port and is_due(db, species)
+  }
+}
+
+// Whether anything in this stack is landed before this species.
+pub spec fn has_earlier(db: State, place: Place, species: Species) -> Bool {
+  any tub in stacked_at(db, place) { lands_before(db.order, tub.lot.species, species) }
+}
+
+// Nothing that's landed sooner is still aboard.
+pub spec fn is_due(db: State, species: Species) -> Bool {
+  (every place: Place { not has_earlier(db, place, species) }) and every number: Int {
+    if db.deck.row(number) is some(tub) { not lands_before(db.order, tub.lot.species, species) }
+  }
+}
+
+// This very tub has left one spot and reached the other, and no other tub has changed at all. One
+// that's recorded comes from nowhere, and one that's taken back goes nowhere.
+pub spec fn moves_only(before: State, after: State, tub: Tub, from: Spot?, to: Spot?) -> Bool {
+  in_stacks = every place: Place {
+    (was, now) = (stacked_at(before, place), stacked_at(after, place))
+    if to == Spot.stack(place) {
+      now == was + [tub]
+    } else if from == Spot.stack(place) {
+      now + [tub] == was
+    } else {
+      now == was
+    }
+  }
+
+  on_deck = every number: Int {
+    (was, now) = (before.deck.row(number), after.deck.row(number))
+    now == if number == tub.number { row_after(was, :deck, tub, from, to) } else { was }
+  }
+
+  ashore = every key: (Int, Int) {
+    (was, now) = (before.landed.row(key), after.landed.row(key))
+    now
+      == if key == (before.trip, tub.number) { row_after(was, :ashore, tub, from, to) } else { was }
+  }
+
+  in_stacks and on_deck and ashore
+}
+
+spec fn row_after(was: Tub?, spot: Spot, tub: Tub, from: Spot?, to: Spot?) -> Tub? {
+  if to == spot { tub } else if from == spot { none } else { was }
 }
 
 // No two tubs have the same number, each is filed under its own, and the next number is unused.
