@@ -5,10 +5,10 @@
 import calls
 import server/backend { User }
 import server/private_rows { Private }
-import ../share/stacks { Place, PlacedTub, Spot, Stack, Tub }
+import ../share/stacks { PlacedTub, Spot, Stack, Tub }
 import ./roles { Role }
 import ./state { LogRow, State }
-import ./whereabouts { has_each_tub_once, lies_at }
+import ./whereabouts { are_all_stacks, has_each_tub_once, lies_at }
 
 // The skipper may do whatever the mate may.
 pub fn is_mate(rank: Int) -> Bool { rank >= Role.mate.rank() }
@@ -21,17 +21,7 @@ pub fn check_is_mate(rank: Int) {
 
 // Every stack, row by row from the port side, and from bow to stern in each.
 pub fn all_stacks(db: State, _user: User) -> List<Stack> {
-  claim every stack in result {
-    db.stacks.row(stack.place) is some(saved)
-      and stack.height == saved.height
-      and stack.tubs == saved.tubs
-  }
-
-  claim every place: Place {
-    if db.stacks.row(place) is some(saved) { result.has(saved.at(place)) }
-  }
-
-  claim result.all_distinct(stack => stack.place)
+  claim are_all_stacks(db, result)
 
   db.stacks.all().to_list().map(((place, saved)) => saved.at(place))
 }

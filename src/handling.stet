@@ -2,11 +2,13 @@
 // are made one at a time, so what's tested here is still true when the tub is saved.
 import calls
 import server/backend { Tx }
-import ../share/stacks { Place, PlacedTub, Spot, Tub }
+import ../share/stacks { Lot, Place, PlacedTub, Spot, Tub }
 import ../share/suggestion { buried_by, would_bury }
 import ./rules
 import ./state { SavedStack, State }
-import ./whereabouts { can_lift, can_put, is_due, lies_at, moves_only }
+import ./whereabouts {
+  can_lift, can_put, has_each_tub_once, is_due, lies_at, moves_only, relabels_only,
+}
 
 pub fn carry(edit db: State, edit tx: Tx, placed: PlacedTub, to: Spot, may_bury: Bool) {
   claim if lies_at(old db, placed.tub, placed.spot) {
@@ -71,6 +73,9 @@ pub fn put_down(edit db: State, tub: Tub, spot: Spot, may_bury: Bool) {
 
 // Saves a tub's new label, and leaves it where it is.
 pub fn relabel(edit db: State, tub: Tub, spot: Spot) {
+  spec is_there = any lot: Lot { lies_at(old db, Tub { number: tub.number, lot }, spot) }
+  claim if succeeds and is_there and has_each_tub_once(old db) { relabels_only(old db, db, tub) }
+
   match spot {
     :stack(place) => {
       var stack = db.stack(place)

@@ -6,6 +6,7 @@ import ../share/stacks { Stack, Tub }
 import ./access
 import ./state { State }
 import ./trips { Voyage }
+import ./whereabouts { are_all_stacks }
 
 pub data Chart {
   stacks: List<Stack>,
@@ -18,6 +19,13 @@ pub data Chart {
 }
 
 export query chart(user: User, now: Now, db: State) -> Chart {
+  // The suggestion and the lift list are worked out from this, so it has to be the saved hold.
+  claim succeeds and result.order == db.order
+  claim succeeds and are_all_stacks(db, result.stacks)
+  claim succeeds and every tub: Tub {
+    result.deck.has(tub) == any number: Int { db.deck.row(number) == tub }
+  }
+
   // Iceland keeps UTC all year.
   Chart {
     stacks: access.all_stacks(db, user),

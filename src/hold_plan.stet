@@ -4,6 +4,7 @@ import server/backend { Tx, User }
 import ../share/stacks { Bay, Height, max_bays, max_rows, Place, Row, Stack, Tub, UsualHeight }
 import ./access
 import ./state { SavedStack, State }
+import ./whereabouts { has_same_tubs }
 
 // A stack that has been given a height of its own keeps that.
 pub data Dimensions { rows: Row, bays: Bay, height: UsualHeight }
@@ -20,6 +21,8 @@ export query plan(user: User, db: State) -> HoldPlan {
 }
 
 export mutation resize(edit db: State, edit tx: Tx, change: Edit<Dimensions>) -> Dimensions {
+  claim has_same_tubs(old db, db)
+
   access.check_is_mate(tx.role)
   wanted = change.over(shown(db.dimensions))
   for index in 0..max_rows * max_bays {
@@ -35,6 +38,9 @@ export mutation resize(edit db: State, edit tx: Tx, change: Edit<Dimensions>) ->
 
 // allow(mass-assignment): A Place only says which stack is meant.
 export mutation set_height(edit db: State, edit tx: Tx, place: Place, height: Height) {
+  claim has_same_tubs(old db, db)
+  claim if succeeds { db.stacks.row(place)?.height == height }
+
   access.check_is_mate(tx.role)
   change_height(edit db, place, db.stack(place).tubs, height)
   if height == db.dimensions.height {
@@ -68,10 +74,4 @@ fn change_height(edit db: State, place: Place, take tubs: List<Tub>, height: Hei
   }
 
   db.stacks.put(place, SavedStack { height, tubs })
-}
-
-spec fn has_same_tubs(before: State, after: State) -> Bool {
-  every place: Place {
-    (after.stacks.row(place)?.tubs else []) == (before.stacks.row(place)?.tubs else [])
-  }
 }

@@ -6,7 +6,9 @@ import ../share/stacks { Lot, max_age_days, Place, PlacedTub, Spot, Tub }
 import ./access
 import ./handling
 import ./state { State }
-import ./whereabouts { can_lift, can_put, has_each_tub_once, has_earlier, lies_at, moves_only }
+import ./whereabouts {
+  can_lift, can_put, has_each_tub_once, has_earlier, lies_at, moves_only, relabels_only,
+}
 
 // Returns the tub's number. `may_bury` says that the person has been warned and has gone ahead.
 // allow(mass-assignment): The deckhand chooses all of a Place and a Lot.
@@ -77,6 +79,10 @@ export mutation correct(
   number: Int,
   change: Edit<Lot>,
 ) -> Lot {
+  claim if succeeds and has_each_tub_once(old db) {
+    relabels_only(old db, db, Tub { number, lot: result })
+  }
+
   placed = access.tub(db, user, number)
   was = placed.tub.lot
   lot = change.over(was)

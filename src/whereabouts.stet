@@ -2,11 +2,28 @@
 // mutations, so that a slip in one can't hide a slip in the other.
 import ../share/landing_order { lands_before }
 import ../share/species { Species }
-import ../share/stacks { Place, Spot, Tub }
+import ../share/stacks { Place, Spot, Stack, Tub }
 import ./state { State }
 
 // From the floor up.
 pub spec fn stacked_at(db: State, place: Place) -> [Tub] { db.stacks.row(place)?.tubs else [] }
+
+// Each of the hold's stacks is listed once, just as it's saved.
+pub spec fn are_all_stacks(db: State, stacks: [Stack]) -> Bool {
+  are_true = every stack in stacks {
+    db.stacks.row(stack.place) is some(saved)
+      and stack.height == saved.height
+      and stack.tubs == saved.tubs
+  }
+
+  are_complete = every place: Place {
+    if db.stacks.row(place) is some(saved) {
+      stacks.has(Stack { place, height: saved.height, tubs: saved.tubs })
+    }
+  }
+
+  are_true and are_complete and stacks.all_distinct(stack => stack.place)
+}
 
 // An earlier trip's tubs are out of reach, so only this one's count as ashore.
 pub spec fn lies_at(db: State, tub: Tub, spot: Spot) -> Bool {
@@ -77,6 +94,29 @@ pub spec fn moves_only(before: State, after: State, tub: Tub, from: Spot?, to: S
 
 spec fn row_after(was: Tub?, spot: Spot, tub: Tub, from: Spot?, to: Spot?) -> Tub? {
   if to == spot { tub } else if from == spot { none } else { was }
+}
+
+// The tub with this number now holds this lot. Every tub is where it was, and no other has changed.
+pub spec fn relabels_only(before: State, after: State, tub: Tub) -> Bool {
+  in_stacks = every place: Place {
+    stacked_at(after, place) == stacked_at(before, place).map(was => relabeled(was, tub))
+  }
+
+  on_deck = every number: Int {
+    after.deck.row(number) == before.deck.row(number).map(was => relabeled(was, tub))
+  }
+
+  in_stacks and on_deck and identical(after.landed, before.landed)
+}
+
+spec fn relabeled(was: Tub, tub: Tub) -> Tub {
+  if was.number == tub.number { tub } else { was }
+}
+
+pub spec fn has_same_tubs(before: State, after: State) -> Bool {
+  identical(after.deck, before.deck)
+    and identical(after.landed, before.landed)
+    and every place: Place { stacked_at(after, place) == stacked_at(before, place) }
 }
 
 // No two tubs have the same number, each is filed under its own, and the next number is unused.
