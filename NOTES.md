@@ -34,7 +34,7 @@ The hold:
 - Tubs are numbered as they're recorded, and a number is never used again.
 - A tub's species and catch day can be corrected while it's aboard, even if it's buried. A tub that was recorded by mistake can be taken back from the top of a stack or from the deck.
 - Tubs can be recorded, restacked and set aside both at sea and in port.
-- In port, a recent lift can be undone if its tub and its stack haven't been touched since. The tub goes back where it was, with no warning about what it buries. A landed tub can't be corrected or taken back until it's aboard again.
+- In port, a recent lift can be undone if its tub and its stack haven't been touched since, and the stack still has room. A correction doesn't count as touching. The tub goes back where it was, with no warning about what it buries. A landed tub can't be corrected or taken back until it's aboard again.
 - A boat that has landed part of its catch can go back to sea on the same trip.
 - The hold has up to 6 rows, lettered from port to starboard, and 16 bays, numbered from the bow. A stack is up to 8 tubs high, and a height of 0 closes its place, as for a ladder.
 - A stack can't be lowered below its tubs, or removed while it has any.

@@ -36,10 +36,18 @@ fn undoable(db: State, user: User) -> List<Entry> {
   var lifts = List<Entry>()
   for at, entry in entries {
     is_untouched = not entries[at + 1..].any(later => later.event.overlaps(entry.event))
-    if entry.event.is_lift() and is_untouched { lifts.push(entry) }
+    if entry.event.is_lift() and is_untouched and has_room_to_go_back(db, entry.event) {
+      lifts.push(entry)
+    }
   }
 
   lifts
+}
+
+// The mate may have lowered or removed the stack since.
+fn has_room_to_go_back(db: State, lift: Event) -> Bool {
+  :moved(_, :stack(place), _) = lift else return true
+  db.stacks.get(place) is some(saved) and saved.at(place).has_room()
 }
 
 // Leaves out each lift that was undone, and its undoing, so that the one before can be undone too.
@@ -57,6 +65,8 @@ fn without_undone(entries: [Entry]) -> List<Entry> {
   standing
 }
 
+// This goes by the tub's number, since it may have been corrected while it was on deck.
 fn undoes(later: Event, earlier: Event) -> Bool {
-  earlier.is_lift() and earlier is :moved(tub, from, to) and later == :moved(tub, to, from)
+  (:moved(tub, from, to), :moved(back, back_from, back_to)) = (earlier, later) else return false
+  earlier.is_lift() and (back.number, back_from, back_to) == (tub.number, to, from)
 }

@@ -1,7 +1,11 @@
+import calls { Edit }
 import test_tabs { css }
 import server/scenarios
-import ./boat { contents, mate_with_hold, move_tub, set_in_port, stow_all }
+import ../share/sketch { lot }
+import ./boat { contents, mate_with_hold, move_tub, place, resize_hold, set_in_port, stow_all }
+import ./hold_plan { Dimensions }
 import ./main { play }
+import ./tubs
 
 with scenarios
 
@@ -46,5 +50,41 @@ test "an undo is neither offered nor accepted once things have moved on" {
 
     expect not mate.send(Server.undo.offered()).any(entry => entry.id == id)
     expect mate.send(Server.undo.lift(id)) fails e and e.message.contains("can't be undone")
+  })
+}
+
+test "an undo isn't offered while its stack has no room, or has gone" {
+  play(() => {
+    mate = mate_with_hold(1, 2, 3)
+    stow_all(mate, "A2", [:cod])
+    set_in_port(mate, true)
+    move_tub(mate, 1, :ashore)
+    id = copy mate.send(Server.undo.offered())[0].id
+    if each(true, false) {
+      mate.send(Server.hold_plan.set_height(place("A2"), 0))
+    } else {
+      resize_hold(mate, Dimensions { rows: 1, bays: 1, height: 3 })
+    }
+
+    expect mate.send(Server.undo.offered()).is_empty()
+    expect mate.send(Server.undo.lift(id)) fails e and e.message.contains("can't be undone")
+  })
+}
+
+test "a tub that's corrected on deck goes back as corrected, and the lift before can be undone" {
+  play(() => {
+    mate = mate_with_hold(1, 1, 3)
+    stow_all(mate, "A1", [:cod, :ling, :cod])
+    set_in_port(mate, true)
+    move_tub(mate, 3, :ashore)
+    move_tub(mate, 2, :deck)
+    _ = mate.send(Server.tubs.correct(2, Edit.of(lot(:ling), lot(:tusk))))
+    for _ in 0..2 {
+      offers = mate.send(Server.undo.offered())
+      expect offers.size == 1
+      mate.send(Server.undo.lift(offers[0].id))
+    }
+
+    expect contents(mate) == "A1: cod tusk cod"
   })
 }
