@@ -1,103 +1,202 @@
-// Plays generated shifts against the server, and against a plain model of a hold with three stacks
-// that are two high. They have to agree on what's allowed, and on where each tub is.
-import calls { Seen }
-import server/scenarios { TestClient }
-import ../share/sketch { lot }
+// Plays generated shifts against the server and against a plain model. They have to agree on what's
+// allowed, and after each step on the chart, the log, the tally and which lifts can be undone.
+import calls { Edit, Seen }
+import random
+import server/scenarios { TestClient, wait }
+import ../share/lifts { lift_list }
+import ../share/sketch { lot, shuffled }
 import ../share/species { Species }
-import ../share/stacks { Place, PlacedTub, Spot, Tub }
-import ./boat { mate_with_hold, set_in_port }
+import ../share/stacks { Bay, Height, Lot, Place, PlacedTub, Spot, Tub, UsualHeight }
+import ./boat { deckhand, mate_with_hold, starting_with }
 import ./hold
+import ./hold_plan { Dimensions }
+import ./logbook
 import ./main { play }
+import ./order
+import ./plain_boat { PlainBoat }
+import ./tally
+import ./trips { Voyage }
 import ./tubs
 import ./undo
 
-type Pick = Int where 0 <= it <= 2
-
 type Step =
-  | stow(species: Pick, stack: Pick, may_bury: Bool)
-  | restack(tub: u8, stack: Pick, may_bury: Bool)
-  | set_aside(tub: u8)
-  | land(tub: u8)
-  | take_back(tub: u8)
-  | undo(offer: Pick)
+  | stow(place: Place, lot: Lot, may_bury: Bool)
+  | move(seen: PlacedTub, to: Spot, may_bury: Bool)
+  | take_back(seen: PlacedTub)
+  | correct(seen: Tub, lot: Lot)
+  | undo(place_in_log: Int)
+  | set_order(first: List<Species>)
+  | set_height(place: Place, height: Height)
+  | resize(bays: Bay, height: UsualHeight)
+  | set_in_port(Bool)
+  | start_next_trip
 
-// The tubs are in the order that they were last put down, so a stack's last one is its top.
-type Model { tubs: List<PlacedTub> = [], recorded: Int = 0 }
+// Sigrún is the mate, and Jón is a deckhand.
+type Person = sigrun | jon
 
-fn stack_at(pick: Pick) -> Place { Place { row: 1, bay: pick + 1 } }
+type Shift { crew: List<TestClient>, model: PlainBoat, authors: List<Text> }
 
-fn Model.at(self, spot: Spot) -> List<Tub> { @tubs.filter(it => it.spot == spot).map(it => it.tub) }
-
-fn Model.can_lift(self, placed: PlacedTub) -> Bool {
-  placed.spot is not :stack(_) or @at(placed.spot).last() == placed.tub
+fn Shift.new() -> Shift {
+  crew: List<TestClient> = [mate_with_hold(1, 3, 2), deckhand("jon")]
+  wait(24h)  // so that there are two catch days
+  var model = PlainBoat()
+  _ = model.resize(3, 2)
+  Shift { crew, model, authors: ["sigrun"] }
 }
 
-fn Model.can_put(self, tub: Tub, to: Spot, may_bury: Bool) -> Bool {
-  earlier = @tubs.filter(it => Int(it.tub.lot.species) < Int(tub.lot.species))
-  match to {
-    :stack(_) => @at(to).size < 2 and (may_bury or earlier.all(it => it.spot != to))
-    :deck => true
-    :ashore => earlier.all(it => it.spot is :ashore)
-  }
+// Returns whether the step was allowed.
+fn Shift.take_step(edit self, person: Person, step: Step) -> Bool {
+  was_accepted = is_accepted(@crew[Int(person)], step, @model)
+  is_allowed = apply(edit @model, step, is_mate: person is :sigrun)
+  expect (person, step, was_accepted) == (person, step, is_allowed)
+
+  // There's an author for each of the log's entries, and the step may have added one.
+  @authors.push(person.name)
+  @authors.truncate(@model.log.size)
+  @compare()
+  is_allowed
 }
 
-fn Model.put(edit self, tub: Tub, spot: Spot) {
-  @tubs.retain(it => it.tub != tub)
-  @tubs.push(PlacedTub { tub, spot })
-}
-
-fn Model.pick(self, index: u8) -> PlacedTub? { @tubs.get(index % max(1, @tubs.size)) }
-
-fn Model.try_move(edit self, crew: TestClient, index: u8, to: Spot, may_bury: Bool) {
-  placed = @pick(index) else return
-  is_allowed = to != placed.spot and @can_lift(placed) and @can_put(placed.tub, to, may_bury)
-  expect is_allowed != (crew.send(Server.tubs.move(Seen.of(placed), to, may_bury)) fails _)
-  if is_allowed { @put(placed.tub, to) }
-}
-
-fn Model.try_step(edit self, crew: TestClient, step: Step) {
+fn apply(edit model: PlainBoat, step: Step, is_mate: Bool) -> Bool {
   match step {
-    :stow(species, stack, may_bury) => {
-      (tub, place) =
-        (Tub { number: @recorded + 1, lot: lot(Species.all[species]) }, stack_at(stack))
-      is_allowed = @can_put(tub, :stack(place), may_bury)
-      expect is_allowed != (crew.send(Server.tubs.stow(place, tub.lot, may_bury)) fails _)
-      if not is_allowed { return }
-      @recorded += 1
-      @put(tub, :stack(place))
-    }
-    :restack(index, stack, may_bury) => @try_move(crew, index, :stack(stack_at(stack)), may_bury)
-    :set_aside(index) => @try_move(crew, index, :deck, false)
-    :land(index) => @try_move(crew, index, :ashore, false)
-    :take_back(index) => {
-      placed = @pick(index) else return
-      is_allowed = @can_lift(placed) and placed.spot is not :ashore
-      expect is_allowed != (crew.send(Server.tubs.take_back(Seen.of(placed))) fails _)
-      if is_allowed { @tubs.retain(it => it != placed) }
-    }
-    :undo(offer) => {
-      offers = crew.send(Server.undo.offered())
-      entry = offers.get(offer) else return
-      :moved(tub, from, _) = entry.event else panic("only a move can be undone")
-      crew.send(Server.undo.lift(entry.id))
-      @put(tub, from)
-    }
+    :stow(place, lot, may_bury) => model.stow(place, lot, may_bury)
+    :move(seen, to, may_bury) => model.move(seen, to, may_bury)
+    :take_back(seen) => model.take_back(seen)
+    :correct(seen, lot) => model.correct(seen, lot)
+    :undo(at) => model.undo(at)
+    :set_order(first) => is_mate and model.set_order(starting_with(first))
+    :set_height(place, height) => is_mate and model.set_height(place, height)
+    :resize(bays, height) => is_mate and model.resize(bays, height)
+    :set_in_port(is_in_port) => is_mate and model.set_in_port(is_in_port)
+    :start_next_trip => is_mate and model.start_next_trip()
   }
 }
 
-test "the server agrees with a plain model" (steps: List<Step>) with scenarios {
+// A refusal has to be one that gives the crew a reason, and not a panic or a broken rule.
+fn is_accepted(client: TestClient, step: Step, shown: PlainBoat) -> Bool {
+  send(client, step, shown) catch e {
+    expect e.kind is :invalid | :forbidden | :not_found or e.code == "changed_elsewhere"
+    return false
+  }
+
+  true
+}
+
+fn send(client: TestClient, step: Step, shown: PlainBoat) {
+  voyage = Seen.of(Voyage { trip: shown.trip, is_in_port: shown.is_in_port })
+  match step {
+    :stow(place, lot, may_bury) => _ = client.send(Server.tubs.stow(place, lot, may_bury))
+    :move(seen, to, may_bury) => client.send(Server.tubs.move(Seen.of(seen), to, may_bury))
+    :take_back(seen) => client.send(Server.tubs.take_back(Seen.of(seen)))
+    :correct(seen, lot) => _ = client.send(Server.tubs.correct(seen.number, Edit.of(seen.lot, lot)))
+    :undo(at) => {
+      log = client.send(Server.logbook.of_trip(none)).reversed()
+      client.send(Server.undo.lift(log.get(at)?.id else "not-on-this-trip"))
+    }
+    :set_order(first) =>
+      client.send(Server.order.set(Seen.of(starting_with(shown.order)), starting_with(first)))
+    :set_height(place, height) => client.send(Server.hold_plan.set_height(place, height))
+    :resize(bays, height) => {
+      was = Dimensions { rows: 1, bays: shown.bays, height: shown.usual_height }
+      _ = client.send(Server.hold_plan.resize(Edit.of(was, Dimensions { rows: 1, bays, height })))
+    }
+    :set_in_port(is_in_port) => client.send(Server.trips.set_in_port(voyage, is_in_port))
+    :start_next_trip => client.send(Server.trips.start_next(voyage))
+  }
+}
+
+fn Shift.compare(self) {
+  reader = @crew[Int(Person.jon)]
+  chart = reader.send(Server.hold.chart())
+  expect chart.stacks == @model.stacks()
+  expect chart.deck == @model.at(:deck).sorted_by(tub => tub.number)
+  expect chart.landed_count == @model.at(:ashore).size
+  expect chart.order == @model.order
+  expect chart.voyage == Voyage { trip: @model.trip, is_in_port: @model.is_in_port }
+
+  log = reader.send(Server.logbook.of_trip(none)).reversed()
+  expect log.map(entry => entry.event) == @model.log
+  expect log.map(entry => entry.author) == @authors
+
+  var undoable = @model.undoable()
+  undoable.truncate(3)
+  expect reader.send(Server.undo.offered()) == undoable.map(at => log[at])
+
+  counted = reader.send(Server.tally.of_trip(none))
+  expect counted.rows.sum(row => row.by_day.sum()) == @model.tubs.size
+  for row in counted.rows {
+    caught = @model.tubs.filter(it => it.tub.lot.species == row.species)
+    expect (row.total, row.landed) == (caught.size, caught.count(it => it.spot is :ashore))
+    expect row.by_day == counted.days.map(day => caught.count(it => it.tub.lot.caught == day))
+  }
+}
+
+// Ticks off this many lifts as the page lists them, none of which may be refused.
+fn Shift.unload(edit self, limit: Int) {
+  expect @take_step(:sigrun, :set_in_port(true))
+  chart = @crew[Int(Person.jon)].send(Server.hold.chart())
+  var lifts = lift_list(chart.stacks, chart.deck, chart.order)
+  lifts.truncate(limit)
+  for lift in lifts {
+    expect @take_step(:jon, :move(PlacedTub { tub: lift.tub, spot: lift.from }, lift.to, false))
+  }
+}
+
+// ## Generating shifts
+
+// With so few choices, steps often meet the same stack or species.
+fn any_species(edit rng: random.Rng) -> Species { Species.all[rng.below(3)] }
+fn any_lot(edit rng: random.Rng) -> Lot { lot(any_species(edit rng), day: 1 + rng.below(2)) }
+fn any_place(edit rng: random.Rng) -> Place { Place { row: 1, bay: 1 + rng.below(3) } }
+
+fn any_deck_work(edit rng: random.Rng, model: PlainBoat) -> Step {
+  (place, new_lot, may_bury) = (any_place(edit rng), any_lot(edit rng), rng.below(2) == 0)
+  if model.tubs.is_empty() { return :stow(place, new_lot, may_bury) }
+  seen = model.tubs[rng.below(model.tubs.size)]
+  match rng.below(14) {
+    0..=3 => :stow(place, new_lot, may_bury)
+    4 | 5 => :move(seen, :stack(place), may_bury)
+    6 => :move(seen, :deck, may_bury)
+    7 => :move(seen, :ashore, may_bury)
+    8 => :take_back(seen)
+    9 | 10 => :correct(seen.tub, new_lot)
+    11 => :undo(rng.below(model.log.size))
+    else => :undo(model.undoable().get(rng.below(2)) else model.log.size - 1)
+  }
+}
+
+fn any_decision(edit rng: random.Rng) -> Step {
+  match rng.below(8) {
+    0 | 1 => :set_order(shuffled([any_species(edit rng), any_species(edit rng)]))
+    2 | 3 => :set_height(any_place(edit rng), rng.below(4))
+    4 => :resize(1 + rng.below(3), 1 + rng.below(3))
+    5 | 6 => :set_in_port(rng.below(2) == 0)
+    else => :start_next_trip
+  }
+}
+
+// A generated list of steps would seldom be long enough to fill the hold, so this draws its own.
+test "the server agrees with a plain model" (seed: u64) with scenarios {
   set_time_limit(5m)
   play(() => {
-    mate = mate_with_hold(1, 3, 2)
-    set_in_port(mate, true)
-    opening: List<Step> = [:stow(0, 0, true), :stow(1, 0, true), :stow(0, 1, true)]
-    var model = Model {}
-    for step in opening + steps {
-      model.try_step(mate, step)
-      chart = mate.send(Server.hold.chart())
-      for stack in chart.stacks { expect stack.tubs == model.at(:stack(stack.place)) }
-      expect chart.deck == model.at(:deck).sorted_by(tub => tub.number)
-      expect chart.landed_count == model.at(:ashore).size
+    var shift = Shift(), rng = random.new(seed), history = List<Step>()
+    for _ in 0..80 {
+      history.push(any_deck_work(edit rng, shift.model))
+      person = Person.all[rng.below(2)]
+      match rng.below(20) {
+        0..=2 => _ = shift.take_step(:sigrun, any_decision(edit rng))
+        3 => _ = shift.take_step(person, any_decision(edit rng))
+        4 => shift.unload(limit: rng.below(6))
+
+        // This comes from a screen that's out of date.
+        5 | 6 => _ = shift.take_step(person, history[rng.below(history.size)])
+        else => _ = shift.take_step(person, history[history.size - 1])
+      }
     }
+
+    // Whatever has happened, the lift list empties the boat, and the next trip starts afresh.
+    shift.unload(limit: Int.max_value())
+    expect shift.take_step(:sigrun, :start_next_trip)
+    for step in history[history.size - 5..] { _ = shift.take_step(:jon, step) }
   })
 }

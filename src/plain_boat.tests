@@ -1,0 +1,175 @@
+// A slow, plain model of the boat, written from NOTES.md. It calls none of the server's code.
+import ../share/events { Event }
+import ../share/species { Species }
+import ../share/stacks { Bay, Height, Lot, Place, PlacedTub, Spot, Stack, Tub, UsualHeight }
+
+// What a move touches. Undo goes by these.
+type Thing = tub(Int) | stack(Place)
+
+// Each method that changes it returns whether that was allowed, and changes nothing if it wasn't.
+pub type PlainBoat {
+  // This trip's, in the order that they were last put down, so a stack's last one is its top.
+  pub readonly tubs: List<PlacedTub> = [],
+  pub readonly order: List<Species> = Species.all.map(species => species),
+  pub readonly trip: Int = 1,
+  pub readonly is_in_port: Bool = false,
+  pub readonly log: List<Event> = [],  // This trip's, with the oldest first.
+  recorded: Int = 0,
+
+  // The hold has one row.
+  pub readonly bays: Bay = 3,
+  pub readonly usual_height: UsualHeight = 2,
+  own_heights: Map<Bay, Height> = Map(),
+
+  // For each thing, the places in the log of the moves that have touched it and still stand.
+  touches: Map<Thing, List<Int>> = Map(),
+}
+
+pub fn PlainBoat.new() -> PlainBoat { PlainBoat {} }
+
+pub fn PlainBoat.at(self, spot: Spot) -> List<Tub> {
+  @tubs.filter(it => it.spot == spot).map(it => it.tub)
+}
+
+pub fn PlainBoat.stacks(self) -> List<Stack> {
+  List.filled_by(@bays, index => {
+    place = Place { row: 1, bay: index + 1 }
+    Stack { place, height: @height_at(place), tubs: @at(:stack(place)) }
+  })
+}
+
+fn PlainBoat.height_at(self, place: Place) -> Height {
+  if place.bay > @bays { 0 } else { @own_heights.get(place.bay) else @usual_height }
+}
+
+// ## What any of the crew may do
+
+pub fn PlainBoat.stow(edit self, place: Place, lot: Lot, may_bury: Bool) -> Bool {
+  tub = Tub { number: @recorded + 1, lot }
+  if not @can_put(tub, :stack(place), may_bury) { return false }
+  @recorded += 1
+  @tubs.push(PlacedTub { tub, spot: :stack(place) })
+  @touch(things(tub, [:stack(place)]))
+  @logged(:stowed(tub, place))
+}
+
+pub fn PlainBoat.move(edit self, seen: PlacedTub, to: Spot, may_bury: Bool) -> Bool {
+  (tub, from) = (seen.tub, seen.spot)
+  if to == from or not @can_lift(seen) or not @can_put(tub, to, may_bury) { return false }
+  is_undoing = @undoable().any(at => @log[at] is :moved(lifted, origin, _) and lifted.number == tub.number and origin == to)
+  if is_undoing {
+    for thing in things(tub, [from, to]) { _ = @touches.get_or_insert(thing, []).pop() }
+  } else {
+    @touch(things(tub, [from, to]))
+  }
+
+  @tubs.retain(it => it != seen)
+  @tubs.push(PlacedTub { tub, spot: to })
+  @logged(:moved(tub, from, to))
+}
+
+pub fn PlainBoat.take_back(edit self, seen: PlacedTub) -> Bool {
+  if seen.spot is :ashore or not @can_lift(seen) { return false }
+  @tubs.retain(it => it != seen)
+  @touch(things(seen.tub, [seen.spot]))
+  @logged(:taken_back(seen.tub, seen.spot))
+}
+
+pub fn PlainBoat.correct(edit self, seen: Tub, lot: Lot) -> Bool {
+  index = @tubs.find_where(it => it.tub == seen) else return false
+  if lot == seen.lot { return true }
+  if @tubs[index].spot is :ashore { return false }
+  @tubs[index].tub.lot = lot
+  @logged(:corrected(Tub { ..seen, lot }, seen.lot))
+}
+
+pub fn PlainBoat.undo(edit self, at: Int) -> Bool {
+  if not @undoable().has(at) { return false }
+  :moved(lifted, origin, _) = copy @log[at] else panic("only a move can be undone")
+  placed = copy (@tubs.first_where(it => it.tub.number == lifted.number) else panic("it has gone"))
+  @move(placed, origin, may_bury: true)
+}
+
+// The places in the log of the lifts that can be undone, with the newest first.
+pub fn PlainBoat.undoable(self) -> List<Int> {
+  var found = List<Int>()
+  for at, event in reverse @log {
+    :moved(tub, from, to) = event else continue
+    is_lift = to is :ashore or (to is :deck and from is not :ashore)
+    is_latest = things(tub, [from]).all(thing => @touches.get(thing)?.last() == at)
+    if @is_in_port and is_lift and is_latest and @can_put(tub, from, may_bury: true) { found.push(at) }
+  }
+
+  found
+}
+
+fn PlainBoat.can_lift(self, seen: PlacedTub) -> Bool {
+  @tubs.has(seen) and match seen.spot {
+    :stack(_) => @at(seen.spot).last() == seen.tub
+    :deck => true
+    :ashore => @is_in_port
+  }
+}
+
+fn PlainBoat.can_put(self, tub: Tub, to: Spot, may_bury: Bool) -> Bool {
+  sooner = @order[..(@order.find(tub.lot.species) else panic("an order has every species"))]
+  earlier = @tubs.filter(it => sooner.has(it.tub.lot.species))
+  match to {
+    :stack(place) => @at(to).size < @height_at(place) and (may_bury or earlier.all(it => it.spot != to))
+    :deck => true
+    :ashore => @is_in_port and earlier.all(it => it.spot is :ashore)
+  }
+}
+
+fn things(tub: Tub, spots: [Spot]) -> List<Thing> {
+  var touched: List<Thing> = [:tub(tub.number)]
+  for spot in spots {
+    if spot is :stack(place) { touched.push(:stack(place)) }
+  }
+
+  touched
+}
+
+fn PlainBoat.touch(edit self, touched: [Thing]) {
+  at = @log.size
+  for thing in touched { @touches.get_or_insert(thing, []).push(at) }
+}
+
+fn PlainBoat.logged(edit self, take event: Event) -> Bool {
+  @log.push(event)
+  true
+}
+
+// ## What only the mate may do
+
+pub fn PlainBoat.set_order(edit self, order: [Species]) -> Bool {
+  @order = order
+  @logged(:reordered(order))
+}
+
+pub fn PlainBoat.set_height(edit self, place: Place, height: Height) -> Bool {
+  if place.bay > @bays or height < @at(:stack(place)).size { return false }
+  @own_heights[place.bay] = height
+  if height == @usual_height { _ = @own_heights.swap_remove(place.bay) }
+  @logged(:height_set(place, height))
+}
+
+pub fn PlainBoat.resize(edit self, bays: Bay, height: UsualHeight) -> Bool {
+  resized = PlainBoat { ..self, bays, usual_height: height }
+  if @stacks().any(stack => stack.tubs.size > resized.height_at(stack.place)) { return false }
+  self = resized
+  @own_heights.retain((bay, _) => bay <= bays)
+  @logged(:resized(1, bays, height))
+}
+
+pub fn PlainBoat.set_in_port(edit self, is_in_port: Bool) -> Bool {
+  if is_in_port == @is_in_port { return true }
+  @is_in_port = is_in_port
+  @logged(if is_in_port { :came_in } else { :went_out })
+}
+
+pub fn PlainBoat.start_next_trip(edit self) -> Bool {
+  if not @is_in_port or @tubs.any(it => it.spot is not :ashore) { return false }
+  self = PlainBoat { ..self, trip: @trip + 1, is_in_port: false, tubs: [], log: [], touches: Map() }
+  true
+}
