@@ -3,8 +3,11 @@ import server/access_test { Customer }
 import server/scenarios { TestClient, anonymous }
 import server/two_worlds
 import ../share/sketch { lot }
+import ../share/species { Species }
 import ./account { joined, signed_in }
-import ./boat { mate_with_hold, place, resize_hold, set_order, starting_with, stow_all }
+import ./boat {
+  mate_with_hold, move_tub, place, resize_hold, set_in_port, set_order, starting_with, stow_all,
+}
 import ./hold_plan { Dimensions }
 import ./main { play }
 import ./order
@@ -42,6 +45,15 @@ test "a deckhand can't tell what anyone's email address is" with scenarios {
       () => admin.post_call(Server.people.invite("Ann", "amy@example.com", :deckhand)),
     )
 
+    // Bo undoes one of the skipper's lifts, and there's another left for anyone to try.
+    resize_hold(admin, Dimensions { rows: 1, bays: 1, height: 3 })
+    stow_all(admin, "A1", [:cod, :cod])
+    set_in_port(admin, true)
+    for number in [2, 1] { move_tub(admin, number, :ashore) }
+    undoing = Server.undo.lift(bo.send(Server.undo.offered())[0].id)
+    expect anonymous().send(undoing) fails e and e.kind is :signed_out
+    bo.send(undoing)
+
     for outsider in [bo, anonymous()] { send_hard_calls(outsider) }
   })
 }
@@ -77,24 +89,48 @@ const only_for_admins = """
   /_calls/people/set_disabled
   """
 
+const only_for_crew = """
+  /_calls/* except /_calls/account/join /_calls/account/sign_in /_calls/reset/* /_calls/session
+  /_calls/sign_out
+  """
+
 // This is called for each of two users, on one server. If the test can't make an export work, it
 // prints a line to add here, and a release waits for that.
 fn set_up_users(name: Str) -> Customer {
   (user, signed_out, admin) = (joined(name), joined("old-{name}"), signed_in("admin"))
   expect signed_out.post("/_calls/sign_out", "").status() == 204
   ((clerk, _), (leaver, leaver_id)) =
-    (invited("clerk-{name}", :mate), invited("left-{name}", :mate))
+    (invited("clerk-{name}", :mate), invited("left-{name}", :skipper))
+  (gone, gone_id) = invited("gone-{name}", :mate)
+  admin.send(Server.people.set_disabled(gone_id, true))
   resize_hold(admin, Dimensions { rows: 2, bays: 2, height: 8 })
+
+  // The test can't make up a valid order. The last of these changes nothing, so it can be repeated.
+  for first in Species.all.reversed() { set_order(admin, [first]) }
   set_order(admin, [])
 
   // The test repeats the first user's calls until their stack is full, so the second needs another.
   stack = if name == access_test.names[0] { "A2" } else { "B2" }
+
+  // No stack has room for every species, so each is stowed and then cleared away.
+  for species in Species.all {
+    number = user.send(Server.tubs.stow(place(stack), lot(species), true))
+    move_tub(user, number, :deck)
+    user.send(Server.tubs.take_back(Seen.of(boat.aboard(user, number))))
+  }
+
+  set_in_port(admin, true)
+  move_tub(user, user.send(Server.tubs.stow(place(stack), lot(:cod), false)), :ashore)
   stow_all(user, stack, [:cod])
   Customer {
     people: [user],
     staff: [copy admin, copy clerk],  // They may see every user's data.
     staff_only: ["/_calls/people/*", "/_calls/hold_plan/*", "/_calls/order/*", "/_calls/trips/*"],
-    refused: [(signed_out, "/_calls/account/my_name"), (clerk, only_for_admins)],
+    refused: [
+      (signed_out, "/_calls/account/my_name"),
+      (clerk, only_for_admins),
+      (gone, only_for_crew),
+    ],
     leavers: [(leaver, admin.new_call(Server.people.set_disabled(leaver_id, true)))],
   }
 }
