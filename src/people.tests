@@ -49,6 +49,28 @@ test "a mate can't give a role, or change another mate or the skipper" with scen
   })
 }
 
+test "a mate can disable a deckhand, but not set their role" with scenarios {
+  play(() => {
+    ((ann, _), (jon, jon_id)) = (invited("ann", :mate), invited("jon"))
+    for role in Role.all {
+      expect ann.send(Server.people.set_role(jon_id, role)) fails e and e.kind is :forbidden
+    }
+
+    ann.send(Server.people.set_disabled(jon_id, true))
+    expect jon.send(Server.account.my_name()) fails e and e.kind is :signed_out
+    expect anonymous().send(Server.account.sign_in("jon@example.com", "a-password")) fails _
+  })
+}
+
+// The other tests follow `anyone_may_join`, so they'd pass if it were switched on.
+test "nobody joins without an invitation" with scenarios {
+  play(() => {
+    joining =
+      Server.account.join("eve", "eve@example.com", "a-password", each(none, some("123456")))
+    expect anonymous().send(joining) fails e and e.message == "You need an invitation to join."
+  })
+}
+
 test "a skipper can disable another, even the first, but not themselves" with scenarios {
   play(() => {
     ((ann, ann_id), first) = (invited("ann", :skipper), signed_in("admin"))
