@@ -2,9 +2,11 @@
 import calls { Edit, Seen }
 import tasks
 import test_tabs { css }
-import server/scenarios
+import server/scenarios { becomes_true }
 import ../share/sketch { lot }
-import ./boat { aboard, contents, deckhand, drawn, mate_with_hold, move_tub, place, stow_all }
+import ./boat {
+  aboard, advice, contents, deckhand, drawn, mate_with_hold, move_tub, place, set_order, stow_all,
+}
 import ./main { play }
 import ./tubs
 
@@ -115,5 +117,55 @@ test "a deckhand corrects a buried tub, and takes back one that was recorded twi
     tab.click("Take it back")
     tab.click("Close")
     expect drawn(tab, "A1") == ["Cod 1", "Tusk 27"]
+  })
+}
+
+test "a move is suggested by the mate's order, and asks before burying anything" with test_tabs {
+  play(() => {
+    mate = mate_with_hold(1, 3, 3)
+    set_order(mate, [:ling])
+    stow_all(mate, "A1", [:cod])
+    stow_all(mate, "A2", [:ling])
+    tab = deckhand("jon").open_tab("/")
+    tab.click("Stack A1")
+    tab.click("Move tub 1")
+    expect advice(tab) == "A3 | Suggested | Starts a new stack."
+    tab.type("Another stack", "A2 (buries 1 tub)")
+    tab.click("Put cod on A2")
+    tab.click("Cancel")
+    expect contents(mate) == "A1: cod; A2: ling"
+    tab.click("Put cod on A2")
+    tab.click("Put it there anyway")
+    expect contents(mate) == "A2: ling cod"
+  })
+}
+
+test "a move that goes stale on its way to the server buries nothing" with test_tabs {
+  play(() => {
+    mate = mate_with_hold(1, 2, 3)
+    stow_all(mate, "A1", [:ling])
+    tab = deckhand("jon").open_tab("/")
+    tab.click("Stack A1")
+    tab.click("Move tub 1")
+    tab.set_network(:late_request(2s))
+    tab.click("Put ling on A2")
+    stow_all(mate, "A2", [:cod])
+    refusal = "A2 now has cod in it, which is landed sooner, so nothing was saved."
+    expect becomes_true(10s, () => tab.has_text(css("body"), refusal))
+    expect contents(mate) == "A1: ling; A2: cod"
+  })
+}
+
+test "no tub on deck is under another, and one is only taken back after a yes" with test_tabs {
+  play(() => {
+    mate = mate_with_hold(1, 1, 3)
+    stow_all(mate, "A1", [:cod, :ling])
+    for number in [2, 1] { move_tub(mate, number, :deck) }
+    tab = deckhand("jon").open_tab("/")
+    tab.click("On deck")
+    expect tab.is_visible("Move tub 1") and not tab.has_text(css(".held"), "In the way")
+    tab.click("Take back tub 1")
+    tab.click("Cancel")
+    expect contents(mate) == "deck: cod ling"
   })
 }
