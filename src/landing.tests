@@ -123,3 +123,15 @@ test "a double click only lands one tub" {
     expect contents(mate) == "A1: cod"
   })
 }
+
+test "the mate thinks better of ending the trip, and goes back to sea on it" {
+  play(() => {
+    tab = mate_with_hold(1, 1, 3).open_tab("/landing")
+    tab.click("We're in port")
+    tab.click("Start trip 2")
+    tab.click("Cancel")
+    expect tab.is_visible("Trip 1 · in port")
+    tab.click("Back to sea on this trip")
+    expect tab.is_visible("Trip 1 · at sea")
+  })
+}

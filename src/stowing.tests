@@ -109,9 +109,43 @@ test "a screen that's left open past midnight stows the new day's catch" {
     wait(14h + 58m)
     tab = mate.open_tab("/")
     expect tab.value("Caught") == "2027-03-01"
+    if each(false, true) {
+      for day in ["Yesterday, Feb 28", "Today, Mar 1"] { tab.type("Caught", day) }
+    }
+
     wait(4m)
     tab.click("Cod")
     tab.click("Stow cod on A1")
     expect drawn(tab, "A1") == ["Cod 2"]
+  })
+}
+
+test "the panel offers each catch day that's allowed, and no stack that's full" {
+  play(() => {
+    mate = mate_with_hold(1, 2, 2)
+    stow_all(mate, "A1", [:cod, :cod])
+    stow_all(mate, "A2", [:cod])
+    tab = mate.open_tab("/")
+    days = tab.texts(css(".catch-day option"))
+    expect days.size == 31
+    tab.type("Caught", days[30])
+    tab.click("Cod")
+    expect tab.texts(css(".others option")) == ["Another stack…", "A2"]
+    expect advice(tab) == "A2 | Suggested | On cod. Buries nothing that's landed sooner."
+    tab.click("Stow cod on A2")
+    expect drawn(tab, "A2") == ["Cod 30", "Cod 1"]
+  })
+}
+
+test "a slow save doesn't clear what's been picked for the next tub" {
+  play(() => {
+    mate = mate_with_hold(1, 2, 3)
+    tab = mate.open_tab("/")
+    tab.click("Ling")
+    tab.set_network(:late_request(2s))
+    tab.click("Stow ling on A1")
+    tab.click("Cod")
+    wait(10s)
+    expect contents(mate) == "A1: ling" and tab.is_visible("Stow cod on A1")
   })
 }

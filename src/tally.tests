@@ -65,6 +65,8 @@ test "each trip keeps its own catch and log" {
       "Laid out the hold as 1 × 3 stacks, 4 high",
     ]
 
+    tab.click("Next trip")
+    expect cells(tab) == "Species|Mar 1|Total|Landed|Cod|1|1|0"
     tab.visit("/catch?trip=3")
     expect tab.is_visible("There's no trip 3.")
   })

@@ -32,6 +32,17 @@ test "lifts are undone one by one, until the hold is as it was" with test_tabs {
   })
 }
 
+test "an older lift is undone without the newer one" with test_tabs {
+  play(() => {
+    mate = mate_with_hold(1, 2, 3)
+    for stack in ["A1", "A2"] { stow_all(mate, stack, [:cod]) }
+    set_in_port(mate, true)
+    for number in [1, 2] { move_tub(mate, number, :ashore) }
+    mate.open_tab("/landing").click("Undo: Landed tub 1 (cod) from A1")
+    expect contents(mate) == "A1: cod"
+  })
+}
+
 type Meanwhile = undone | next_lifted | stack_refilled | sailed
 
 test "an undo is neither offered nor accepted once things have moved on" {
