@@ -1,7 +1,9 @@
 import tasks
 import server/scenarios { anonymous, kill, start }
 import ../share/sketch { lot }
-import ./boat { contents, deckhand, mate_with_hold, place, resize_hold, set_order, stow_all }
+import ./boat {
+  aboard, contents, deckhand, mate_with_hold, place, resize_hold, set_order, stow_all,
+}
 import ./hold_plan { Dimensions }
 import ./main { play }
 
@@ -26,6 +28,30 @@ test "four deckhands race for a stack's last two places, and exactly two get the
     expect replies.count(reply => reply.status() == 200) == 2
     expect replies.count(reply => reply.contains("A1 has no room left")) == 2
     expect contents(crew[0]) == "A1: cod cod cod"
+  })
+}
+
+type Rival = move | lower | remove
+
+test "a stow races a move or the mate for a stack's last place, and only one wins" with scenarios {
+  play(() => {
+    (mate, jon) = (mate_with_hold(1, 2, 1), deckhand("jon"))
+    stow_all(mate, "A1", [:ling])
+    usual = Dimensions { rows: 1, bays: 2, height: 1 }
+    (rival, if_it_wins) =
+      each((Rival.move, "A2: ling"), (:lower, "A1: ling"), (:remove, "A1: ling"))
+    moving = Server.tubs.move(Seen.of(aboard(mate, 1)), :stack(place("A2")), true)
+    shrinking = Server.hold_plan.resize(Edit.of(usual, Dimensions { ..usual, bays: 1 }))
+    replies = simulate(only: [], () => tasks.map_index(2, i => match (i, rival) {
+      (0, _) => jon.post_call(Server.tubs.stow(place("A2"), lot(:cod), true))
+      (_, :move) => mate.post_call(moving)
+      (_, :lower) => mate.post_call(Server.hold_plan.set_height(place("A2"), 0))
+      (_, :remove) => mate.post_call(shrinking)
+    }))
+
+    expect replies.map(reply => reply.status()).sorted() == [200, 400]
+    expect contents(jon)
+      == if replies[0].status() == 200 { "A1: ling; A2: cod" } else { if_it_wins }
   })
 }
 
