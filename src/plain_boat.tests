@@ -56,7 +56,9 @@ pub fn PlainBoat.stow(edit self, place: Place, lot: Lot, may_bury: Bool) -> Bool
 pub fn PlainBoat.move(edit self, seen: PlacedTub, to: Spot, may_bury: Bool) -> Bool {
   (tub, from) = (seen.tub, seen.spot)
   if to == from or not @can_lift(seen) or not @can_put(tub, to, may_bury) { return false }
-  is_undoing = @undoable().any(at => @log[at] is :moved(lifted, origin, _) and lifted.number == tub.number and origin == to)
+  is_undoing = @undoable().any(
+    at => @log[at] is :moved(lifted, origin, _) and lifted.number == tub.number and origin == to
+  )
   if is_undoing {
     for thing in things(tub, [from, to]) { _ = @touches.get_or_insert(thing, []).pop() }
   } else {
@@ -97,7 +99,9 @@ pub fn PlainBoat.undoable(self) -> List<Int> {
     :moved(tub, from, to) = event else continue
     is_lift = to is :ashore or (to is :deck and from is not :ashore)
     is_latest = things(tub, [from]).all(thing => @touches.get(thing)?.last() == at)
-    if @is_in_port and is_lift and is_latest and @can_put(tub, from, may_bury: true) { found.push(at) }
+    if @is_in_port and is_lift and is_latest and @can_put(tub, from, may_bury: true) {
+      found.push(at)
+    }
   }
 
   found
@@ -115,7 +119,8 @@ fn PlainBoat.can_put(self, tub: Tub, to: Spot, may_bury: Bool) -> Bool {
   sooner = @order[..(@order.find(tub.lot.species) else panic("an order has every species"))]
   earlier = @tubs.filter(it => sooner.has(it.tub.lot.species))
   match to {
-    :stack(place) => @at(to).size < @height_at(place) and (may_bury or earlier.all(it => it.spot != to))
+    :stack(place) =>
+      @at(to).size < @height_at(place) and (may_bury or earlier.all(it => it.spot != to))
     :deck => true
     :ashore => @is_in_port and earlier.all(it => it.spot is :ashore)
   }

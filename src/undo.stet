@@ -2,10 +2,12 @@
 import calls
 import server/backend { Tx, User }
 import ../share/events { Event }
+import ../share/stacks { PlacedTub, Spot }
 import ./access
 import ./handling
 import ./logbook { Entry }
 import ./state { State }
+import ./whereabouts { lies_at, moves_only }
 
 // How many log entries to look back through, and how many lifts to offer from those.
 const look_back = 200
@@ -19,6 +21,16 @@ export query offered(user: User, db: State) -> List<Entry> {
 }
 
 export mutation lift(user: User, edit db: State, edit tx: Tx, entry_id: Text) {
+  // One tub moves, just as it's labeled now. That it's the right one is only tested.
+  claim if succeeds {
+    any lifted: PlacedTub {
+      any origin: Spot {
+        lies_at(old db, lifted.tub, lifted.spot)
+          and moves_only(old db, db, lifted.tub, from: lifted.spot, to: origin)
+      }
+    }
+  }
+
   some(:moved(tub, from, to)) = undoable(db, user).first_where(it => it.id == entry_id)?.event
     else fail calls.invalid("That lift can't be undone now, since too much has happened after it.")
 
