@@ -5,6 +5,7 @@
 - **Is there always room on deck?** The lift list takes it that there is, so a tub that's set aside waits there until its species is landed.
 - **Must a species be landed by catch day?** The brief orders only species. The catch day just breaks ties between stacks, so newer cod may go on older cod.
 - **Are these the right species?** They're cod, haddock, ling, tusk, wolffish, redfish, saithe, Greenland halibut and "other". The crew can't add one.
+- **Should Undo warn before it buries?** It doesn't, since it puts a tub back where it was. After a new landing order or a correction, that can bury a species that it didn't before.
 
 ## Rules that always hold
 Who may see and do what:
@@ -18,7 +19,8 @@ The hold:
 - No stack exceeds its height, even when two deckhands save at once.
 - A suggestion never buries an earlier species if some stack with room would avoid it.
 - Nobody stows or moves a tub onto an earlier species without being warned, even if their screen is out of date.
-- No tub goes missing. Each one that was recorded is in a stack, on deck, landed or taken back.
+- No tub goes missing. Each one that was recorded is in a stack, on deck, landed or taken back, and in only one of those.
+- Only a correction changes a tub's species or catch day.
 - Tubs are only landed in port, and never while an earlier species is still aboard.
 - The lift list lands every tub, and sets aside only those that are on top of an earlier species.
 - A trip can't end with tubs aboard.

@@ -6,27 +6,42 @@ A stowage chart for one longliner's crew. Deckhands record each tub of iced fish
 
 Open http://127.0.0.1:8081 and sign in with those, as the skipper. Lay out the hold, and invite the others under Crew. `stet run` prints their invitations in place of mailing them. It needs Node 22.15 or later, and `stet test --scripts` also needs Chromium and Python.
 
-NOTES.md has the rules. src/state.stet has the data and enforces them, share/ has the suggestion and the lift list, and site/ is the page.
+NOTES.md has the rules. src/state.stet has the data and enforces them, src/whereabouts.stet has the terms that the server's claims use, share/ has the suggestion and the lift list, and site/ is the page.
 
 ## What's proved
 For every call that the server takes, in whatever order they arrive:
 - Only a stack's top tub is removed.
-- As many tubs are in stacks, on deck, landed or taken back as were recorded.
+- As many tubs are in stacks, on deck, landed or taken back as were recorded. None is in two places or made up, and no number is used twice.
+- A tub keeps its species and catch day when it's moved.
 - Tubs are only landed in port, never while an earlier species is aboard, and a trip can't end with tubs aboard.
 - Only the mate or a skipper changes the order, the layout, the trip or whether the boat is in port.
 - A change to the hold adds a log entry in its maker's name, and no entry is changed or removed.
 
-For the functions that decide:
-- A stack takes a tub exactly when it has room, and either nothing is buried or the caller has allowed that. That no stack is over its height is also part of a saved stack's type, so it's checked whenever one is made.
+For each thing that the crew do:
+- A stow, a move, a landing or a taking back is accepted just when NOTES.md allows it. That tub then goes where it was sent, and no other changes.
+- A stow or a move only buries an earlier species if that very call said that it may.
+- A correction changes one tub's label and moves nothing. An Undo moves one tub. Laying out the hold changes no tub.
+- The chart that's sent to the page has the saved stacks, deck and landing order.
+
+For the suggestion and the lift list:
 - There's a suggestion whenever a stack has room. It's a stack with room, and never buries an earlier species if another with room would avoid it.
-- The lift list never lands a tub ahead of an earlier species. A stacked tub's lift goes to the deck exactly when it's on top of one.
+- The lift list lands each tub once, and never ahead of an earlier species. It takes each stack from the top down, and only takes a tub from the deck once it's there. It sets a tub aside just if that's on top of an earlier species.
+
+### Where the proofs stop
+- They're about calls that end without a panic, and they take Stet's store on trust.
+- What's said of moves, corrections, taking back and the lift list's top tubs rests on no two tubs sharing a number. That's proved of a new boat and of every change, but isn't checked in data that another release has saved. Only the count is.
+- They don't cover signing in, or the page.
+
+## What's checked as it runs
+- No stack is over its height. That's part of a saved stack's type, so it's checked whenever one is made. Refusing a full stack is proved.
+- Only the mate or a skipper sets someone else's name.
 
 ## What's only tested
-- That each tub ends up where it was put, by comparing the server with a plain model. That Undo puts it back.
-- That following the lift list takes only top tubs and empties the boat, and which of several good stacks is suggested.
-- That visitors and people who have left see nothing, and deckhands see no email addresses.
+- Which lifts can be undone, and that Undo puts the right tub back where it was. That a valid correction, layout, order or end of a trip is accepted, and saved as it was asked for. What the log's entries say, and the catch's tally. src/model.tests compares all of these with a plain model, on generated shifts of a mate and a deckhand.
+- Which of several good stacks is suggested.
+- That nobody joins uninvited, that visitors and people who have left see nothing, that deckhands see no email addresses, and who may invite, disable and give roles.
 - Races, lost replies, stale screens, crashes and restarts.
-- What the log's entries say, the catch's tally, and everything on the page, including that it passes the right hold to the proved functions and asks before burying.
+- Everything on the page, including that it passes the right hold to the proved functions, and only tells the server that it may bury after it has asked.
 
 ## Stet's parts
 The page uses the look, data_table, sortable, dialog, toasts, relative_time, avatar and icons. It leaves out zoomable, since a wide chart scrolls and its stacks have to stay large enough to press, and tooltips, since the crew use touch screens. Species are nine large buttons and not a combobox, which needs typing. The lift list is an ordered list and not a data_table, since sorting it would make it wrong.
