@@ -10,13 +10,16 @@ with scenarios, test_tabs
 test "the menu leads back to the hold" {
   play(() => {
     tab = deckhand("jon").open_tab("/landing")
+    expect tab.texts(css("nav [aria-current]")) == ["Landing"]
     tab.click("Hold")
     expect tab.address() == "/" and tab.is_visible("The hold")
+    expect tab.texts(css("nav [aria-current]")) == ["Hold"]
   })
 }
 
 // This finds the links by itself, so it covers any that's added to these screens.
 test "every link on every screen leads to a screen" {
+  set_time_limit(2m)
   play(() => {
     mate = mate_with_hold(1, 1, 3)
     for _ in 0..2 {

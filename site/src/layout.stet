@@ -43,13 +43,13 @@ pub view Shell(children: view()) in Layout {
     <header>
       <a class="brand" href="/"><Icon name={icons.ship}/>"Tubs in the Hold"</a>
       <nav>
-        <NavLink section=""><Icon name={icons.boxes}/>"Hold"</NavLink>
-        <NavLink section="landing"><Icon name={icons.anchor}/>"Landing"</NavLink>
-        <NavLink section="order"><Icon name={icons.list_ordered}/>"Order"</NavLink>
-        <NavLink section="catch"><Icon name={icons.fish}/>"Catch"</NavLink>
+        <NavLink href="/"><Icon name={icons.boxes}/>"Hold"</NavLink>
+        <NavLink href="/landing"><Icon name={icons.anchor}/>"Landing"</NavLink>
+        <NavLink href="/order"><Icon name={icons.list_ordered}/>"Order"</NavLink>
+        <NavLink href="/catch"><Icon name={icons.fish}/>"Catch"</NavLink>
         if @is_mate {
-          <NavLink section="layout"><Icon name={icons.ruler}/>"Layout"</NavLink>
-          <NavLink section="people"><Icon name={icons.users}/>"Crew"</NavLink>
+          <NavLink href="/layout"><Icon name={icons.ruler}/>"Layout"</NavLink>
+          <NavLink href="/people"><Icon name={icons.users}/>"Crew"</NavLink>
         }
       </nav>
       <a class="row me" href="/account" aria-label="Your account">
@@ -63,10 +63,10 @@ pub view Shell(children: view()) in Layout {
   <toasts.ToastList/>
 }
 
-view NavLink(section: Str, children: view()) {
-  live is_current = (router.segments().first() else "") == section
+view NavLink(href: Href, children: view()) {
+  live is_current = "{href}" == "/{router.segments().first() else ""}"
 
-  <a href="/{section}" aria-current={if @is_current { "page" }}>
+  <a href={href} aria-current={if @is_current { "page" }}>
     children()
   </a>
 }
