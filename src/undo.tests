@@ -2,7 +2,9 @@ import calls { Edit }
 import test_tabs { css }
 import server/scenarios
 import ../share/sketch { lot }
-import ./boat { contents, mate_with_hold, move_tub, place, resize_hold, set_in_port, stow_all }
+import ./boat {
+  contents, mate_with_hold, move_tub, place, resize_hold, set_in_port, set_order, stow_all,
+}
 import ./hold_plan { Dimensions }
 import ./main { play }
 import ./tubs
@@ -97,5 +99,23 @@ test "a tub that's corrected on deck goes back as corrected, and the lift before
     }
 
     expect contents(mate) == "A1: cod tusk cod"
+  })
+}
+
+test "an undo asks first if a new order means that it buries something" with test_tabs {
+  play(() => {
+    mate = mate_with_hold(1, 1, 3)
+    stow_all(mate, "A1", [:ling, :cod])
+    set_in_port(mate, true)
+    move_tub(mate, 2, :ashore)
+    set_order(mate, [:ling])
+    tab = mate.open_tab("/landing")
+    tab.click("Undo: Landed tub 2 (cod) from A1")
+    expect contents(mate) == "A1: ling" and tab.is_visible("Bury 1 tub of ling?")
+    tab.click("Cancel")
+    expect contents(mate) == "A1: ling"
+    tab.click("Undo: Landed tub 2 (cod) from A1")
+    tab.click("Put it there anyway")
+    expect contents(mate) == "A1: ling cod"
   })
 }
