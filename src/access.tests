@@ -50,7 +50,7 @@ test "a deckhand can't tell what anyone's email address is" with scenarios {
     stow_all(admin, "A1", [:cod, :cod])
     set_in_port(admin, true)
     for number in [2, 1] { move_tub(admin, number, :ashore) }
-    undoing = Server.undo.lift(bo.send(Server.undo.offered())[0].id)
+    undoing = Server.undo.lift(bo.send(Server.undo.offered())[0].id, false)
     expect anonymous().send(undoing) fails e and e.kind is :signed_out
     bo.send(undoing)
 
@@ -80,7 +80,7 @@ test "neither a visitor nor someone who has left can tell what's been caught" wi
 fn send_hard_calls(outsider: TestClient) {
   _ = outsider.post_call(Server.order.set(Seen.of(starting_with([])), starting_with([:ling])))
   _ = outsider.post_call(Server.trips.start_next(Seen.of(Voyage { trip: 1, is_in_port: true })))
-  _ = outsider.post_call(Server.undo.lift("a-guess"))
+  _ = outsider.post_call(Server.undo.lift("a-guess", false))
 }
 
 // List what a lower role may use after `except`, so that a route that's added later is refused too.

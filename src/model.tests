@@ -24,7 +24,7 @@ type Step =
   | move(seen: PlacedTub, to: Spot, may_bury: Bool)
   | take_back(seen: PlacedTub)
   | correct(seen: Tub, lot: Lot)
-  | undo(place_in_log: Int)
+  | undo(place_in_log: Int, may_bury: Bool)
   | set_order(first: List<Species>)
   | set_height(place: Place, height: Height)
   | resize(bays: Bay, height: UsualHeight)
@@ -63,7 +63,7 @@ fn apply(edit model: PlainBoat, step: Step, is_mate: Bool) -> Bool {
     :move(seen, to, may_bury) => model.move(seen, to, may_bury)
     :take_back(seen) => model.take_back(seen)
     :correct(seen, lot) => model.correct(seen, lot)
-    :undo(at) => model.undo(at)
+    :undo(at, may_bury) => model.undo(at, may_bury)
     :set_order(first) => is_mate and model.set_order(starting_with(first))
     :set_height(place, height) => is_mate and model.set_height(place, height)
     :resize(bays, height) => is_mate and model.resize(bays, height)
@@ -89,9 +89,9 @@ fn send(client: TestClient, step: Step, shown: PlainBoat) {
     :move(seen, to, may_bury) => client.send(Server.tubs.move(Seen.of(seen), to, may_bury))
     :take_back(seen) => client.send(Server.tubs.take_back(Seen.of(seen)))
     :correct(seen, lot) => _ = client.send(Server.tubs.correct(seen.number, Edit.of(seen.lot, lot)))
-    :undo(at) => {
+    :undo(at, may_bury) => {
       log = client.send(Server.logbook.of_trip(none)).reversed()
-      client.send(Server.undo.lift(log.get(at)?.id else "not-on-this-trip"))
+      client.send(Server.undo.lift(log.get(at)?.id else "not-on-this-trip", may_bury))
     }
     :set_order(first) =>
       client.send(Server.order.set(Seen.of(starting_with(shown.order)), starting_with(first)))
@@ -160,8 +160,8 @@ fn any_deck_work(edit rng: random.Rng, model: PlainBoat) -> Step {
     7 => :move(seen, :ashore, may_bury)
     8 => :take_back(seen)
     9 | 10 => :correct(seen.tub, new_lot)
-    11 => :undo(rng.below(model.log.size))
-    else => :undo(model.undoable().get(rng.below(2)) else model.log.size - 1)
+    11 => :undo(rng.below(model.log.size), may_bury)
+    else => :undo(model.undoable().get(rng.below(2)) else model.log.size - 1, may_bury)
   }
 }
 

@@ -85,11 +85,11 @@ pub fn PlainBoat.correct(edit self, seen: Tub, lot: Lot) -> Bool {
   @logged(:corrected(Tub { ..seen, lot }, seen.lot))
 }
 
-pub fn PlainBoat.undo(edit self, at: Int) -> Bool {
+pub fn PlainBoat.undo(edit self, at: Int, may_bury: Bool) -> Bool {
   if not @undoable().has(at) { return false }
   :moved(lifted, origin, _) = copy @log[at] else panic("only a move can be undone")
   placed = copy (@tubs.first_where(it => it.tub.number == lifted.number) else panic("it has gone"))
-  @move(placed, origin, may_bury: true)
+  @move(placed, origin, may_bury)
 }
 
 // The places in the log of the lifts that can be undone, with the newest first.

@@ -7,7 +7,7 @@ import ./access
 import ./handling
 import ./state { State }
 import ./whereabouts {
-  can_lift, can_put, has_each_tub_once, has_earlier, lies_at, moves_only, relabels_only,
+  buries, can_lift, can_put, has_each_tub_once, lies_at, moves_only, relabels_only,
 }
 
 // Returns the tub's number. `may_bury` says that the person has been warned and has gone ahead.
@@ -21,7 +21,7 @@ export mutation stow(edit db: State, edit tx: Tx, place: Place, lot: Lot, may_bu
   }
 
   // Nobody buries an earlier species without having said so.
-  claim if succeeds and has_earlier(old db, place, lot.species) { may_bury }
+  claim if succeeds and buries(old db, db) { may_bury }
 
   check_catch_day(lot.caught, today: time.date(tx.now))
   db.recorded += 1
@@ -48,9 +48,7 @@ export mutation move(
   claim if succeeds { is_valid and moves_only(old db, db, tub, from, to) }
 
   // Nobody buries an earlier species without having said so.
-  claim if succeeds and to is :stack(place) and has_earlier(old db, place, tub.lot.species) {
-    may_bury
-  }
+  claim if succeeds and buries(old db, db) { may_bury }
 
   handling.carry(edit db, edit tx, unchanged_tub(db, user, seen), to, may_bury)
 }

@@ -7,7 +7,7 @@ import ./access
 import ./handling
 import ./logbook { Entry }
 import ./state { State }
-import ./whereabouts { lies_at, moves_only }
+import ./whereabouts { buries, lies_at, moves_only }
 
 // How many log entries to look back through, and how many lifts to offer from those.
 const look_back = 200
@@ -20,7 +20,7 @@ export query offered(user: User, db: State) -> List<Entry> {
   lifts
 }
 
-export mutation lift(user: User, edit db: State, edit tx: Tx, entry_id: Text) {
+export mutation lift(user: User, edit db: State, edit tx: Tx, entry_id: Text, may_bury: Bool) {
   // One tub moves, just as it's labeled now. That it's the right one is only tested.
   claim if succeeds {
     any lifted: PlacedTub {
@@ -30,6 +30,9 @@ export mutation lift(user: User, edit db: State, edit tx: Tx, entry_id: Text) {
       }
     }
   }
+
+  // Nobody buries an earlier species without having said so.
+  claim if succeeds and buries(old db, db) { may_bury }
 
   some(:moved(tub, from, to)) = undoable(db, user).first_where(it => it.id == entry_id)?.event
     else fail calls.invalid("That lift can't be undone now, since too much has happened after it.")

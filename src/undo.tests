@@ -55,14 +55,14 @@ test "an undo is neither offered nor accepted once things have moved on" {
     move_tub(mate, 2, :ashore)
     id = copy mate.send(Server.undo.offered())[0].id
     match each(Meanwhile.undone, :next_lifted, :stack_refilled, :sailed) {
-      :undone => mate.send(Server.undo.lift(id))
+      :undone => mate.send(Server.undo.lift(id, false))
       :next_lifted => move_tub(mate, 1, :ashore)
       :stack_refilled => stow_all(mate, "A1", [:cod])
       :sailed => set_in_port(mate, false)
     }
 
     expect not mate.send(Server.undo.offered()).any(entry => entry.id == id)
-    expect mate.send(Server.undo.lift(id)) fails e and e.message.contains("can't be undone")
+    expect mate.send(Server.undo.lift(id, false)) fails e and e.message.contains("can't be undone")
   })
 }
 
@@ -80,7 +80,7 @@ test "an undo isn't offered while its stack has no room, or has gone" {
     }
 
     expect mate.send(Server.undo.offered()).is_empty()
-    expect mate.send(Server.undo.lift(id)) fails e and e.message.contains("can't be undone")
+    expect mate.send(Server.undo.lift(id, false)) fails e and e.message.contains("can't be undone")
   })
 }
 
@@ -95,7 +95,7 @@ test "a tub that's corrected on deck goes back as corrected, and the lift before
     for _ in 0..2 {
       offers = mate.send(Server.undo.offered())
       expect offers.size == 1
-      mate.send(Server.undo.lift(offers[0].id))
+      mate.send(Server.undo.lift(offers[0].id, true))
     }
 
     expect contents(mate) == "A1: cod tusk cod"

@@ -57,6 +57,15 @@ pub spec fn has_earlier(db: State, place: Place, species: Species) -> Bool {
   any tub in stacked_at(db, place) { lands_before(db.order, tub.lot.species, species) }
 }
 
+// Whether a tub has been put on a stack that has an earlier species in it. This only looks at the
+// hold, so it doesn't matter which tub that was, or how it got there.
+pub spec fn buries(before: State, after: State) -> Bool {
+  any place: Place {
+    stacked_at(after, place).get(stacked_at(before, place).size) is some(arrived)
+      and has_earlier(before, place, arrived.lot.species)
+  }
+}
+
 // Nothing that's landed sooner is still aboard.
 pub spec fn is_due(db: State, species: Species) -> Bool {
   (every place: Place { not has_earlier(db, place, species) }) and every number: Int {

@@ -14,7 +14,7 @@ pub view LastLifts() {
             <EntryLine entry={entry}/>
             <button
               aria-label="Undo: {event_text(entry.event)}"
-              on.click={await Server.undo.lift(entry.id)}
+              on.click={await Server.undo.lift(entry.id, false)}
             >
               "Undo"
             </button>
