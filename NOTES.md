@@ -5,7 +5,6 @@
 - **Is there always room on deck?** The lift list takes it that there is, so a tub that's set aside waits there until its species is landed.
 - **Must a species be landed by catch day?** The brief orders only species. The catch day just breaks ties between stacks, so newer cod may go on older cod.
 - **Are these the right species?** They're cod, haddock, ling, tusk, wolffish, redfish, saithe, Greenland halibut and "other". The crew can't add one.
-- **Should Undo warn before it buries?** It doesn't, since it puts a tub back where it was. After a new landing order or a correction, that can bury a species that it didn't before.
 
 ## Rules that always hold
 Who may see and do what:
@@ -36,7 +35,7 @@ The hold:
 - Tubs are numbered as they're recorded, and a number is never used again.
 - A tub's species and catch day can be corrected while it's aboard, even if it's buried. A tub that was recorded by mistake can be taken back from the top of a stack or from the deck.
 - Tubs can be recorded, restacked and set aside both at sea and in port.
-- In port, a recent lift can be undone if its tub and its stack haven't been touched since, and the stack still has room. A correction doesn't count as touching. The tub goes back where it was, with no warning about what it buries. A landed tub can't be corrected or taken back until it's aboard again.
+- In port, a recent lift can be undone if its tub and its stack haven't been touched since, and the stack still has room. A correction doesn't count as touching. The tub goes back where it was, after the usual warning if that buries anything, as it does for a tub that was in the way. A landed tub can't be corrected or taken back until it's aboard again.
 - A boat that has landed part of its catch can go back to sea on the same trip.
 - The hold has up to 6 rows, lettered from port to starboard, and 16 bays, numbered from the bow. A stack is up to 8 tubs high, and a height of 0 closes its place, as for a ladder.
 - A stack can't be lowered below its tubs, or removed while it has any.

@@ -19,7 +19,7 @@ For every call that the server takes, in whatever order they arrive:
 
 For each thing that the crew do:
 - A stow, a move, a landing or a taking back is accepted just when NOTES.md allows it. That tub then goes where it was sent, and no other tub changes.
-- A stow or a move only buries an earlier species if that very call said that it may.
+- A stow, a move or an Undo only buries an earlier species if that very call said that it may.
 - A correction changes one tub's label and moves nothing. An Undo moves one tub. Laying out the hold changes no tub.
 - The chart that's sent to the page has the saved stacks, deck and landing order.
 

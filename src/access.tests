@@ -50,7 +50,7 @@ test "a deckhand can't tell what anyone's email address is" with scenarios {
     stow_all(admin, "A1", [:cod, :cod])
     set_in_port(admin, true)
     for number in [2, 1] { move_tub(admin, number, :ashore) }
-    undoing = Server.undo.lift(bo.send(Server.undo.offered())[0].id, false)
+    undoing = Server.undo.lift(bo.send(Server.undo.offered())[0].entry.id, false)
     expect anonymous().send(undoing) fails e and e.kind is :signed_out
     bo.send(undoing)
 

@@ -17,7 +17,7 @@ import ./plain_boat { PlainBoat }
 import ./tally
 import ./trips { Voyage }
 import ./tubs
-import ./undo
+import ./undo { Offer }
 
 type Step =
   | stow(place: Place, lot: Lot, may_bury: Bool)
@@ -120,7 +120,8 @@ fn Shift.compare(self) {
 
   var undoable = @model.undoable()
   undoable.truncate(3)
-  expect reader.send(Server.undo.offered()) == undoable.map(at => log[at])
+  expect reader.send(Server.undo.offered())
+    == undoable.map(at => Offer { entry: log[at], buried: @model.buried_by_undoing(at) })
 
   counted = reader.send(Server.tally.of_trip(none))
   expect counted.rows.sum(row => row.by_day.sum()) == @model.tubs.size

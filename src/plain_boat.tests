@@ -87,9 +87,19 @@ pub fn PlainBoat.correct(edit self, seen: Tub, lot: Lot) -> Bool {
 
 pub fn PlainBoat.undo(edit self, at: Int, may_bury: Bool) -> Bool {
   if not @undoable().has(at) { return false }
-  :moved(lifted, origin, _) = copy @log[at] else panic("only a move can be undone")
-  placed = copy (@tubs.first_where(it => it.tub.number == lifted.number) else panic("it has gone"))
+  (placed, origin) = @way_back(at)
   @move(placed, origin, may_bury)
+}
+
+pub fn PlainBoat.buried_by_undoing(self, at: Int) -> List<Tub> {
+  (placed, origin) = @way_back(at)
+  @buried(placed.tub.lot.species, origin)
+}
+
+// A lift's tub as it is now, and where it came from.
+fn PlainBoat.way_back(self, at: Int) -> (PlacedTub, Spot) {
+  :moved(lifted, origin, _) = @log[at] else panic("only a move can be undone")
+  (@tubs.first_where(it => it.tub.number == lifted.number) else panic("it has gone"), origin)
 }
 
 // The places in the log of the lifts that can be undone, with the newest first.
@@ -116,14 +126,23 @@ fn PlainBoat.can_lift(self, seen: PlacedTub) -> Bool {
 }
 
 fn PlainBoat.can_put(self, tub: Tub, to: Spot, may_bury: Bool) -> Bool {
-  sooner = @order[..(@order.find(tub.lot.species) else panic("an order has every species"))]
-  earlier = @tubs.filter(it => sooner.has(it.tub.lot.species))
+  species = tub.lot.species
   match to {
     :stack(place) =>
-      @at(to).size < @height_at(place) and (may_bury or earlier.all(it => it.spot != to))
+      @at(to).size < @height_at(place) and (may_bury or @buried(species, to).is_empty())
     :deck => true
-    :ashore => @is_in_port and earlier.all(it => it.spot is :ashore)
+    :ashore => @is_in_port and @ahead_of(species).all(it => it.spot is :ashore)
   }
+}
+
+// The tubs that one of this species would bury there, from the floor up.
+pub fn PlainBoat.buried(self, species: Species, spot: Spot) -> List<Tub> {
+  @ahead_of(species).filter(it => it.spot == spot and spot is :stack(_)).map(it => it.tub)
+}
+
+fn PlainBoat.ahead_of(self, species: Species) -> List<PlacedTub> {
+  sooner = @order[..(@order.find(species) else panic("an order has every species"))]
+  @tubs.filter(it => sooner.has(it.tub.lot.species))
 }
 
 fn things(tub: Tub, spots: [Spot]) -> List<Thing> {

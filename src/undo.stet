@@ -2,7 +2,8 @@
 import calls
 import server/backend { Tx, User }
 import ../share/events { Event }
-import ../share/stacks { PlacedTub, Spot }
+import ../share/stacks { PlacedTub, Spot, Tub }
+import ../share/suggestion { buried_by }
 import ./access
 import ./handling
 import ./logbook { Entry }
@@ -13,11 +14,21 @@ import ./whereabouts { buries, lies_at, moves_only }
 const look_back = 200
 const max_offered = 3
 
+// A lift that can be undone, and the tubs that its tub would then bury.
+pub data Offer { entry: Entry, buried: List<Tub> }
+
 // The newest is first.
-export query offered(user: User, db: State) -> List<Entry> {
+export query offered(user: User, db: State) -> List<Offer> {
   var lifts = undoable(db, user).reversed()
   lifts.truncate(max_offered)
-  lifts
+  lifts.map(entry => Offer { entry, buried: buried_by_undoing(db, user, entry.event) })
+}
+
+fn buried_by_undoing(db: State, user: User, lift: Event) -> List<Tub> {
+  :moved(lifted, :stack(place), _) = lift else return []
+
+  // The tub may have been corrected since the lift was logged.
+  buried_by(db.stack(place), access.tub(db, user, lifted.number).tub.lot.species, db.order)
 }
 
 export mutation lift(user: User, edit db: State, edit tx: Tx, entry_id: Text, may_bury: Bool) {
@@ -39,9 +50,7 @@ export mutation lift(user: User, edit db: State, edit tx: Tx, entry_id: Text, ma
 
   placed = access.tub(db, user, tub.number)
   if (placed.tub.number, placed.spot) != (tub.number, to) { panic("the log has missed a move") }
-
-  // The stack is as the tub left it, so this buries nothing that wasn't under it before.
-  handling.carry(edit db, edit tx, placed, from, may_bury: true)
+  handling.carry(edit db, edit tx, placed, from, may_bury)
 }
 
 // The lifts whose tub and stack haven't been touched since, with the oldest first.

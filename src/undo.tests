@@ -30,6 +30,7 @@ test "lifts are undone one by one, until the hold is as it was" with test_tabs {
 
     for landing in landings { tab.click("Undo: {landing}") }
     tab.click("Undo: Set aside tub 2 (ling) from A1")
+    tab.click("Put it there anyway")
     expect contents(mate) == "A1: cod ling; A2: cod" and not tab.is_visible("Just lifted")
   })
 }
@@ -53,7 +54,7 @@ test "an undo is neither offered nor accepted once things have moved on" {
     stow_all(mate, "A1", [:cod, :cod])
     set_in_port(mate, true)
     move_tub(mate, 2, :ashore)
-    id = copy mate.send(Server.undo.offered())[0].id
+    id = copy mate.send(Server.undo.offered())[0].entry.id
     match each(Meanwhile.undone, :next_lifted, :stack_refilled, :sailed) {
       :undone => mate.send(Server.undo.lift(id, false))
       :next_lifted => move_tub(mate, 1, :ashore)
@@ -61,7 +62,7 @@ test "an undo is neither offered nor accepted once things have moved on" {
       :sailed => set_in_port(mate, false)
     }
 
-    expect not mate.send(Server.undo.offered()).any(entry => entry.id == id)
+    expect not mate.send(Server.undo.offered()).any(offer => offer.entry.id == id)
     expect mate.send(Server.undo.lift(id, false)) fails e and e.message.contains("can't be undone")
   })
 }
@@ -72,7 +73,7 @@ test "an undo isn't offered while its stack has no room, or has gone" {
     stow_all(mate, "A2", [:cod])
     set_in_port(mate, true)
     move_tub(mate, 1, :ashore)
-    id = copy mate.send(Server.undo.offered())[0].id
+    id = copy mate.send(Server.undo.offered())[0].entry.id
     if each(true, false) {
       mate.send(Server.hold_plan.set_height(place("A2"), 0))
     } else {
@@ -95,7 +96,7 @@ test "a tub that's corrected on deck goes back as corrected, and the lift before
     for _ in 0..2 {
       offers = mate.send(Server.undo.offered())
       expect offers.size == 1
-      mate.send(Server.undo.lift(offers[0].id, true))
+      mate.send(Server.undo.lift(offers[0].entry.id, true))
     }
 
     expect contents(mate) == "A1: cod tusk cod"
@@ -117,5 +118,19 @@ test "an undo asks first if a new order means that it buries something" with tes
     tab.click("Undo: Landed tub 2 (cod) from A1")
     tab.click("Put it there anyway")
     expect contents(mate) == "A1: ling cod"
+  })
+}
+
+test "an undo's warning goes by what the tub has been corrected to" {
+  play(() => {
+    mate = mate_with_hold(1, 1, 3)
+    stow_all(mate, "A1", [:ling, :cod])
+    set_in_port(mate, true)
+    move_tub(mate, 2, :deck)
+    _ = mate.send(Server.tubs.correct(2, Edit.of(lot(:cod), lot(:tusk))))
+    offer = copy mate.send(Server.undo.offered())[0]
+    expect offer.buried.map(tub => tub.number) == [1]
+    expect mate.send(Server.undo.lift(offer.entry.id, false)) fails e
+      and e.message == "A1 now has ling in it, which is landed sooner, so nothing was saved."
   })
 }

@@ -35,7 +35,7 @@ pub view Placement(
       disabled={not stack.has_room()}
       on.click={
         choice = Choice { place: stack.place, may_bury: not buried.is_empty() }
-        if not choice.may_bury or await confirm_burying(buried) { await on.put(choice) }
+        if await confirm_burying(buried) { await on.put(choice) }
       }
     >
       "{verb} {lot.species.noun()} on {stack.place.name()}"
@@ -92,7 +92,9 @@ fn summary(tubs: [Tub]) -> Text {
   "{tub_count(tubs.size)} of {locale.list(kinds.map(species => Text(species.noun())))}"
 }
 
-fn confirm_burying(buried: [Tub]) -> Bool {
+// Only asks if there's something to bury.
+pub fn confirm_burying(buried: [Tub]) -> Bool {
+  if buried.is_empty() { return true }
   await dialog.confirm(
     "Bury {summary(buried)}?",
     detail: "This tub will have to be set aside in port.",
