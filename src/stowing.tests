@@ -149,3 +149,23 @@ test "a slow save doesn't clear what's been picked for the next tub" {
     expect contents(mate) == "A1: ling" and tab.is_visible("Stow cod on A1")
   })
 }
+
+test "a yes to burying haddock doesn't bury the cod that was stowed while it was asked" {
+  play(() => {
+    mate = mate_with_hold(1, 2, 4)
+    stow_all(mate, "A1", [:haddock])
+    tab = deckhand("jon").open_tab("/")
+    for button in ["Ling", "Stack A1", "Stow ling on A1"] { tab.click(button) }
+    stow_all(mate, "A1", [:cod, :cod])
+    wait(5s)
+    expect tab.is_visible("Bury 1 tub of haddock?")
+    tab.click("Put it there anyway")
+    expect contents(mate) == "A1: haddock cod cod"
+    expect tab.has_text(css("body"), "A1 now has cod in it, which is landed sooner")
+
+    tab.click("Stow ling on A1")
+    expect tab.is_visible("Bury 3 tubs of cod and haddock?")
+    tab.click("Put it there anyway")
+    expect contents(mate) == "A1: haddock cod cod ling"
+  })
+}
