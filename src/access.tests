@@ -7,6 +7,7 @@ import ../share/species { Species }
 import ./account { joined, signed_in }
 import ./boat {
   mate_with_hold, move_tub, place, resize_hold, set_in_port, set_order, starting_with, stow_all,
+  tubs_in,
 }
 import ./hold_plan { Dimensions }
 import ./main { play }
@@ -50,7 +51,7 @@ test "a deckhand can't tell what anyone's email address is" with scenarios {
     stow_all(admin, "A1", [:cod, :cod])
     set_in_port(admin, true)
     for number in [2, 1] { move_tub(admin, number, :ashore) }
-    undoing = Server.undo.lift(bo.send(Server.undo.offered())[0].entry.id, false)
+    undoing = Server.undo.lift(bo.send(Server.undo.offered())[0].entry.id, [])
     expect anonymous().send(undoing) fails e and e.kind is :signed_out
     bo.send(undoing)
 
@@ -66,7 +67,7 @@ test "neither a visitor nor someone who has left can tell what's been caught" wi
     _ = worlds.secretly(
       owner: mate,
       outsiders: [leaver, anonymous()],
-      () => mate.post_call(Server.tubs.stow(place("A1"), lot(:halibut), false)),
+      () => mate.post_call(Server.tubs.stow(place("A1"), lot(:halibut), [])),
     )
 
     for outsider in [leaver, anonymous()] {
@@ -80,7 +81,7 @@ test "neither a visitor nor someone who has left can tell what's been caught" wi
 fn send_hard_calls(outsider: TestClient) {
   _ = outsider.post_call(Server.order.set(Seen.of(starting_with([])), starting_with([:ling])))
   _ = outsider.post_call(Server.trips.start_next(Seen.of(Voyage { trip: 1, is_in_port: true })))
-  _ = outsider.post_call(Server.undo.lift("a-guess", false))
+  _ = outsider.post_call(Server.undo.lift("a-guess", []))
 }
 
 // List what a lower role may use after `except`, so that a route that's added later is refused too.
@@ -114,13 +115,13 @@ fn set_up_users(name: Str) -> Customer {
 
   // No stack has room for every species, so each is stowed and then cleared away.
   for species in Species.all {
-    number = user.send(Server.tubs.stow(place(stack), lot(species), true))
+    number = user.send(Server.tubs.stow(place(stack), lot(species), tubs_in(user, stack)))
     move_tub(user, number, :deck)
     user.send(Server.tubs.take_back(Seen.of(boat.aboard(user, number))))
   }
 
   set_in_port(admin, true)
-  move_tub(user, user.send(Server.tubs.stow(place(stack), lot(:cod), false)), :ashore)
+  move_tub(user, user.send(Server.tubs.stow(place(stack), lot(:cod), [])), :ashore)
   stow_all(user, stack, [:cod])
   Customer {
     people: [user],

@@ -5,7 +5,7 @@ import server/scenarios { TestClient }
 import ../share/landing_order { LandingOrder }
 import ../share/sketch { lot }
 import ../share/species { Species }
-import ../share/stacks { Bay, Height, Place, PlacedTub, Row, Spot }
+import ../share/stacks { Bay, Height, Place, PlacedTub, Row, Spot, Tub }
 import ./hold
 import ./hold_plan { Dimensions }
 import ./order
@@ -45,8 +45,12 @@ pub fn set_order(mate: TestClient, first: List<Species>) {
 // Stows a tub of each species, from the floor up, whatever that buries.
 pub fn stow_all(crew: TestClient, stack: Str, species: [Species], day: Int = 1) {
   for one in species {
-    _ = crew.send(Server.tubs.stow(place(stack), lot(one, day), true))
+    _ = crew.send(Server.tubs.stow(place(stack), lot(one, day), tubs_in(crew, stack)))
   }
+}
+
+pub fn tubs_in(crew: TestClient, stack: Str) -> List<Tub> {
+  crew.send(Server.hold.chart()).stacks.first_where(it => it.place == place(stack))?.tubs else []
 }
 
 // Where there are tubs, as in "A1: ling cod; B2: cod; deck: tusk".
@@ -72,7 +76,7 @@ pub fn aboard(crew: TestClient, number: Int) -> PlacedTub {
 }
 
 pub fn move_tub(crew: TestClient, number: Int, to: Spot) {
-  crew.send(Server.tubs.move(Seen.of(aboard(crew, number)), to, false))
+  crew.send(Server.tubs.move(Seen.of(aboard(crew, number)), to, []))
 }
 
 pub fn voyage(crew: TestClient) -> Seen<Voyage> { Seen.of(crew.send(Server.hold.chart()).voyage) }

@@ -3,14 +3,15 @@
 import calls
 import server/backend { Tx }
 import ../share/stacks { Lot, Place, PlacedTub, Spot, Tub }
-import ../share/suggestion { buried_by, would_bury }
+import ../share/suggestion { buried_by }
 import ./rules
 import ./state { SavedStack, State }
 import ./whereabouts {
-  can_lift, can_put, has_each_tub_once, is_due, lies_at, moves_only, relabels_only,
+  can_lift, can_put, has_each_tub_once, has_no_other_earlier, is_due, lies_at, moves_only,
+  relabels_only,
 }
 
-pub fn carry(edit db: State, edit tx: Tx, placed: PlacedTub, to: Spot, may_bury: Bool) {
+pub fn carry(edit db: State, edit tx: Tx, placed: PlacedTub, to: Spot, may_bury: [Tub]) {
   claim if lies_at(old db, placed.tub, placed.spot) {
     succeeds
       == (to != placed.spot
@@ -59,7 +60,7 @@ pub fn pick_up(edit db: State, placed: PlacedTub) {
   }
 }
 
-pub fn put_down(edit db: State, tub: Tub, spot: Spot, may_bury: Bool) {
+pub fn put_down(edit db: State, tub: Tub, spot: Spot, may_bury: [Tub]) {
   claim succeeds == can_put(old db, tub.lot.species, spot, may_bury)
   claim if succeeds { moves_only(old db, db, tub, from: none, to: spot) }
   claim if succeeds { gains(old db, db, tub, 1) }
@@ -123,19 +124,19 @@ fn take_off_stack(edit db: State, place: Place, tub: Tub) {
   db.stacks.put(place, SavedStack { height: stack.height, tubs: stack.tubs })
 }
 
-fn put_on_stack(edit db: State, place: Place, tub: Tub, may_bury: Bool) {
+fn put_on_stack(edit db: State, place: Place, tub: Tub, may_bury: [Tub]) {
   // Any stack with room takes the tub, unless that would bury something without a warning.
   claim succeeds
     == ((old db).stacks.row(place) is some(was)
       and was.tubs.size < was.height
-      and (may_bury or not would_bury(was.at(place), tub.lot.species, old db.order)))
+      and has_no_other_earlier(old db, place, tub.lot.species, may_bury))
 
   var stack = db.stack(place)
   if not stack.has_room() {
     fail calls.invalid("{place.name()} has no room left, so nothing was saved. Pick another stack.")
   }
 
-  if not may_bury and buried_by(stack, tub.lot.species, db.order).last() is some(buried) {
+  if may_bury.is_empty() and buried_by(stack, tub.lot.species, db.order).last() is some(buried) {
     fail calls.invalid(
       "{place.name()} now has {buried.lot.species.noun()} in it, which is landed sooner, so nothing was saved."
     )

@@ -20,11 +20,11 @@ import ./tubs
 import ./undo { Offer }
 
 type Step =
-  | stow(place: Place, lot: Lot, may_bury: Bool)
-  | move(seen: PlacedTub, to: Spot, may_bury: Bool)
+  | stow(place: Place, lot: Lot, may_bury: List<Tub>)
+  | move(seen: PlacedTub, to: Spot, may_bury: List<Tub>)
   | take_back(seen: PlacedTub)
   | correct(seen: Tub, lot: Lot)
-  | undo(place_in_log: Int, may_bury: Bool)
+  | undo(place_in_log: Int, may_bury: List<Tub>)
   | set_order(first: List<Species>)
   | set_height(place: Place, height: Height)
   | resize(bays: Bay, height: UsualHeight)
@@ -139,7 +139,7 @@ fn Shift.unload(edit self, limit: Int) {
   var lifts = lift_list(chart.stacks, chart.deck, chart.order)
   lifts.truncate(limit)
   for lift in lifts {
-    expect @take_step(:jon, :move(PlacedTub { tub: lift.tub, spot: lift.from }, lift.to, false))
+    expect @take_step(:jon, :move(PlacedTub { tub: lift.tub, spot: lift.from }, lift.to, []))
   }
 }
 
@@ -150,8 +150,17 @@ fn any_species(edit rng: random.Rng) -> Species { Species.all[rng.below(3)] }
 fn any_lot(edit rng: random.Rng) -> Lot { lot(any_species(edit rng), day: 1 + rng.below(2)) }
 fn any_place(edit rng: random.Rng) -> Place { Place { row: 1, bay: 1 + rng.below(3) } }
 
+// The tubs that someone has been warned of: none, all, or all but one.
+fn any_warning(edit rng: random.Rng, model: PlainBoat) -> List<Tub> {
+  var warned = model.tubs.map(it => it.tub)
+  if warned.is_empty() or rng.below(3) == 0 { return [] }
+  if rng.below(2) == 0 { _ = warned.remove(rng.below(warned.size)) }
+  warned
+}
+
 fn any_deck_work(edit rng: random.Rng, model: PlainBoat) -> Step {
-  (place, new_lot, may_bury) = (any_place(edit rng), any_lot(edit rng), rng.below(2) == 0)
+  (place, new_lot, may_bury) =
+    (any_place(edit rng), any_lot(edit rng), any_warning(edit rng, model))
   if model.tubs.is_empty() { return :stow(place, new_lot, may_bury) }
   seen = model.tubs[rng.below(model.tubs.size)]
   match rng.below(14) {

@@ -25,7 +25,7 @@ test "only the top tub can be moved or taken back" {
     mate.send(Server.tubs.take_back(Seen.of(aboard(mate, 2))))
     move_tub(mate, 1, :stack(place("A2")))
     expect contents(mate) == "A2: tusk; deck: cod"
-    expect mate.send(Server.tubs.stow(place("A1"), lot(:cod), false)) == 4
+    expect mate.send(Server.tubs.stow(place("A1"), lot(:cod), [])) == 4
   })
 }
 
@@ -46,7 +46,7 @@ test "of two deckhands who lift the same tub at once, one is told where it went"
   play(() => {
     stow_all(mate_with_hold(1, 1, 3), "A1", [:ling, :cod])
     crew = [deckhand("jon"), deckhand("ari")]
-    lifting = Server.tubs.move(Seen.of(aboard(crew[0], 2)), :deck, false)
+    lifting = Server.tubs.move(Seen.of(aboard(crew[0], 2)), :deck, [])
     replies = simulate(only: [], () => tasks.map_index(2, i => crew[i].post_call(lifting)))
     expect replies.count(reply => reply.status() == 200) == 1
     expect replies.any(

@@ -44,7 +44,7 @@ fn PlainBoat.height_at(self, place: Place) -> Height {
 
 // ## What any of the crew may do
 
-pub fn PlainBoat.stow(edit self, place: Place, lot: Lot, may_bury: Bool) -> Bool {
+pub fn PlainBoat.stow(edit self, place: Place, lot: Lot, may_bury: [Tub]) -> Bool {
   tub = Tub { number: @recorded + 1, lot }
   if not @can_put(tub, :stack(place), may_bury) { return false }
   @recorded += 1
@@ -53,7 +53,7 @@ pub fn PlainBoat.stow(edit self, place: Place, lot: Lot, may_bury: Bool) -> Bool
   @logged(:stowed(tub, place))
 }
 
-pub fn PlainBoat.move(edit self, seen: PlacedTub, to: Spot, may_bury: Bool) -> Bool {
+pub fn PlainBoat.move(edit self, seen: PlacedTub, to: Spot, may_bury: [Tub]) -> Bool {
   (tub, from) = (seen.tub, seen.spot)
   if to == from or not @can_lift(seen) or not @can_put(tub, to, may_bury) { return false }
   is_undoing = @undoable().any(
@@ -85,7 +85,7 @@ pub fn PlainBoat.correct(edit self, seen: Tub, lot: Lot) -> Bool {
   @logged(:corrected(Tub { ..seen, lot }, seen.lot))
 }
 
-pub fn PlainBoat.undo(edit self, at: Int, may_bury: Bool) -> Bool {
+pub fn PlainBoat.undo(edit self, at: Int, may_bury: [Tub]) -> Bool {
   if not @undoable().has(at) { return false }
   (placed, origin) = @way_back(at)
   @move(placed, origin, may_bury)
@@ -109,7 +109,7 @@ pub fn PlainBoat.undoable(self) -> List<Int> {
     :moved(tub, from, to) = event else continue
     is_lift = to is :ashore or (to is :deck and from is not :ashore)
     is_latest = things(tub, [from]).all(thing => @touches.get(thing)?.last() == at)
-    if @is_in_port and is_lift and is_latest and @can_put(tub, from, may_bury: true) {
+    if @is_in_port and is_lift and is_latest and @can_put(tub, from, may_bury: @at(from)) {
       found.push(at)
     }
   }
@@ -125,18 +125,18 @@ fn PlainBoat.can_lift(self, seen: PlacedTub) -> Bool {
   }
 }
 
-fn PlainBoat.can_put(self, tub: Tub, to: Spot, may_bury: Bool) -> Bool {
+fn PlainBoat.can_put(self, tub: Tub, to: Spot, may_bury: [Tub]) -> Bool {
   species = tub.lot.species
   match to {
     :stack(place) =>
-      @at(to).size < @height_at(place) and (may_bury or @buried(species, to).is_empty())
+      @at(to).size < @height_at(place) and @buried(species, to).all(it => may_bury.has(it))
     :deck => true
     :ashore => @is_in_port and @ahead_of(species).all(it => it.spot is :ashore)
   }
 }
 
 // The tubs that one of this species would bury there, from the floor up.
-pub fn PlainBoat.buried(self, species: Species, spot: Spot) -> List<Tub> {
+fn PlainBoat.buried(self, species: Species, spot: Spot) -> List<Tub> {
   @ahead_of(species).filter(it => it.spot == spot and spot is :stack(_)).map(it => it.tub)
 }
 

@@ -33,7 +33,7 @@ test "a landing can be undone, but not at sea or on a later trip" {
     mate = mate_with_hold(1, 1, 3)
     stow_all(mate, "A1", [:cod])
     landed = PlacedTub { ..aboard(mate, 1), spot: :ashore }
-    undoing = Server.tubs.move(Seen.of(landed), :stack(place("A1")), false)
+    undoing = Server.tubs.move(Seen.of(landed), :stack(place("A1")), [])
     set_in_port(mate, true)
     move_tub(mate, 1, :ashore)
     mate.send(undoing)

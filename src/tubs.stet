@@ -7,12 +7,18 @@ import ./access
 import ./handling
 import ./state { State }
 import ./whereabouts {
-  buries, can_lift, can_put, has_each_tub_once, lies_at, moves_only, relabels_only,
+  buries_only, can_lift, can_put, has_each_tub_once, lies_at, moves_only, relabels_only,
 }
 
-// Returns the tub's number. `may_bury` says that the person has been warned and has gone ahead.
-// allow(mass-assignment): The deckhand chooses all of a Place and a Lot.
-export mutation stow(edit db: State, edit tx: Tx, place: Place, lot: Lot, may_bury: Bool) -> Int {
+// Returns the tub's number. `may_bury` has the tubs that the person has been warned of, if any.
+// allow(mass-assignment): The deckhand chooses all of a Place and a Lot. Tubs are only compared.
+export mutation stow(
+  edit db: State,
+  edit tx: Tx,
+  place: Place,
+  lot: Lot,
+  may_bury: List<Tub>,
+) -> Int {
   claim succeeds
     == (is_recent(lot.caught, time.date(old tx.now))
       and can_put(old db, lot.species, :stack(place), may_bury))
@@ -20,8 +26,8 @@ export mutation stow(edit db: State, edit tx: Tx, place: Place, lot: Lot, may_bu
     moves_only(old db, db, Tub { number: result, lot }, from: none, to: Spot.stack(place))
   }
 
-  // Nobody buries an earlier species without having said so.
-  claim if succeeds and buries(old db, db) { may_bury }
+  // Nobody buries a tub that they haven't been warned of.
+  claim if succeeds { buries_only(old db, db, may_bury) }
 
   check_catch_day(lot.caught, today: time.date(tx.now))
   db.recorded += 1
@@ -31,14 +37,14 @@ export mutation stow(edit db: State, edit tx: Tx, place: Place, lot: Lot, may_bu
   tub.number
 }
 
-// allow(mass-assignment): The tub is only compared, and `to` only says where it goes.
+// allow(mass-assignment): Tubs are only compared, and `to` only says where it goes.
 export mutation move(
   user: User,
   edit db: State,
   edit tx: Tx,
   seen: Seen<PlacedTub>,
   to: Spot,
-  may_bury: Bool,
+  may_bury: List<Tub>,
 ) {
   spec tub = seen.value.tub
   spec from = seen.value.spot
@@ -47,8 +53,8 @@ export mutation move(
   claim if is_valid and has_each_tub_once(old db) { succeeds }
   claim if succeeds { is_valid and moves_only(old db, db, tub, from, to) }
 
-  // Nobody buries an earlier species without having said so.
-  claim if succeeds and buries(old db, db) { may_bury }
+  // Nobody buries a tub that they haven't been warned of.
+  claim if succeeds { buries_only(old db, db, may_bury) }
 
   handling.carry(edit db, edit tx, unchanged_tub(db, user, seen), to, may_bury)
 }

@@ -2,7 +2,7 @@ import tasks
 import server/scenarios { anonymous, kill, start }
 import ../share/sketch { lot }
 import ./boat {
-  aboard, contents, deckhand, mate_with_hold, place, resize_hold, set_order, stow_all,
+  aboard, contents, deckhand, mate_with_hold, place, resize_hold, set_order, stow_all, tubs_in,
 }
 import ./hold_plan { Dimensions }
 import ./main { play }
@@ -23,7 +23,7 @@ test "four deckhands race for a stack's last two places, and exactly two get the
   play(() => {
     stow_all(mate_with_hold(1, 1, 3), "A1", [:cod])
     crew = ["jon", "ari", "una", "eva"].map(name => deckhand(name))
-    stowing = Server.tubs.stow(place("A1"), lot(:cod), false)
+    stowing = Server.tubs.stow(place("A1"), lot(:cod), [])
     replies = simulate(only: [], () => tasks.map_index(crew.size, i => crew[i].post_call(stowing)))
     expect replies.count(reply => reply.status() == 200) == 2
     expect replies.count(reply => reply.contains("A1 has no room left")) == 2
@@ -40,10 +40,10 @@ test "a stow races a move or the mate for a stack's last place, and only one win
     usual = Dimensions { rows: 1, bays: 2, height: 1 }
     (rival, if_it_wins) =
       each((Rival.move, "A2: ling"), (:lower, "A1: ling"), (:remove, "A1: ling"))
-    moving = Server.tubs.move(Seen.of(aboard(mate, 1)), :stack(place("A2")), true)
+    moving = Server.tubs.move(Seen.of(aboard(mate, 1)), :stack(place("A2")), [])
     shrinking = Server.hold_plan.resize(Edit.of(usual, Dimensions { ..usual, bays: 1 }))
     replies = simulate(only: [], () => tasks.map_index(2, i => match (i, rival) {
-      (0, _) => jon.post_call(Server.tubs.stow(place("A2"), lot(:cod), true))
+      (0, _) => jon.post_call(Server.tubs.stow(place("A2"), lot(:cod), []))
       (_, :move) => mate.post_call(moving)
       (_, :lower) => mate.post_call(Server.hold_plan.set_height(place("A2"), 0))
       (_, :remove) => mate.post_call(shrinking)
@@ -60,9 +60,9 @@ test "an earlier species is only buried by someone who has said so" with scenari
     mate = mate_with_hold(1, 1, 3)
     stow_all(mate, "A1", [:ling])
     set_order(mate, [:ling])
-    expect mate.send(Server.tubs.stow(place("A1"), lot(:cod), false)) fails e
+    expect mate.send(Server.tubs.stow(place("A1"), lot(:cod), [])) fails e
       and e.message == "A1 now has ling in it, which is landed sooner, so nothing was saved."
-    expect mate.send(Server.tubs.stow(place("A1"), lot(:cod), true)) == 2
+    expect mate.send(Server.tubs.stow(place("A1"), lot(:cod), tubs_in(mate, "A1"))) == 2
   })
 }
 
@@ -91,7 +91,7 @@ test "a tub is recorded once, through a crash, a failing disk and a restart" wit
   play(() => {
     mate = mate_with_hold(1, 1, 3)
     same_call = mate.with_header("idempotency-key", "first-tub")
-    stowing = Server.tubs.stow(place("A1"), lot(:cod), false)
+    stowing = Server.tubs.stow(place("A1"), lot(:cod), [])
     _ = simulate(() => same_call.post_call(stowing))
     expect same_call.send(stowing) == 1
     kill()

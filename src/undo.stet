@@ -8,7 +8,7 @@ import ./access
 import ./handling
 import ./logbook { Entry }
 import ./state { State }
-import ./whereabouts { buries, lies_at, moves_only }
+import ./whereabouts { buries_only, lies_at, moves_only }
 
 // How many log entries to look back through, and how many lifts to offer from those.
 const look_back = 200
@@ -31,7 +31,8 @@ fn buried_by_undoing(db: State, user: User, lift: Event) -> List<Tub> {
   buried_by(db.stack(place), access.tub(db, user, lifted.number).tub.lot.species, db.order)
 }
 
-export mutation lift(user: User, edit db: State, edit tx: Tx, entry_id: Text, may_bury: Bool) {
+// allow(mass-assignment): Tubs are only compared.
+export mutation lift(user: User, edit db: State, edit tx: Tx, entry_id: Text, may_bury: List<Tub>) {
   // One tub moves, just as it's labeled now. That it's the right one is only tested.
   claim if succeeds {
     any lifted: PlacedTub {
@@ -42,8 +43,8 @@ export mutation lift(user: User, edit db: State, edit tx: Tx, entry_id: Text, ma
     }
   }
 
-  // Nobody buries an earlier species without having said so.
-  claim if succeeds and buries(old db, db) { may_bury }
+  // Nobody buries a tub that they haven't been warned of.
+  claim if succeeds { buries_only(old db, db, may_bury) }
 
   some(:moved(tub, from, to)) = undoable(db, user).first_where(it => it.id == entry_id)?.event
     else fail calls.invalid("That lift can't be undone now, since too much has happened after it.")

@@ -56,14 +56,14 @@ test "an undo is neither offered nor accepted once things have moved on" {
     move_tub(mate, 2, :ashore)
     id = copy mate.send(Server.undo.offered())[0].entry.id
     match each(Meanwhile.undone, :next_lifted, :stack_refilled, :sailed) {
-      :undone => mate.send(Server.undo.lift(id, false))
+      :undone => mate.send(Server.undo.lift(id, []))
       :next_lifted => move_tub(mate, 1, :ashore)
       :stack_refilled => stow_all(mate, "A1", [:cod])
       :sailed => set_in_port(mate, false)
     }
 
     expect not mate.send(Server.undo.offered()).any(offer => offer.entry.id == id)
-    expect mate.send(Server.undo.lift(id, false)) fails e and e.message.contains("can't be undone")
+    expect mate.send(Server.undo.lift(id, [])) fails e and e.message.contains("can't be undone")
   })
 }
 
@@ -81,7 +81,7 @@ test "an undo isn't offered while its stack has no room, or has gone" {
     }
 
     expect mate.send(Server.undo.offered()).is_empty()
-    expect mate.send(Server.undo.lift(id, false)) fails e and e.message.contains("can't be undone")
+    expect mate.send(Server.undo.lift(id, [])) fails e and e.message.contains("can't be undone")
   })
 }
 
@@ -96,7 +96,7 @@ test "a tub that's corrected on deck goes back as corrected, and the lift before
     for _ in 0..2 {
       offers = mate.send(Server.undo.offered())
       expect offers.size == 1
-      mate.send(Server.undo.lift(offers[0].entry.id, true))
+      mate.send(Server.undo.lift(offers[0].entry.id, offers[0].buried))
     }
 
     expect contents(mate) == "A1: cod tusk cod"
@@ -130,7 +130,7 @@ test "an undo's warning goes by what the tub has been corrected to" {
     _ = mate.send(Server.tubs.correct(2, Edit.of(lot(:cod), lot(:tusk))))
     offer = copy mate.send(Server.undo.offered())[0]
     expect offer.buried.map(tub => tub.number) == [1]
-    expect mate.send(Server.undo.lift(offer.entry.id, false)) fails e
+    expect mate.send(Server.undo.lift(offer.entry.id, [])) fails e
       and e.message == "A1 now has ling in it, which is landed sooner, so nothing was saved."
   })
 }

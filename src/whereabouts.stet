@@ -43,32 +43,40 @@ pub spec fn can_lift(db: State, tub: Tub, from: Spot) -> Bool {
   }
 }
 
-pub spec fn can_put(db: State, species: Species, to: Spot, may_bury: Bool) -> Bool {
+pub spec fn can_put(db: State, species: Species, to: Spot, may_bury: [Tub]) -> Bool {
   match to {
     :stack(place) => stacked_at(db, place).size < (db.stacks.row(place)?.height else 0)
-      and (may_bury or not has_earlier(db, place, species))
+      and has_no_other_earlier(db, place, species, may_bury)
     :deck => true
     :ashore => db.is_in_port and is_due(db, species)
   }
 }
 
-// Whether anything in this stack is landed before this species.
-pub spec fn has_earlier(db: State, place: Place, species: Species) -> Bool {
-  any tub in stacked_at(db, place) { lands_before(db.order, tub.lot.species, species) }
+// Nothing in this stack is landed before this species, apart from these tubs.
+pub spec fn has_no_other_earlier(
+  db: State,
+  place: Place,
+  species: Species,
+  apart_from: [Tub],
+) -> Bool {
+  every tub in stacked_at(db, place) {
+    apart_from.has(tub) or not lands_before(db.order, tub.lot.species, species)
+  }
 }
 
-// Whether a tub has been put on a stack that has an earlier species in it. This only looks at the
-// hold, so it doesn't matter which tub that was, or how it got there.
-pub spec fn buries(before: State, after: State) -> Bool {
-  any place: Place {
-    stacked_at(after, place).get(stacked_at(before, place).size) is some(arrived)
-      and has_earlier(before, place, arrived.lot.species)
+// No tub has been newly buried but these. This only looks at the hold, so it doesn't matter which
+// tub was put down, or how it got there.
+pub spec fn buries_only(before: State, after: State, allowed: [Tub]) -> Bool {
+  every place: Place {
+    if stacked_at(after, place).get(stacked_at(before, place).size) is some(arrived) {
+      has_no_other_earlier(before, place, arrived.lot.species, allowed)
+    }
   }
 }
 
 // Nothing that's landed sooner is still aboard.
 pub spec fn is_due(db: State, species: Species) -> Bool {
-  (every place: Place { not has_earlier(db, place, species) }) and every number: Int {
+  (every place: Place { has_no_other_earlier(db, place, species, []) }) and every number: Int {
     if db.deck.row(number) is some(tub) { not lands_before(db.order, tub.lot.species, species) }
   }
 }

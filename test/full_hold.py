@@ -30,7 +30,7 @@ def call(export, **arguments):
 def try_stow(place):
     today = datetime.datetime.now(datetime.timezone.utc).date().isoformat()
     try:
-        call("tubs/stow", place=place, lot={"species": "cod", "caught": today}, may_bury=False)
+        call("tubs/stow", place=place, lot={"species": "cod", "caught": today}, may_bury=[])
         return True
     except urllib.error.HTTPError as refusal:
         message = json.load(refusal)["message"]
@@ -54,7 +54,7 @@ def land_everything():
         assert len(stack["tubs"]) == HEIGHT, stack
         for tub in reversed(stack["tubs"]):
             seen = {"tub": tub, "spot": {"stack": stack["place"]}}
-            call("tubs/move", seen=seen, to="ashore", may_bury=False)
+            call("tubs/move", seen=seen, to="ashore", may_bury=[])
 
     [cod] = call("tally/of_trip")["rows"]
     assert cod["total"] == cod["landed"] == ROWS * BAYS * HEIGHT, cod

@@ -27,7 +27,5 @@ pub view LastLifts() {
 }
 
 fn undo_lift(offer: Offer) {
-  if await confirm_burying(offer.buried) {
-    await Server.undo.lift(offer.entry.id, not offer.buried.is_empty())
-  }
+  if await confirm_burying(offer.buried) { await Server.undo.lift(offer.entry.id, offer.buried) }
 }

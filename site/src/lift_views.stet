@@ -28,7 +28,7 @@ pub view NextLift(lift: Lift, order: [Species]) {
       </p>
     </div>
   </div>
-  <button class="primary big" on.click={await Server.tubs.move(@decision.seen, lift.to, false)}>
+  <button class="primary big" on.click={await Server.tubs.move(@decision.seen, lift.to, [])}>
     "It's {lift.to.phrase()}"
   </button>
 }
@@ -76,7 +76,7 @@ view LiftRow(lift: Lift, is_ready: Bool) {
       <button
         class="screen-only"
         aria-label="Done: tub {lift.tub.number} from {spot_name(lift.from)}"
-        on.click={await Server.tubs.move(@decision.seen, lift.to, false)}
+        on.click={await Server.tubs.move(@decision.seen, lift.to, [])}
       >
         "Done"
       </button>

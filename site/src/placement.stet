@@ -6,7 +6,7 @@ import ../../share/stacks { Lot, Place, Stack, Tub }
 import ../../share/suggestion { buried_by, suggest }
 import ./labels { tub_count }
 
-pub data Choice { place: Place, may_bury: Bool }
+pub data Choice { place: Place, may_bury: List<Tub> }
 
 // `place` only changes when the person picks another, even if the suggestion does. They may
 // already be carrying the tub to the stack that they were shown.
@@ -34,7 +34,7 @@ pub view Placement(
       class="primary big"
       disabled={not stack.has_room()}
       on.click={
-        choice = Choice { place: stack.place, may_bury: not buried.is_empty() }
+        choice = Choice { place: stack.place, may_bury: buried }
         if await confirm_burying(buried) { await on.put(choice) }
       }
     >

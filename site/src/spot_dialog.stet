@@ -68,7 +68,7 @@ view TubRow(chart: Chart, placed: PlacedTub, is_free: Bool, is_in_the_way: Bool)
         if is_free and placed.spot is not :deck {
           <button
             aria-label="Set aside {@name}"
-            on.click={await Server.tubs.move(@decision.seen, :deck, false)}
+            on.click={await Server.tubs.move(@decision.seen, :deck, [])}
           >
             "Set aside"
           </button>
