@@ -17,7 +17,7 @@ The hold:
 - Only a stack's top tub can be removed.
 - No stack exceeds its height, even when two deckhands save at once.
 - A suggestion never buries an earlier species if some stack with room would avoid it.
-- Nobody stows or moves a tub onto an earlier species without being warned, even if their screen is out of date.
+- Nobody stows, moves or puts back a tub onto an earlier species without being warned of each tub that it buries, even if their screen is out of date.
 - No tub goes missing. Each one that was recorded is in a stack, on deck, landed or taken back, and in only one of those.
 - Only a correction changes a tub's species or catch day.
 - Tubs are only landed in port, and never while an earlier species is still aboard.

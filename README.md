@@ -19,7 +19,7 @@ For every call that the server takes, in whatever order they arrive:
 
 For each thing that the crew do:
 - A stow, a move, a landing or a taking back is accepted just when NOTES.md allows it. That tub then goes where it was sent, and no other tub changes.
-- A stow, a move or an Undo only buries an earlier species if that very call said that it may.
+- A stow, a move or an Undo only buries tubs that the call itself listed as ones that it may.
 - A correction changes one tub's label and moves nothing. An Undo moves one tub. Laying out the hold changes no tub.
 - The chart that's sent to the page has the saved stacks, deck and landing order.
 
@@ -41,7 +41,7 @@ For the suggestion and the lift list:
 - Which of several good stacks is suggested.
 - That nobody joins uninvited, that visitors and people who have left see nothing, that deckhands see no email addresses, and who may invite, disable and give roles.
 - Races, lost replies, stale screens, crashes and restarts.
-- Everything on the page, including that it passes the right hold to the proved functions, and only tells the server that it may bury after it has asked.
+- Everything on the page, including that it passes the right hold to the proved functions, and only lists tubs to bury that it has asked about.
 
 ## Stet's parts
 The page uses the look, data_table, sortable, dialog, toasts, relative_time, avatar and icons. It leaves out zoomable, since a wide chart scrolls and its stacks have to stay large enough to press, and tooltips, since the crew use touch screens. Species are nine large buttons and not a combobox, which needs typing. The lift list is an ordered list and not a data_table, since sorting it would make it wrong.

@@ -4,13 +4,16 @@ import ./species { Species }
 import ./stacks { Lot, Stack, Tub }
 
 // Whether a tub of this species would cover one that's landed sooner, if it went on this stack.
-pub spec fn would_bury(stack: Stack, species: Species, order: [Species]) -> Bool {
+spec fn would_bury(stack: Stack, species: Species, order: [Species]) -> Bool {
   any tub in stack.tubs { lands_before(order, tub.lot.species, species) }
 }
 
 // The tubs that it would cover.
 pub fn buried_by(stack: Stack, species: Species, order: [Species]) -> List<Tub> {
   claim result.is_empty() != would_bury(stack, species, order)
+  claim every tub: Tub {
+    result.has(tub) == (stack.tubs.has(tub) and lands_before(order, tub.lot.species, species))
+  }
 
   stack.tubs.filter(tub => turn_of(order, tub.lot.species) < turn_of(order, species))
 }

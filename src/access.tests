@@ -1,4 +1,4 @@
-import calls { Seen }
+import calls { Edit, Seen }
 import server/access_test { Customer }
 import server/scenarios { TestClient, anonymous }
 import server/two_worlds
@@ -113,10 +113,13 @@ fn set_up_users(name: Str) -> Customer {
   // The test repeats the first user's calls until their stack is full, so the second needs another.
   stack = if name == access_test.names[0] { "A2" } else { "B2" }
 
-  // No stack has room for every species, so each is stowed and then cleared away.
+  // No stack has room for every species, so each is stowed and then cleared away. The test also
+  // needs a move whose `may_bury` has two tubs, and a correction that names each species.
   for species in Species.all {
     number = user.send(Server.tubs.stow(place(stack), lot(species), tubs_in(user, stack)))
-    move_tub(user, number, :deck)
+    placed = boat.aboard(user, number)
+    user.send(Server.tubs.move(Seen.of(placed), :deck, [placed.tub, placed.tub]))
+    _ = user.send(Server.tubs.correct(number, Edit.of(lot(species), lot(species))))
     user.send(Server.tubs.take_back(Seen.of(boat.aboard(user, number))))
   }
 

@@ -136,7 +136,8 @@ fn put_on_stack(edit db: State, place: Place, tub: Tub, may_bury: [Tub]) {
     fail calls.invalid("{place.name()} has no room left, so nothing was saved. Pick another stack.")
   }
 
-  if may_bury.is_empty() and buried_by(stack, tub.lot.species, db.order).last() is some(buried) {
+  unwarned = buried_by(stack, tub.lot.species, db.order).filter(it => not may_bury.has(it))
+  if unwarned.last() is some(buried) {
     fail calls.invalid(
       "{place.name()} now has {buried.lot.species.noun()} in it, which is landed sooner, so nothing was saved."
     )
