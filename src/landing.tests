@@ -135,3 +135,21 @@ test "the mate thinks better of ending the trip, and goes back to sea on it" {
     expect tab.is_visible("Trip 1 · at sea")
   })
 }
+
+test "a tub that's been carried to the deck isn't ticked off as landed after a new order" {
+  play(() => {
+    mate = mate_with_hold(1, 1, 3)
+    stow_all(mate, "A1", [:cod, :ling])
+    set_in_port(mate, true)
+    tab = deckhand("jon").open_tab("/landing")
+    expect tab.is_visible("It's on deck")
+    set_order(mate, [:ling])
+    wait(5s)
+
+    // The first press is stopped, since the button no longer says what Jón read.
+    tab.click("It's ashore")
+    expect contents(mate) == "A1: cod ling"
+    tab.click("It's ashore")
+    expect contents(mate) == "A1: cod"
+  })
+}
