@@ -1,10 +1,17 @@
 // Scenes of the crew unloading through the page.
+import calls { Edit }
 import test_tabs { BrowserTab, css }
 import server/scenarios { TestClient, becomes_true, kill, start, wait }
+import ../share/sketch { lot }
+import ../share/species { Species }
+import ../share/stacks { Spot, Tub }
 import ./boat {
-  advice, contents, deckhand, drawn, figures, mate_with_hold, set_in_port, set_order, stow_all,
+  aboard, advice, contents, deckhand, drawn, figures, mate_with_hold, set_in_port, set_order,
+  stow_all,
 }
 import ./main { play }
+import ./tubs
+import ./logbook
 
 with scenarios, test_tabs
 
@@ -151,5 +158,36 @@ test "a tub that's been carried to the deck isn't ticked off as landed after a n
     expect contents(mate) == "A1: cod ling"
     tab.click("It's ashore")
     expect contents(mate) == "A1: cod"
+  })
+}
+
+// Someone else changes the order or a label while Jón is carrying out the lift that he read.
+test "a tick records the lift that was read, or nothing" {
+  set_time_limit(2m)
+  play(() => {
+    mate = mate_with_hold(1, 1, 3)
+    (under, top) = (each(Species.cod, :ling), each(Species.cod, :ling))
+    stow_all(mate, "A1", [under, top])
+    set_in_port(mate, true)
+    jon = deckhand("jon").open_tab("/landing")
+    destination = if jon.is_visible("It's on deck") { Spot.deck } else { Spot.ashore }
+
+    (corrected, species) = (each(none, some(1), some(2)), each(Species.cod, :ling))
+    if corrected is some(number) {
+      was = aboard(mate, number).tub.lot
+      _ = mate.send(Server.tubs.correct(number, Edit.of(was, lot(species))))
+    } else {
+      set_order(mate, [species])
+    }
+
+    wait(5s)
+    jon.click(css(".card .primary"))
+    if mate.send(Server.logbook.latest())[0].event is :moved(tub, _, to) {
+      expect (tub, to) == (Tub { number: 2, lot: lot(top) }, destination)
+    } else {
+      // It was stopped, so the lift has to have changed.
+      expect aboard(mate, 2).tub.lot != lot(top)
+        or not jon.is_visible("It's {destination.phrase()}")
+    }
   })
 }
