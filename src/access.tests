@@ -4,6 +4,7 @@ import server/scenarios { TestClient, anonymous }
 import server/two_worlds
 import ../share/sketch { lot }
 import ../share/species { Species }
+import ../share/stacks { PlacedTub, Tub }
 import ./account { joined, signed_in }
 import ./boat {
   mate_with_hold, move_tub, place, resize_hold, set_in_port, set_order, starting_with, stow_all,
@@ -14,7 +15,7 @@ import ./main { play }
 import ./order
 import ./people { invited }
 import ./trips { Voyage }
-import ./tubs
+import ./tubs { Instruction }
 import ./undo
 
 // This fails if a user can see or change what's another's, or use what's only for the mate. It
@@ -82,6 +83,10 @@ fn send_hard_calls(outsider: TestClient) {
   _ = outsider.post_call(Server.order.set(Seen.of(starting_with([])), starting_with([:ling])))
   _ = outsider.post_call(Server.trips.start_next(Seen.of(Voyage { trip: 1, is_in_port: true })))
   _ = outsider.post_call(Server.undo.lift("a-guess", []))
+  for species in [Species.cod, :halibut] {
+    placed = PlacedTub { tub: Tub { number: 1, lot: lot(species) }, spot: :stack(place("A1")) }
+    _ = outsider.post_call(Server.tubs.tick_off(Seen.of(Instruction { placed, to: :deck })))
+  }
 }
 
 // List what a lower role may use after `except`, so that a route that's added later is refused too.

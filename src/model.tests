@@ -16,12 +16,13 @@ import ./order
 import ./plain_boat { PlainBoat }
 import ./tally
 import ./trips { Voyage }
-import ./tubs
+import ./tubs { Instruction }
 import ./undo { Offer }
 
 type Step =
   | stow(place: Place, lot: Lot, may_bury: List<Tub>)
   | move(seen: PlacedTub, to: Spot, may_bury: List<Tub>)
+  | tick_off(seen: PlacedTub, to: Spot)
   | take_back(seen: PlacedTub)
   | correct(seen: Tub, lot: Lot)
   | undo(place_in_log: Int, may_bury: List<Tub>)
@@ -61,6 +62,7 @@ fn apply(edit model: PlainBoat, step: Step, is_mate: Bool) -> Bool {
   match step {
     :stow(place, lot, may_bury) => model.stow(place, lot, may_bury)
     :move(seen, to, may_bury) => model.move(seen, to, may_bury)
+    :tick_off(seen, to) => model.move(seen, to, [])
     :take_back(seen) => model.take_back(seen)
     :correct(seen, lot) => model.correct(seen, lot)
     :undo(at, may_bury) => model.undo(at, may_bury)
@@ -87,6 +89,7 @@ fn send(client: TestClient, step: Step, shown: PlainBoat) {
   match step {
     :stow(place, lot, may_bury) => _ = client.send(Server.tubs.stow(place, lot, may_bury))
     :move(seen, to, may_bury) => client.send(Server.tubs.move(Seen.of(seen), to, may_bury))
+    :tick_off(placed, to) => client.send(Server.tubs.tick_off(Seen.of(Instruction { placed, to })))
     :take_back(seen) => client.send(Server.tubs.take_back(Seen.of(seen)))
     :correct(seen, lot) => _ = client.send(Server.tubs.correct(seen.number, Edit.of(seen.lot, lot)))
     :undo(at, may_bury) => {
@@ -139,7 +142,7 @@ fn Shift.unload(edit self, limit: Int) {
   var lifts = lift_list(chart.stacks, chart.deck, chart.order)
   lifts.truncate(limit)
   for lift in lifts {
-    expect @take_step(:jon, :move(PlacedTub { tub: lift.tub, spot: lift.from }, lift.to, []))
+    expect @take_step(:jon, :tick_off(PlacedTub { tub: lift.tub, spot: lift.from }, lift.to))
   }
 }
 
@@ -163,7 +166,7 @@ fn any_deck_work(edit rng: random.Rng, model: PlainBoat) -> Step {
     (any_place(edit rng), any_lot(edit rng), any_warning(edit rng, model))
   if model.tubs.is_empty() { return :stow(place, new_lot, may_bury) }
   seen = model.tubs[rng.below(model.tubs.size)]
-  match rng.below(14) {
+  match rng.below(15) {
     0..=3 => :stow(place, new_lot, may_bury)
     4 | 5 => :move(seen, :stack(place), may_bury)
     6 => :move(seen, :deck, may_bury)
@@ -171,6 +174,7 @@ fn any_deck_work(edit rng: random.Rng, model: PlainBoat) -> Step {
     8 => :take_back(seen)
     9 | 10 => :correct(seen.tub, new_lot)
     11 => :undo(rng.below(model.log.size), may_bury)
+    12 => :tick_off(seen, [Spot.stack(place), :deck, :ashore][rng.below(3)])
     else => :undo(model.undoable().get(rng.below(2)) else model.log.size - 1, may_bury)
   }
 }

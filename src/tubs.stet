@@ -59,6 +59,24 @@ export mutation move(
   handling.carry(edit db, edit tx, unchanged_tub(db, user, seen), to, may_bury)
 }
 
+// What someone read on the lift list. It's the list that chooses `to`, so that can change too.
+pub data Instruction { placed: PlacedTub, to: Spot }
+
+// allow(mass-assignment): The tub is only compared, and `to` only says where it goes.
+export mutation tick_off(user: User, edit db: State, edit tx: Tx, seen: Seen<Instruction>) {
+  spec tub = seen.value.placed.tub
+  spec from = seen.value.placed.spot
+  spec to = seen.value.to
+  spec is_valid =
+    to != from and can_lift(old db, tub, from) and can_put(old db, tub.lot.species, to, [])
+  claim if is_valid and has_each_tub_once(old db) { succeeds }
+  claim if succeeds { is_valid and moves_only(old db, db, tub, from, to) }
+  claim if succeeds { buries_only(old db, db, []) }
+
+  placed = unchanged_tub(db, user, Seen.of(seen.value.placed))
+  handling.carry(edit db, edit tx, placed, seen.value.to, may_bury: [])
+}
+
 // For a tub that was recorded by mistake.
 // allow(mass-assignment): The tub is only compared.
 export mutation take_back(user: User, edit db: State, edit tx: Tx, seen: Seen<PlacedTub>) {

@@ -5,14 +5,14 @@ import ../../share/lifts { Lift }
 import ../../share/species { Species }
 import ../../share/stacks { PlacedTub }
 import ../../src/hold { Chart }
-import ../../src/tubs
+import ../../src/tubs { Instruction }
 import ./labels { day_text, lot_text, SpeciesName, tub_count }
 import ./log_entries { spot_name }
 
-// If someone else ticks a lift off, another takes its place here. `deciding_on` then stops one
-// press, so that two people who tick the same tub don't land two.
+// If someone else ticks a lift off or changes the order, another takes its place here.
+// `deciding_on` then stops one press, so that a lift which nobody has made isn't recorded.
 pub view NextLift(lift: Lift, order: [Species]) {
-  live decision = calls.deciding_on(PlacedTub { tub: lift.tub, spot: lift.from })
+  live decision = calls.deciding_on(instruction(lift))
 
   <h2>"Next lift"</h2>
   <div class="advice" class.risky={lift.to is :deck} role="status">
@@ -28,7 +28,7 @@ pub view NextLift(lift: Lift, order: [Species]) {
       </p>
     </div>
   </div>
-  <button class="primary big" on.click={await Server.tubs.move(@decision.seen, lift.to, [])}>
+  <button class="primary big" on.click={await Server.tubs.tick_off(@decision.seen)}>
     "It's {lift.to.phrase()}"
   </button>
 }
@@ -64,7 +64,7 @@ pub view LiftList(planned: [Lift], chart: Chart) {
 
 // The stacks can be taken in any order, so several lifts may be ready at once.
 view LiftRow(lift: Lift, is_ready: Bool) {
-  live decision = calls.deciding_on(PlacedTub { tub: lift.tub, spot: lift.from })
+  live decision = calls.deciding_on(instruction(lift))
 
   <li class.aside={lift.to is :deck}>
     <p>
@@ -76,12 +76,16 @@ view LiftRow(lift: Lift, is_ready: Bool) {
       <button
         class="screen-only"
         aria-label="Done: tub {lift.tub.number} from {spot_name(lift.from)}"
-        on.click={await Server.tubs.move(@decision.seen, lift.to, [])}
+        on.click={await Server.tubs.tick_off(@decision.seen)}
       >
         "Done"
       </button>
     }
   </li>
+}
+
+fn instruction(lift: Lift) -> Instruction {
+  Instruction { placed: PlacedTub { tub: lift.tub, spot: lift.from }, to: lift.to }
 }
 
 fn is_within_reach(lift: Lift, chart: Chart) -> Bool {
