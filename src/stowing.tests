@@ -169,3 +169,23 @@ test "a yes to burying haddock doesn't bury the cod that was stowed while it was
     expect contents(mate) == "A1: haddock cod cod ling"
   })
 }
+
+test "a second tub of cod doesn't look stowed when the first one's slow reply comes" {
+  play(() => {
+    mate = mate_with_hold(1, 2, 3)
+    tab = mate.open_tab("/")
+    tab.click("Cod")
+    tab.set_network(:late_reply(2s))
+
+    // The button takes no second press while it waits.
+    for button in ["Stow cod on A1", "Cod", "Stow cod on A1"] {
+      tab.click(button)
+      wait(600ms)
+    }
+
+    wait(10s)
+    expect contents(mate) == "A1: cod" and tab.is_visible("Stow cod on A1")
+    tab.click("Stow cod on A1")
+    expect contents(mate) == "A1: cod cod" and advice(tab) == ""
+  })
+}
