@@ -72,3 +72,23 @@ test "the mate sees what an order would put in the way before saving it" with sc
     expect drawn(tab, "A1", ".in-the-way").size == 2
   })
 }
+
+test "a slow save doesn't lose what's been rearranged since" with scenarios, test_tabs {
+  set_time_limit(2m)
+  play(() => {
+    mate = mate_with_hold(1, 2, 3)
+    tab = mate.open_tab("/order")
+    move_down(tab, "Cod")
+    tab.set_network(:late_request(2s))
+    tab.click("Save order")
+
+    // Moving the haddock puts the order back as it was.
+    (moved, wanted) = each(("Cod", "Haddock Ling Cod"), ("Haddock", "Cod Haddock Ling"))
+    move_down(tab, moved)
+    test_tabs.wait(10s)
+    expect mate.send(Server.hold.chart()).order == starting_with([:haddock])
+    expect first_three(tab) == wanted and tab.count(css(".alert")) == 0
+    tab.click("Save order")
+    expect mate.send(Server.hold.chart()).order[..3].map(it => it.label).join(" ") == wanted
+  })
+}

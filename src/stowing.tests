@@ -1,6 +1,7 @@
 // Scenes of deckhands stowing tubs through the page.
 import test_tabs { css }
 import server/scenarios { becomes_true, wait }
+import ../share/species { Species }
 import ./boat { advice, contents, deckhand, drawn, mate_with_hold, set_order, stow_all }
 import ./main { play }
 
@@ -142,11 +143,13 @@ test "a slow save doesn't clear what's been picked for the next tub" {
     mate = mate_with_hold(1, 2, 3)
     tab = mate.open_tab("/")
     tab.click("Ling")
-    tab.set_network(:late_request(2s))
+    tab.set_network(each(:late_request(2s), :late_reply(2s), :lost_reply(1)))
     tab.click("Stow ling on A1")
-    tab.click("Cod")
+    wait(600ms)
+    next = Species.all[each(0..Species.all.size)]
+    tab.click(next.label)
     wait(10s)
-    expect contents(mate) == "A1: ling" and tab.is_visible("Stow cod on A1")
+    expect contents(mate) == "A1: ling" and tab.is_visible("Stow {next.noun()} on A1")
   })
 }
 
