@@ -2,8 +2,9 @@
 import calls { Edit, Seen }
 import tasks
 import test_tabs { css }
-import server/scenarios { becomes_true }
+import server/scenarios { becomes_true, wait }
 import ../share/sketch { lot }
+import ../share/species { Species }
 import ./boat {
   aboard, advice, contents, deckhand, drawn, mate_with_hold, move_tub, place, set_order, stow_all,
 }
@@ -167,5 +168,23 @@ test "no tub on deck is under another, and one is only taken back after a yes" w
     tab.click("Take back tub 1")
     tab.click("Cancel")
     expect contents(mate) == "deck: cod ling"
+  })
+}
+
+test "a slow save doesn't lose what's been corrected since" with test_tabs {
+  play(() => {
+    mate = mate_with_hold(1, 1, 3)
+    stow_all(mate, "A1", [:cod])
+    tab = mate.open_tab("/")
+    for button in ["Stack A1", "Correct tub 1"] { tab.click(button) }
+    tab.type("Species in the tub", "Tusk")
+    tab.set_network(each(:late_request(2s), :late_reply(2s)))
+    tab.click("Save")
+    wanted = each(Species.ling, :cod)
+    tab.type("Species in the tub", wanted.label)
+    wait(10s)
+    expect contents(mate) == "A1: tusk"
+    tab.click("Save")
+    expect contents(mate) == "A1: {wanted.name}" and not tab.is_visible("Save")
   })
 }

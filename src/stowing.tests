@@ -148,8 +148,12 @@ test "a slow save doesn't clear what's been picked for the next tub" {
     wait(600ms)
     next = Species.all[each(0..Species.all.size)]
     tab.click(next.label)
+
+    // The stack depends on whether the chart has the first tub yet.
+    button = tab.texts(css(".big"))[0]
+    expect button == "Stow {next.noun()} on A1" or button == "Stow {next.noun()} on A2"
     wait(10s)
-    expect contents(mate) == "A1: ling" and tab.is_visible("Stow {next.noun()} on A1")
+    expect contents(mate) == "A1: ling" and tab.is_visible(button)
   })
 }
 
