@@ -31,6 +31,7 @@ The hold:
 - A deckhand may use any stack with room, whatever is suggested. For a tub that's being moved, the suggestion is the best of the other stacks.
 - Once a species is picked, the stack on the Stow button never changes by itself, since the tub may be on its way there.
 - A catch day is today or one of the 30 days before, by Iceland's clock, which is UTC.
+- Whatever is picked, rearranged or corrected while a save is on its way stays on the screen, and still has to be saved.
 - An earlier catch day stays picked for the next tub, until it's changed or the person leaves the screen. "Today" moves on at midnight.
 - Tubs are numbered as they're recorded, and a number is never used again.
 - A tub's species and catch day can be corrected while it's aboard, even if it's buried. A tub that was recorded by mistake can be taken back from the top of a stack or from the deck.

@@ -25,6 +25,12 @@ view OrderScreen() at "/order" in Shell {
     @proposal = Proposal { seen: @proposal?.seen else @chart.order, order: rearranged }
   }
 
+  // On a slow line, they may have moved something else already.
+  fn finish_saving(saved: LandingOrder) {
+    latest = @proposal?.order else return
+    @proposal = if latest == saved { none } else { Proposal { seen: saved, order: latest } }
+  }
+
   <title>"Landing order"</title>
   <main class="flow">
     <hgroup>
@@ -39,7 +45,12 @@ view OrderScreen() at "/order" in Shell {
         <Turns shown={@shown} chart={@chart} on.move={rearrange(value)}/>
         <p class="cost" role="status">{cost_text(@chart, @shown)}</p>
         if @proposal is some(proposal) {
-          <SaveButtons proposal={proposal} saved={@chart.order} on.done={@proposal = none}/>
+          <SaveButtons
+            proposal={proposal}
+            saved={@chart.order}
+            on.save={finish_saving(value)}
+            on.cancel={@proposal = none}
+          />
         }
       </div>
       if not @chart.stacks.is_empty() {
@@ -90,7 +101,7 @@ view Turn(species: Species, chart: Chart) {
   </div>
 }
 
-view SaveButtons(proposal: Proposal, saved: LandingOrder, on.done) {
+view SaveButtons(proposal: Proposal, saved: LandingOrder, on.save: LandingOrder, on.cancel) {
   live decision = calls.deciding_on(saved)
   live is_overtaken = proposal.seen != saved and proposal.order != saved
 
@@ -102,13 +113,14 @@ view SaveButtons(proposal: Proposal, saved: LandingOrder, on.done) {
     <button
       class="primary"
       on.click={
-        await Server.order.set(@decision.seen, proposal.order)
+        sent = copy proposal.order
+        await Server.order.set(@decision.seen, sent)
         toasts.show("The landing order is saved.", kind: :success)
-        await on.done()
+        await on.save(sent)
       }
     >
       if @is_overtaken { "Save mine instead" } else { "Save order" }
     </button>
-    <button on.click={on.done()}>"Cancel"</button>
+    <button on.click={on.cancel()}>"Cancel"</button>
   </div>
 }

@@ -10,7 +10,12 @@ import ./lot_fields { CatchDay, SpeciesButtons }
 import ./placement { Choice, Placement }
 
 // What's been picked so far. With no `earlier_day` it was caught today, whichever day that is.
-pub data NextTub { species: Species? = none, earlier_day: time.Date? = none, place: Place? = none }
+pub data NextTub {
+  species: Species? = none,
+  earlier_day: time.Date? = none,
+  place: Place? = none,
+  picks: Int = 0,  // Tells one tub from the next, which is often just the same otherwise.
+}
 
 pub fn NextTub.lot(self, today: time.Date) -> Lot? {
   Lot { species: try @species, caught: @earlier_day else today }
@@ -19,11 +24,12 @@ pub fn NextTub.lot(self, today: time.Date) -> Lot? {
 pub view StowPanel(chart: Chart, edit next: NextTub) {
   fn pick(species: Species) {
     @next.species = species
+    @next.picks += 1
     lot = @next.lot(chart.today) else return
     @next.place = suggest(chart.stacks, lot, chart.order)?.place
   }
 
-  fn clear() { @next = NextTub { earlier_day: @next.earlier_day } }
+  fn clear() { @next = NextTub { ..@next, species: none, place: none } }
 
   fn stow(lot: Lot, choice: Choice) {
     sent = copy @next

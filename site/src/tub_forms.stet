@@ -30,8 +30,11 @@ pub view CorrectionForm(tub: Tub, on.close) {
     edits={edit @draft}
     key={tub.number}
     on.submit={
+      sent = @draft.value()
       await Server.tubs.correct(tub.number, form)
-      on.close()
+
+      // On a slow line, they may have changed something else already.
+      if @draft.value() == sent { on.close() }
     }
   >
     <label>
