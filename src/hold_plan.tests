@@ -71,3 +71,13 @@ test "a deckhand can't lay out the hold" with scenarios, test_tabs {
     expect jon.send(Server.hold_plan.set_height(place("A1"), 8)) fails e and e.kind is :forbidden
   })
 }
+
+test "a closed place is still closed after the hold has shrunk past it and grown back"
+    with scenarios {
+  play(() => {
+    mate = mate_with_hold(1, 2, 4)
+    mate.send(Server.hold_plan.set_height(place("A2"), 0))
+    for bays in [1, 2] { resize_hold(mate, Dimensions { rows: 1, bays, height: 4 }) }
+    expect heights(mate) == "A1:4 A2:0"
+  })
+}
