@@ -23,10 +23,20 @@ export query plan(user: User, db: State) -> HoldPlan {
 export mutation resize(edit db: State, edit tx: Tx, change: Edit<Dimensions>) -> Dimensions {
   claim has_same_tubs(old db, db)
 
+  // No height that the mate has given is forgotten, and each stack has its own or else the usual.
+  claim identical(db.own_heights, old db.own_heights)
+  claim if succeeds {
+    every place: Place { is_laid_out(db, place, result) }
+  }
+
   access.check_is_mate(tx.role)
   wanted = change.over(shown(db.dimensions))
   for index in 0..max_rows * max_bays {
     invariant has_same_tubs(old db, db)
+    invariant identical(db.own_heights, old db.own_heights)
+    invariant every place: Place {
+      if (place.row - 1) * max_bays + place.bay <= index { is_laid_out(db, place, wanted) }
+    }
 
     fit(edit db, Place { row: index / max_bays + 1, bay: index % max_bays + 1 }, wanted)
   }
@@ -50,6 +60,16 @@ export mutation set_height(edit db: State, edit tx: Tx, place: Place, height: He
   }
 
   db.add_to_log(edit tx, :height_set(place, height))
+}
+
+spec fn is_laid_out(db: State, place: Place, dimensions: Dimensions) -> Bool {
+  if db.stacks.row(place) is some(stack) {
+    place.row <= dimensions.rows
+      and place.bay <= dimensions.bays
+      and stack.height == (db.own_heights.row(place) else dimensions.height)
+  } else {
+    place.row > dimensions.rows or place.bay > dimensions.bays
+  }
 }
 
 // Adds, removes or adjusts the stack in one place, to suit the hold's new dimensions.

@@ -182,7 +182,6 @@ pub fn PlainBoat.resize(edit self, bays: Bay, height: UsualHeight) -> Bool {
   resized = PlainBoat { ..self, bays, usual_height: height }
   if @stacks().any(stack => stack.tubs.size > resized.height_at(stack.place)) { return false }
   self = resized
-  @own_heights.retain((bay, _) => bay <= bays)
   @logged(:resized(1, bays, height))
 }
 
