@@ -40,4 +40,4 @@ The hold:
 - A boat that has landed part of its catch can go back to sea on the same trip.
 - The hold has up to 6 rows, lettered from port to starboard, and 16 bays, numbered from the bow. A stack is up to 8 tubs high, and a height of 0 closes its place, as for a ladder.
 - A stack can't be lowered below its tubs, or removed while it has any.
-- A stack that's given a height of its own keeps it through any resize, until the mate sets it to the usual height again.
+- A stack that's given a height of its own keeps it through any resize, even one that removes it for a while, until the mate sets it to the usual height again.

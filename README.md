@@ -18,9 +18,10 @@ For every call that the server takes, in whatever order they arrive:
 - A change to the hold adds a log entry in its maker's name, and no entry is changed or removed.
 
 For each thing that the crew do:
-- A stow, a move, a landing or a taking back is accepted just when NOTES.md allows it. That tub then goes where it was sent, and no other tub changes.
+- A stow, a move, a tick on the lift list or a taking back is accepted just when NOTES.md allows it. That tub then goes where it was sent, and no other tub changes.
 - A stow, a move or an Undo only buries tubs that the call itself listed as ones that it may.
 - A correction changes one tub's label and moves nothing. An Undo moves one tub. Laying out the hold changes no tub.
+- A resize leaves a stack in just the places within its rows and bays. Each has the height that the mate gave it, or else the usual one, and no such height is forgotten.
 - The chart that's sent to the page has the saved stacks, deck and landing order.
 
 For the suggestion and the lift list:

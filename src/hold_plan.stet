@@ -84,7 +84,6 @@ fn fit(edit db: State, place: Place, wanted: Dimensions) {
   }
 
   db.stacks.remove(place)
-  db.own_heights.remove(place)
 }
 
 fn change_height(edit db: State, place: Place, take tubs: List<Tub>, height: Height) {
