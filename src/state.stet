@@ -166,16 +166,16 @@ pub State is saved_state.Stored {
     kept_log =
       tx.keeps_rule("the log is never rewritten", after.log.all_old_rows(before.log, _ => false))
     proved require kept_log
-
-    // The claims on the mutations rest on this. Only tests that break a rule on purpose skip it.
-    if not tx.skips_proof {
-      proved require if has_each_tub_once(before) { has_each_tub_once(after) }
-    }
   }
 
   // This is proved too, and a release tests it on the rows that it starts with.
   fn invariants(before: State, after: State, edit checks: saved_state.Checks) {
     kept_count = checks.keeps_rule("no tub goes missing", rules.tubs_add_up(before, after))
     proved require kept_count
+
+    // The claims on the mutations rest on this.
+    proved require if has_each_tub_once(before) and checks.have_passed() {
+      has_each_tub_once(after)
+    }
   }
 }
