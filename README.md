@@ -30,12 +30,13 @@ For the suggestion and the lift list:
 
 ### Where the proofs stop
 - They're about calls that end without a panic, and they take Stet's store on trust.
-- What's said of moves, corrections, taking back and the lift list's top tubs rests on no two tubs sharing a number. That's proved of a new boat and of every change, but isn't checked in data that another release has saved. Only the count is.
+- What's said of moves, corrections, taking back and the lift list's top tubs rests on no two tubs sharing a number. That's proved of a new boat and of every change, and checked in data that another release has saved.
 - They don't cover signing in, or the page.
 
 ## What's checked as it runs
 - No stack is over its height. That's part of a saved stack's type, so it's checked whenever one is made. Refusing a full stack is proved.
 - Only the mate or a skipper sets someone else's name.
+- A release won't start on another's data unless the tubs add up, and each has a number of its own. That the check of the numbers misses nothing is proved. That it lets good data through is only tested.
 
 ## What's only tested
 - Which lifts can be undone, and that Undo puts the right tub back where it was. That a valid correction, layout, order or end of a trip is accepted, and saved as it was asked for. What the log's entries say, and the catch's tally. src/model.tests compares all of these with a plain model, on generated shifts of a mate and a deckhand.

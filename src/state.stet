@@ -9,6 +9,7 @@ import ../share/events { Event }
 import ../share/landing_order { LandingOrder, lands_before, turn_of }
 import ../share/species { Species }
 import ../share/stacks { Bay, Height, Place, Row, Stack, Tub, UsualHeight }
+import ./numbering
 import ./roles { Role }
 import ./rules
 import ./whereabouts { has_each_tub_once, stacked_at }
@@ -168,13 +169,16 @@ pub State is saved_state.Stored {
     proved require kept_log
   }
 
-  // This is proved too, and a release tests it on the rows that it starts with.
+  // These run after every change too. A release that starts on another's rows also runs them, as if
+  // it had added all of those to an empty State.
   fn invariants(before: State, after: State, edit checks: saved_state.Checks) {
     kept_count = checks.keeps_rule("no tub goes missing", rules.tubs_add_up(before, after))
     proved require kept_count
 
-    // The claims on the mutations rest on this.
-    proved require if has_each_tub_once(before) and checks.have_passed() {
+    // The claims on the mutations rest on this. It's tested at a start, and proved of each change.
+    has_own_numbers = before.stacks.size() > 0 or numbering.is_sound(after)
+    checks.guard_rule("each tub has a number of its own", has_own_numbers)
+    proved require if has_each_tub_once(before) and has_own_numbers and checks.have_passed() {
       has_each_tub_once(after)
     }
   }

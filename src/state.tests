@@ -184,3 +184,14 @@ test "every change is logged in its maker's name, for good" {
 
   expect unlogged == rule
 }
+
+// Only a start tests all of the tubs, and it's told by there being no stacks before it.
+test "a start refuses saved tubs that share a number" {
+  landed_number = each(1, 2)
+  var saved = State { recorded: 2 }, tx = saved_state.fake_tx("", Moment.epoch(), 0)
+  saved.deck.put(2, tub(2))
+  saved.landed.put((1, landed_number), tub(landed_number))
+  saved_state.run_rules(saved, saved, edit tx)
+  expect tx.broken_rule.map(rule => "{rule.text()}")
+    == if landed_number == 2 { some("each tub has a number of its own") } else { none }
+}
