@@ -39,8 +39,8 @@ For the suggestion and the lift list:
 - A release won't start on another's data unless the tubs add up, and each has a number of its own. That the check of the numbers misses nothing is proved. That it lets good data through is only tested.
 
 ## What's only tested
-- Which lifts can be undone, and that Undo puts the right tub back where it was. That a valid correction, layout, order or end of a trip is accepted, and saved as it was asked for. What the log's entries say, and the catch's tally. src/model.tests compares all of these with a plain model, on generated shifts of a mate and a deckhand.
-- Which of several good stacks is suggested.
+- Which lifts can be undone, what each is said to bury, and that Undo puts the right tub back where it was. That a valid correction, layout, order or end of a trip is accepted, and saved as it was asked for. What the log's entries say, and the catch's tally. src/model.tests compares all of these with a plain model, on generated shifts of a mate and a deckhand.
+- Which of several good stacks is suggested, and that the lift list sets a tub aside no sooner than it has to.
 - That nobody joins uninvited, that visitors and people who have left see nothing, that deckhands see no email addresses, and who may invite, disable and give roles.
 - Races, lost replies, stale screens, crashes and restarts.
 - Everything on the page, including that it passes the right hold to the proved functions, and only lists tubs to bury that it has asked about.
