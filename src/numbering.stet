@@ -12,7 +12,7 @@ pub fn is_sound(db: State) -> Bool {
   positions = last_positions(db)
   in_stacks = db.stacks.all()
     .to_list()
-    .all(((place, stack)) => { is_stack_listed(db, positions, place, stack.tubs) })
+    .all(((place, stack)) => is_stack_listed(db, positions, place, stack.tubs))
 
   on_deck = db.deck.all().to_list().all(((number, tub)) => {
     tub.number == number and is_listed(db, positions, tub, :on_deck)
