@@ -1,10 +1,12 @@
 // What becomes of an invitation when its sender is disabled or given another role.
+import random
+import tasks
 import test_tabs { css }
 import server/scenarios { TestClient, anonymous, checkpoint, kill, start, wait }
 import ./account { mailed_code, signed_in }
 import ./boat { contents, mate_with_hold, stow_all }
 import ./main { play }
-import ./people { invited }
+import ./people { id_of, invited }
 import ./reset
 import ./roles { Role }
 
@@ -73,5 +75,80 @@ test "promoting a mate leaves their invitation open" {
     for_d = invite(mate, "d")
     signed_in("admin").send(Server.people.set_role(mate_id, :skipper))
     expect accept(for_d)
+  })
+}
+
+test "an invitation that's been disabled itself still ends with its sender" {
+  play(() => {
+    ((mate, mate_id), skipper) = (invited("ann", :mate), signed_in("admin"))
+    _ = invite(mate, "d")
+    for id in [id_of(skipper, "d"), mate_id] { skipper.send(Server.people.set_disabled(id, true)) }
+    expect skipper.send(Server.people.list()).map(person => person.name) == ["Skipper", "ann"]
+  })
+}
+
+test "no invitation is left open, however disabling races with inviting and accepting" {
+  play(() => {
+    ((mate, mate_id), skipper) = (invited("ann", :mate), signed_in("admin"))
+    for_b = invite(mate, "b")
+    replies = simulate(only: [], () => tasks.map_index(3, i => match i {
+      0 => skipper.post_call(Server.people.set_disabled(mate_id, true))
+      1 => anonymous().post_call(Server.reset.set_password(for_b, "a-password"))
+      else => mate.post_call(Server.people.invite("c", "c@example.com", :deckhand))
+    }))
+
+    expect replies[0].status() == 200 and replies.all(reply => reply.status() < 500)
+    expect skipper.send(Server.people.list()).map(person => person.name)
+      == if replies[1].status() == 200 { ["Skipper", "ann", "b"] } else { ["Skipper", "ann"] }
+  })
+}
+
+data Officer { name: Text, id: Text, role: Role, is_disabled: Bool = false }
+data Link { code: Text, guest: Text, sender: Text }
+
+// The skipper promotes, demotes, disables and enables two officers, who invite the same few people.
+test "a link works just if it's the newest, and its sender hasn't lost standing" (seed: u64) {
+  set_time_limit(2m)
+  play(() => {
+    skipper = signed_in("admin")
+    var officers =
+      ["ann", "bo"].map(name => Officer { name, id: invited(name, :mate).1, role: :mate })
+    var rng = random.new(seed), sent = List<Link>(), open = List<Link>(), joined = List<Text>()
+    for _ in 0..30 {
+      edit officer = officers[rng.below(2)]
+      guest = "guest{rng.below(4)}"
+      match rng.below(10) {
+        0..=3 => {
+          if officer.is_disabled or officer.role is :deckhand or joined.has(guest) { continue }
+          link = Link { code: invite(signed_in(officer.name), guest), guest, sender: officer.id }
+          open.retain(it => it.guest != guest)
+          open.push(link)
+          sent.push(link)
+        }
+        4..=6 => {
+          role = [Role.deckhand, :mate, :mate, :skipper, :skipper][rng.below(5)]
+          skipper.send(Server.people.set_role(officer.id, role))
+          if Int(role) < Int(officer.role) { open.retain(it => it.sender != officer.id) }
+          officer.role = role
+        }
+        7 => {
+          officer.is_disabled = not officer.is_disabled
+          skipper.send(Server.people.set_disabled(officer.id, officer.is_disabled))
+          if officer.is_disabled { open.retain(it => it.sender != officer.id) }
+        }
+        else => {
+          link = sent.get(rng.below(sent.size + 1)) else continue
+          expect accept(link.code) == open.has(link)
+          if open.has(link) { joined.push(link.guest) }
+          open.retain(it => it != link)
+        }
+      }
+
+      guests = skipper.send(Server.people.list()).filter(it => it.name.starts_with("guest"))
+      expect guests.map(it => (it.name, it.is_invited)).sorted()
+        == (open.map(it => (it.guest, true)) + joined.map(name => (name, false))).sorted()
+    }
+
+    for link in sent { expect accept(link.code) == open.has(link) }
   })
 }

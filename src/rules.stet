@@ -1,7 +1,20 @@
 // What each rule in `State.rules` tests. Each compares the State before a change with the State
 // after it.
+import server/members { Members }
 import ../share/stacks { Lot, Tub }
 import ./state { SavedStack, State }
+
+// `crew` is as the change leaves it. Disabling someone edits no row of State, so this reads all of
+// the open invitations, which are few.
+pub fn senders_stand(before: State, after: State, crew: Members) -> Bool {
+  none_is_forgotten = after.invitations.all_changes(before.invitations, (id, _, sender) => {
+    sender is not none or crew.get(id)?.invited != true
+  })
+
+  none_is_forgotten and after.invitations.all().values().all(sender => {
+    crew.get(sender.id) is some(member) and not member.disabled and member.role >= sender.rank
+  })
+}
 
 pub fn only_tops_move(before: State, after: State) -> Bool {
   after.stacks.all_changes(before.stacks, (_, old_stack, new_stack) => {

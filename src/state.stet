@@ -25,11 +25,18 @@ pub fn SavedStack.at(self, place: Place) -> Stack { Stack { place, height: @heig
 
 pub data Dimensions { rows: Row = 3, bays: Bay = 8, height: UsualHeight = 4 }
 
+// Whoever sent an invitation last, and their rank when they did.
+pub data Sender { id: Text, rank: Int }
+
 pub data LogRow { at: Moment, event: Event }
 
 pub type State {
   // By user id. Show these to others, and not email addresses.
   pub names: store.Table<Text, UserName> = store.Table(),
+
+  // By the id of whoever was invited, until they accept. Those from before senders were saved
+  // aren't here.
+  pub invitations: store.Table<Text, Sender> = store.Table(),
 
   // The mate decides these.
   pub dimensions: Dimensions = Dimensions {},
@@ -121,6 +128,11 @@ pub State is saved_state.Stored {
     only_own_name =
       after.names.all_changes(before.names, (member_id, _, _) => member_id == tx.user_id)
     tx.guard_rule("only the mate can set someone else's name", only_own_name or is_mate)
+
+    tx.guard_rule(
+      "an invitation ends when its sender is disabled or demoted",
+      rules.senders_stand(before, after, tx.members),
+    )
 
     kept_tops =
       tx.keeps_rule("only a stack's top tub can be removed", rules.only_tops_move(before, after))

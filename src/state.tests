@@ -44,6 +44,34 @@ test "only the mate can set someone else's name" {
     == "only the mate can set someone else's name"
 }
 
+type Sequel = nothing | promoted | demoted | disabled | removed | forgotten
+
+test "an invitation ends when its sender is disabled or demoted" {
+  var before = State {}, tx = saved_state.fake_tx("jon", Moment.epoch(), Role.skipper.rank())
+  [sender, guest] = ["ann@example.com", "bo@example.com"].map(
+    email => members.add_account(edit tx, email, members.no_password(), database).id
+  ) else never
+  anyhow = members.allowed_by_app()
+  members.set_role(edit tx, sender, Role.mate.rank(), anyhow, database)
+  before.invitations.put(guest, Sender { id: sender, rank: Role.mate.rank() })
+
+  var after = copy before
+  sequel = each(Sequel.nothing, :promoted, :demoted, :disabled, :removed, :forgotten)
+  match sequel {
+    :nothing => {}
+    :promoted => members.set_role(edit tx, sender, Role.skipper.rank(), anyhow, database)
+    :demoted => members.set_role(edit tx, sender, Role.deckhand.rank(), anyhow, database)
+    :disabled => members.disable(edit tx, sender, anyhow, database)
+    :removed => members.remove_account(edit tx, sender, anyhow, database)
+    :forgotten => after.invitations.remove(guest)
+  }
+
+  saved_state.run_rules(before, after, edit tx)
+  rule = "an invitation ends when its sender is disabled or demoted"
+  expect tx.broken_rule.map(broken => "{broken.text()}")
+    == if sequel is :nothing | :promoted { none } else { some(rule) }
+}
+
 test "only a stack's top tub can be removed" {
   rule = "only a stack's top tub can be removed"
   expect broken_rule(:deckhand, db => restack(edit db, [1, 2], [3])) is none
