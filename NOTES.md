@@ -7,7 +7,6 @@
 - **Are these the right species?** They're cod, haddock, ling, tusk, wolffish, redfish, saithe, Greenland halibut and "other". The crew can't add one.
 - **How long can a landing be taken back?** Until the trip ends. So a tub that was landed at an earlier port, days ago, can still be offered under "Just lifted". Leaving port could close those landings, but then a slip on "Back to sea" would too.
 - **Can a catch day be corrected to after the tub was stowed?** It can, up to today, which makes the fish look fresher than it can be. The limit could be the day that it was recorded.
-- **Should an invitation end when whoever sent it is disabled?** It doesn't. So a mate who is leaving could invite a second address of their own, and use it within the week. It's listed under Crew, where it can be deleted.
 
 ## Rules that always hold
 Who may see and do what:
@@ -15,6 +14,7 @@ Who may see and do what:
 - A deckhand sees the hold, the lift list, the catch and the log, and can record, correct, move and land any tub.
 - Only the mate or the skipper sets the landing order, lays out the hold, says that the boat is in port, or ends a trip.
 - Only the mate or the skipper sees email addresses, and invites or disables deckhands. Only a skipper gives roles.
+- Nobody joins on an invitation whose sender has since been disabled or demoted.
 
 The hold:
 - Only a stack's top tub can be removed.
@@ -29,6 +29,7 @@ The hold:
 - Every change to the hold is logged in the name of whoever made it, and the log is never rewritten.
 
 ## Other rules
+- An invitation belongs to whoever sent it last. Disabling them, or giving them any lower role, deletes each of theirs that hasn't been accepted, and enabling or promoting them doesn't bring it back.
 - A tub buries every tub under it whose species is landed sooner, and not just the one that it rests on.
 - Of the stacks that bury the fewest tubs, the suggestion is the one that will be dug into soonest, which saves empty stacks for later species. Ties go to a top tub of the same species and catch day, then to the taller stack, and then to the first by name.
 - A deckhand may use any stack with room, whatever is suggested. For a tub that's being moved, the suggestion is the best of the other stacks.

@@ -36,12 +36,14 @@ For the suggestion and the lift list:
 ## What's checked as it runs
 - No stack is over its height. That's part of a saved stack's type, so it's checked whenever one is made. Refusing a full stack is proved.
 - Only the mate or a skipper sets someone else's name.
+- No invitation stays open while its sender is disabled, or has a lower role than when they sent it.
 - A release won't start on another's data unless the tubs add up, and each has a number of its own. That the check of the numbers misses nothing is proved. That it lets good data through is only tested.
 
 ## What's only tested
 - Which lifts can be undone, what each is said to bury, and that Undo puts the right tub back where it was. That a valid correction, layout, order or end of a trip is accepted, and saved as it was asked for. What the log's entries say, and the catch's tally. src/model.tests compares all of these with a plain model, on generated shifts of a mate and a deckhand.
 - Which of several good stacks is suggested, and that the lift list sets a tub aside no sooner than it has to.
 - That nobody joins uninvited, that visitors and people who have left see nothing, that deckhands see no email addresses, and who may invite, disable and give roles.
+- That an invitation is saved under the right sender, that any demotion ends it, and that no other invitation ends with it.
 - Races, lost replies, stale screens, crashes and restarts.
 - Everything on the page, including that it passes the right hold to the proved functions, and only lists tubs to bury that it has asked about.
 
@@ -50,6 +52,8 @@ The page uses the look, data_table, sortable, dialog, toasts, relative_time, ava
 
 ## Putting it online
 The page needs its server, so on a boat with a poor link, run that aboard. Only invitations and forgotten passwords need the internet, since they go by mail.
+
+Earlier releases didn't save who sent an invitation. One that they sent is left alone when its sender is disabled or demoted, and works until its week is up. So after upgrading, look under Crew, and delete or send again any that's still open.
 
 For a hosting service, run `stet release --verify --target x86_64-linux-gnu` and then `stet deploy docker`, which adds a Dockerfile and out/backup. Ship everything in out/, and give it these settings. `stet doc DEPLOY BACKUPS` has the rest.
 - HOST=0.0.0.0 serves other machines, and PORT is 8080 by default. HOSTS lists the names that people call it by, separated by commas, such as notes.example.com or a router's nas.lan or nas.fritz.box. The server refuses any other, apart from an address or a local name such as localhost.
