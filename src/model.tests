@@ -146,6 +146,10 @@ fn Shift.unload(edit self, limit: Int) {
   }
 }
 
+fn Shift.sail_to_next_port(edit self) {
+  for is_in_port in [false, true] { expect @take_step(:sigrun, :set_in_port(is_in_port)) }
+}
+
 // ## Generating shifts
 
 // With so few choices, steps often meet the same stack or species.
@@ -197,13 +201,14 @@ test "the server agrees with a plain model" (seed: u64) with scenarios {
     for _ in 0..80 {
       history.push(any_deck_work(edit rng, shift.model))
       person = Person.all[rng.below(2)]
-      match rng.below(20) {
+      match rng.below(21) {
         0..=2 => _ = shift.take_step(:sigrun, any_decision(edit rng))
         3 => _ = shift.take_step(person, any_decision(edit rng))
         4 => shift.unload(limit: rng.below(6))
+        5 => shift.sail_to_next_port()
 
         // This comes from a screen that's out of date.
-        5 | 6 => _ = shift.take_step(person, history[rng.below(history.size)])
+        6 | 7 => _ = shift.take_step(person, history[rng.below(history.size)])
         else => _ = shift.take_step(person, history[history.size - 1])
       }
     }

@@ -15,6 +15,7 @@ pub type PlainBoat {
   pub readonly is_in_port: Bool = false,
   pub readonly log: List<Event> = [],  // This trip's, with the oldest first.
   recorded: Int = 0,
+  left_in_port: List<Tub> = [],  // Whatever was ashore when the boat last left.
 
   // The hold has one row.
   pub readonly bays: Bay = 3,
@@ -22,6 +23,7 @@ pub type PlainBoat {
   own_heights: Map<Bay, Height> = Map(),
 
   // For each thing, the places in the log of the moves that have touched it and still stand.
+  // It starts afresh when the boat comes into port.
   touches: Map<Thing, List<Int>> = Map(),
 }
 
@@ -121,7 +123,7 @@ fn PlainBoat.can_lift(self, seen: PlacedTub) -> Bool {
   @tubs.has(seen) and match seen.spot {
     :stack(_) => @at(seen.spot).last() == seen.tub
     :deck => true
-    :ashore => @is_in_port
+    :ashore => @is_in_port and not @left_in_port.has(seen.tub)
   }
 }
 
@@ -188,6 +190,7 @@ pub fn PlainBoat.resize(edit self, bays: Bay, height: UsualHeight) -> Bool {
 pub fn PlainBoat.set_in_port(edit self, is_in_port: Bool) -> Bool {
   if is_in_port == @is_in_port { return true }
   @is_in_port = is_in_port
+  if is_in_port { @touches = Map() } else { @left_in_port = @at(:ashore) }
   @logged(if is_in_port { :came_in } else { :went_out })
 }
 

@@ -51,6 +51,13 @@ pub fn lands_in_port(before: State, after: State) -> Bool {
   after.landed.all_changes(before.landed, (key, _, _) => before.is_in_port and key.0 == before.trip)
 }
 
+// `lands_in_port` keeps an earlier trip's tubs out of reach, so long as that trip never comes back.
+pub fn final_landings_stand(before: State, after: State) -> Bool {
+  after.trip >= before.trip and after.landed.all_changes(before.landed, (key, was, _) => {
+    was is none or not before.is_landing_final(key.1)
+  })
+}
+
 pub fn lands_in_order(before: State, after: State) -> Bool {
   after.landed.all_new_values(
     before.landed,

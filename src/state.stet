@@ -12,7 +12,9 @@ import ../share/stacks { Bay, Height, Place, Row, Stack, Tub, UsualHeight }
 import ./numbering
 import ./roles { Role }
 import ./rules
-import ./whereabouts { has_each_tub_once, stacked_at }
+import ./whereabouts {
+  has_each_tub_once, has_sailed_without, is_departure, is_landing_of, stacked_at,
+}
 
 // A form shows the message that follows each `where`.
 pub type UserName = Text
@@ -29,6 +31,22 @@ pub data Dimensions { rows: Row = 3, bays: Bay = 8, height: UsualHeight = 4 }
 pub data Sender { id: Text, rank: Int }
 
 pub data LogRow { at: Moment, event: Event }
+
+// So that one tub's history can be found without reading the log. Any code can search these.
+pub data LogIndexes {
+  departures: store.Index<Int>,  // by trip
+  landings: store.Index<Int>,    // by the tub's number
+}
+
+pub LogIndexes is store.Indexes<(Int, Text), Private<LogRow>> {
+  fn add_keys(edit self, key: (Int, Text), row: Private<LogRow>) {
+    match row.read_for_index(@departures).event {
+      :went_out => @departures.add(key.0)
+      :moved(tub, _, :ashore) => @landings.add(tub.number)
+      else => {}
+    }
+  }
+}
 
 pub type State {
   // By user id. Show these to others, and not email addresses.
@@ -56,7 +74,7 @@ pub type State {
 
   // By trip and id. A row's owner is whoever made the change. These are private since they show
   // both what was caught and when each of the crew was working.
-  pub log: store.Table<(Int, Text), Private<LogRow>> = store.Table(),
+  pub log: store.Table<(Int, Text), Private<LogRow>, store.InMemory, LogIndexes> = store.Table(),
 }
 
 pub State is store.Tables
@@ -69,6 +87,36 @@ pub fn State.stack(self, place: Place) -> Stack {
 
 pub fn State.add_to_log(edit self, edit tx: saved_state.Tx, take event: Event) {
   @log.insert((@trip, tx.new_id()), Private(tx.user_id, LogRow { at: tx.now, event }))
+}
+
+// The keys of the log's entries for each time that the boat has gone back to sea on this trip.
+pub fn State.departures(self) -> List<(Int, Text)> {
+  claim every key: (Int, Text) { result.has(key) == is_departure(self, key) }
+
+  @log.all_with_key(it => it.departures, @trip).keys()
+}
+
+fn State.landings_of(self, number: Int) -> List<(Int, Text)> {
+  claim every key: (Int, Text) { result.has(key) == is_landing_of(self, key, number) }
+
+  @log.all_with_key(it => it.landings, number).keys()
+}
+
+// Whether the boat has left port since one of this trip's landed tubs last went ashore.
+pub fn State.is_landing_final(self, number: Int) -> Bool {
+  claim result == has_sailed_without(self, number)
+
+  landings = @landings_of(number)
+  @departures().any(departure => landings.all(landing => landing < departure))
+}
+
+// Whether any tub that was landed in this stay is ashore.
+pub fn State.has_open_landings(self) -> Bool {
+  claim result == any number: Int {
+    @landed.row((@trip, number)) is not none and not has_sailed_without(self, number)
+  }
+
+  @landed.all().under(@trip).keys().any(key => not @is_landing_final(key.1))
 }
 
 pub fn State.tubs_aboard(self) -> List<Tub> {
@@ -147,6 +195,19 @@ pub State is saved_state.Stored {
     kept_port =
       tx.keeps_rule("tubs only go ashore or come back in port", rules.lands_in_port(before, after))
     proved require kept_port
+
+    kept_final = tx.keeps_rule(
+      "a tub that was left in port never comes back aboard",
+      rules.final_landings_stand(before, after),
+    )
+    proved require kept_final
+
+    // The last rule goes by the log, so this makes sure that the log shows the boat leaving.
+    has_left = before.is_in_port and not after.is_in_port
+    tx.guard_rule(
+      "leaving port makes every landing final",
+      not (has_left and after.has_open_landings()),
+    )
 
     kept_order = tx.keeps_rule(
       "no tub is landed ahead of an earlier species",

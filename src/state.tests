@@ -192,6 +192,42 @@ test "tubs are only landed in port, on this trip, and in order" {
     == "no tub is landed ahead of an earlier species"
 }
 
+// As `broken_rule`, for the mate in port, with tub 1 ashore. The log has `history`, and the edit
+// adds `event` to it.
+fn broken_in_port(history: [Event], event: Event, make_edit: fn(edit State)) -> Text? {
+  var before = State { recorded: 1, trip: 2, is_in_port: true }
+  var tx = saved_state.fake_tx("jon", Moment.epoch(), Role.mate.rank())
+  before.landed.put((2, 1), tub(1))
+  for earlier in history { before.add_to_log(edit tx, earlier) }
+  var after = copy before
+  after.add_to_log(edit tx, event)
+  make_edit(edit after)
+  saved_state.run_rules(before, after, edit tx)
+  tx.broken_rule.map(rule => "{rule.text()}")
+}
+
+fn bring_back(edit db: State) {
+  db.landed.remove((2, 1))
+  db.deck.put(1, tub(1))
+}
+
+test "a tub that was left in port never comes back aboard" {
+  rule = "a tub that was left in port never comes back aboard"
+  (landed, undone) = (Event.moved(tub(1), :deck, :ashore), Event.moved(tub(1), :ashore, :deck))
+  expect broken_in_port([:went_out, :came_in, landed], undone, bring_back) is none
+  expect broken_in_port([landed, undone, :went_out, :came_in, landed], undone, bring_back) is none
+  expect broken_in_port([landed, :went_out, :came_in], undone, bring_back) == rule
+  expect broken_in_port([:went_out, landed, :went_out, :came_in], undone, bring_back) == rule
+  expect broken_in_port([landed], :trip_ended, db => { db.trip = 1 }) == rule
+}
+
+test "the boat can't leave port in a way that keeps a landing open" {
+  landed = Event.moved(tub(1), :deck, :ashore)
+  expect broken_in_port([landed], :went_out, db => { db.is_in_port = false }) is none
+  expect broken_in_port([landed], :came_in, db => { db.is_in_port = false })
+    == "leaving port makes every landing final"
+}
+
 test "only the mate moves the boat, and a trip can't end with tubs aboard" {
   rule = "only the mate makes the mate's decisions"
   expect broken_rule(:deckhand, db => { db.is_in_port = true }) == rule

@@ -1,9 +1,10 @@
 // How the claims say where a tub is. None of this is built, and it shares no code with the
 // mutations, so that a slip in one can't hide a slip in the other.
+import server/private_rows
 import ../share/landing_order { lands_before }
 import ../share/species { Species }
 import ../share/stacks { Place, Spot, Stack, Tub }
-import ./state { State }
+import ./state { LogRow, State }
 
 // From the floor up.
 pub spec fn stacked_at(db: State, place: Place) -> [Tub] { db.stacks.row(place)?.tubs else [] }
@@ -39,8 +40,30 @@ pub spec fn can_lift(db: State, tub: Tub, from: Spot) -> Bool {
   match from {
     :stack(place) => stacked_at(db, place).last() == tub
     :deck => lies_at(db, tub, from)
-    :ashore => db.is_in_port and lies_at(db, tub, from)
+    :ashore => db.is_in_port and lies_at(db, tub, from) and not has_sailed_without(db, tub.number)
   }
+}
+
+// The log shows the boat going back to sea on this trip, after every landing of this tub.
+pub spec fn has_sailed_without(db: State, number: Int) -> Bool {
+  any departure: (Int, Text) {
+    is_departure(db, departure) and every key: (Int, Text) {
+      if is_landing_of(db, key, number) { key < departure }
+    }
+  }
+}
+
+pub spec fn is_departure(db: State, key: (Int, Text)) -> Bool {
+  key.0 == db.trip and logged(db, key)?.event is some(:went_out)
+}
+
+pub spec fn is_landing_of(db: State, key: (Int, Text), number: Int) -> Bool {
+  logged(db, key)?.event is some(:moved(tub, _, :ashore)) and tub.number == number
+}
+
+spec fn logged(db: State, key: (Int, Text)) -> LogRow? {
+  stored = try db.log.row(key)
+  stored.read(private_rows.read_as(stored.owner))
 }
 
 pub spec fn can_put(db: State, species: Species, to: Spot, may_bury: [Tub]) -> Bool {
