@@ -5,7 +5,6 @@
 - **Is there always room on deck?** The lift list takes it that there is, so a tub that's set aside waits there until its species is landed.
 - **Must a species be landed by catch day?** The brief orders only species. The catch day just breaks ties between stacks, so newer cod may go on older cod.
 - **Are these the right species?** They're cod, haddock, ling, tusk, wolffish, redfish, saithe, Greenland halibut and "other". The crew can't add one.
-- **How long can a landing be taken back?** Until the trip ends. So a tub that was landed at an earlier port, days ago, can still be offered under "Just lifted". Leaving port could close those landings, but then a slip on "Back to sea" would too.
 - **Can a catch day be corrected to after the tub was stowed?** It can, up to today, which makes the fish look fresher than it can be. The limit could be the day that it was recorded.
 
 ## Rules that always hold
@@ -24,6 +23,7 @@ The hold:
 - No tub goes missing. Each one that was recorded is in a stack, on deck, landed or taken back, and in only one of those.
 - Only a correction changes a tub's species or catch day.
 - Tubs are only landed in port, and never while an earlier species is still aboard.
+- A tub that was ashore when the boat left port never comes back aboard.
 - The lift list lands every tub, and sets aside only those that are on top of an earlier species.
 - A trip can't end with tubs aboard.
 - Every change to the hold is logged in the name of whoever made it, and the log is never rewritten.
@@ -40,10 +40,10 @@ The hold:
 - Tubs are numbered as they're recorded, and a number is never used again.
 - A tub's species and catch day can be corrected while it's aboard, even if it's buried. A tub that was recorded by mistake can be taken back from the top of a stack or from the deck.
 - Tubs can be recorded, restacked and set aside both at sea and in port.
-- In port, a recent lift can be undone if its tub and its stack haven't been touched since, and the stack still has room. A correction doesn't count as touching. The tub goes back where it was, after the usual warning if that buries anything, as it does for a tub that was in the way. A landed tub can't be corrected or taken back until it's aboard again.
-- The page offers the last three such lifts. The server also lets any of the crew move one of this trip's landed tubs back aboard while in port, however long ago it was landed, and logs that.
+- In port, a recent lift can be undone if it was made since the boat last came in, its tub and its stack haven't been touched since, and the stack still has room. A correction doesn't count as touching. The tub goes back where it was, after the usual warning if that buries anything, as it does for a tub that was in the way. A landed tub can't be corrected or taken back until it's aboard again.
+- The page offers the last three such lifts. The server also lets any of the crew move any tub that was landed in this stay back aboard, and logs that.
 - If the next lift changes while it's on the screen, by someone else's tick, a new order or a correction, the next press on its button is stopped once.
-- A boat that has landed part of its catch can go back to sea on the same trip.
+- A boat that has landed part of its catch can go back to sea on the same trip. Those landings are then final, and still count as landed and in the trip's catch.
 - The hold has up to 6 rows, lettered from port to starboard, and 16 bays, numbered from the bow. A stack is up to 8 tubs high, and a height of 0 closes its place, as for a ladder.
 - If two people set one stack's height at once, the later save stands, and neither is told.
 - A stack can't be lowered below its tubs, or removed while it has any.

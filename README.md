@@ -14,6 +14,7 @@ For every call that the server takes, in whatever order they arrive:
 - As many tubs are in stacks, on deck, landed or taken back as were recorded. None is in two places or made up, and no number is used twice.
 - A tub keeps its species and catch day when it's moved.
 - Tubs are only landed in port, never while an earlier species is aboard, and a trip can't end with tubs aboard.
+- A landed tub never comes back aboard once the log shows the boat leaving port after its landing, or once its trip has ended.
 - Only the mate or a skipper changes the order, the layout, the trip or whether the boat is in port.
 - A change to the hold adds a log entry in its maker's name, and no entry is changed or removed.
 
@@ -37,6 +38,7 @@ For the suggestion and the lift list:
 - No stack is over its height. That's part of a saved stack's type, so it's checked whenever one is made. Refusing a full stack is proved.
 - Only the mate or a skipper sets someone else's name.
 - No invitation stays open while its sender is disabled, or has a lower role than when they sent it.
+- Whenever the boat leaves port, the log shows that after every landing so far, which is what makes them final.
 - A release won't start on another's data unless the tubs add up, and each has a number of its own. That the check of the numbers misses nothing is proved. That it lets good data through is only tested.
 
 ## What's only tested

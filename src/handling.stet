@@ -54,6 +54,7 @@ pub fn pick_up(edit db: State, placed: PlacedTub) {
     :stack(place) => take_off_stack(edit db, place, placed.tub)
     :deck => db.deck.remove(number)
     :ashore => {
+      if db.is_landing_final(number) { fail left_in_port(placed.tub) }
       check_in_port(db)
       db.landed.remove((db.trip, number))
     }
@@ -85,12 +86,17 @@ pub fn relabel(edit db: State, tub: Tub, spot: Spot) {
       db.stacks.put(place, SavedStack { height: stack.height, tubs: stack.tubs })
     }
     :deck => db.deck.put(tub.number, tub)
-    :ashore => fail already_landed(tub)
+    :ashore => fail already_landed(db, tub)
   }
 }
 
-pub fn already_landed(tub: Tub) -> calls.CallError {
+pub fn already_landed(db: State, tub: Tub) -> calls.CallError {
+  if db.is_landing_final(tub.number) { return left_in_port(tub) }
   calls.invalid("Tub {tub.number} has been landed. Undo that first.")
+}
+
+fn left_in_port(tub: Tub) -> calls.CallError {
+  calls.invalid("The boat has left port since tub {tub.number} was landed, so that landing is final.")
 }
 
 fn check_in_port(db: State) {

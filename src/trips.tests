@@ -43,7 +43,8 @@ test "a landing can be undone, but not at sea or on a later trip" {
     expect mate.send(Server.tubs.take_back(Seen.of(landed))) fails e
       and e.message == "Tub 1 has been landed. Undo that first."
     set_in_port(mate, false)
-    expect mate.send(undoing) fails e and e.message.starts_with("The boat is at sea")
+    expect mate.send(undoing) fails e
+      and e.message == "The boat has left port since tub 1 was landed, so that landing is final."
     set_in_port(mate, true)
     start_next_trip(mate)
     set_in_port(mate, true)

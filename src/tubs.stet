@@ -87,7 +87,7 @@ export mutation take_back(user: User, edit db: State, edit tx: Tx, seen: Seen<Pl
   claim if succeeds { is_valid and moves_only(old db, db, tub, from, to: none) }
 
   placed = unchanged_tub(db, user, seen)
-  if placed.spot is :ashore { fail handling.already_landed(placed.tub) }
+  if placed.spot is :ashore { fail handling.already_landed(db, placed.tub) }
   handling.pick_up(edit db, placed)
   db.taken_back += 1
   db.add_to_log(edit tx, :taken_back(placed.tub, placed.spot))

@@ -47,17 +47,27 @@ export mutation lift(user: User, edit db: State, edit tx: Tx, entry_id: Text, ma
   claim if succeeds { buries_only(old db, db, may_bury) }
 
   some(:moved(tub, from, to)) = undoable(db, user).first_where(it => it.id == entry_id)?.event
-    else fail calls.invalid("That lift can't be undone now, since too much has happened after it.")
+    else fail calls.invalid(why_too_late(db, entry_id))
 
   placed = access.tub(db, user, tub.number)
   if (placed.tub.number, placed.spot) != (tub.number, to) { panic("the log has missed a move") }
   handling.carry(edit db, edit tx, placed, from, may_bury)
 }
 
-// The lifts whose tub and stack haven't been touched since, with the oldest first.
+fn why_too_late(db: State, entry_id: Text) -> Str {
+  if db.departures().any(((_, departure_id)) => entry_id < departure_id) {
+    return "The boat has left port since that lift, so it can't be undone."
+  }
+
+  "That lift can't be undone now, since too much has happened after it."
+}
+
+// This stay's lifts whose tub and stack haven't been touched since, with the oldest first.
 fn undoable(db: State, user: User) -> List<Entry> {
   if not db.is_in_port { return [] }
-  entries = without_undone(logbook.newest(db, user, db.trip, look_back).reversed())
+  var recent = logbook.newest(db, user, db.trip, look_back)
+  if recent.find_where(entry => entry.event is :came_in) is some(at) { recent.truncate(at) }
+  entries = without_undone(recent.reversed())
   var lifts = List<Entry>()
   for at, entry in entries {
     is_untouched = not entries[at + 1..].any(later => later.event.overlaps(entry.event))
