@@ -23,6 +23,7 @@ For each thing that the crew do:
 - A stow, a move or an Undo only buries tubs that the call itself listed as ones that it may.
 - A correction changes one tub's label and moves nothing. An Undo moves one tub. Laying out the hold changes no tub.
 - A resize leaves a stack in just the places within its rows and bays. Each has the height that the mate gave it, or else the usual one, and no such height is forgotten.
+- Going back to sea while one of this stay's landings could still be undone is refused, unless the call says that the person was warned.
 - The chart that's sent to the page has the saved stacks, deck and landing order.
 
 For the suggestion and the lift list:
@@ -47,7 +48,7 @@ For the suggestion and the lift list:
 - That nobody joins uninvited, that visitors and people who have left see nothing, that deckhands see no email addresses, and who may invite, disable and give roles.
 - That an invitation is saved under the right sender, that any demotion ends it, and that no other invitation ends with it.
 - Races, lost replies, stale screens, crashes and restarts.
-- Everything on the page, including that it passes the right hold to the proved functions, and only lists tubs to bury that it has asked about.
+- Everything on the page, including that it passes the right hold to the proved functions, only lists tubs to bury that it has asked about, and asks before it makes landings final.
 
 ## Stet's parts
 The page uses the look, data_table, sortable, dialog, toasts, relative_time, avatar and icons. It leaves out zoomable, since a wide chart scrolls and its stacks have to stay large enough to press, and tooltips, since the crew use touch screens. Species are nine large buttons and not a combobox, which needs typing. The lift list is an ordered list and not a data_table, since sorting it would make it wrong.

@@ -82,7 +82,7 @@ pub fn move_tub(crew: TestClient, number: Int, to: Spot) {
 pub fn voyage(crew: TestClient) -> Seen<Voyage> { Seen.of(crew.send(Server.hold.chart()).voyage) }
 
 pub fn set_in_port(mate: TestClient, is_in_port: Bool) {
-  mate.send(Server.trips.set_in_port(voyage(mate), is_in_port))
+  mate.send(Server.trips.set_in_port(voyage(mate), is_in_port, was_warned: true))
 }
 
 // What's drawn in a stack, from the top down. `part` narrows that down, as ".in-the-way" does.

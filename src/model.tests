@@ -29,7 +29,7 @@ type Step =
   | set_order(first: List<Species>)
   | set_height(place: Place, height: Height)
   | resize(bays: Bay, height: UsualHeight)
-  | set_in_port(Bool)
+  | set_in_port(is_in_port: Bool, was_warned: Bool)
   | start_next_trip
 
 // Sigrún is the mate, and Jón is a deckhand.
@@ -69,7 +69,7 @@ fn apply(edit model: PlainBoat, step: Step, is_mate: Bool) -> Bool {
     :set_order(first) => is_mate and model.set_order(starting_with(first))
     :set_height(place, height) => is_mate and model.set_height(place, height)
     :resize(bays, height) => is_mate and model.resize(bays, height)
-    :set_in_port(is_in_port) => is_mate and model.set_in_port(is_in_port)
+    :set_in_port(is_in_port, was_warned) => is_mate and model.set_in_port(is_in_port, was_warned)
     :start_next_trip => is_mate and model.start_next_trip()
   }
 }
@@ -103,7 +103,8 @@ fn send(client: TestClient, step: Step, shown: PlainBoat) {
       was = Dimensions { rows: 1, bays: shown.bays, height: shown.usual_height }
       _ = client.send(Server.hold_plan.resize(Edit.of(was, Dimensions { rows: 1, bays, height })))
     }
-    :set_in_port(is_in_port) => client.send(Server.trips.set_in_port(voyage, is_in_port))
+    :set_in_port(is_in_port, was_warned) =>
+      client.send(Server.trips.set_in_port(voyage, is_in_port, was_warned))
     :start_next_trip => client.send(Server.trips.start_next(voyage))
   }
 }
@@ -114,6 +115,7 @@ fn Shift.compare(self) {
   expect chart.stacks == @model.stacks()
   expect chart.deck == @model.at(:deck).sorted_by(tub => tub.number)
   expect chart.landed_count == @model.at(:ashore).size
+  expect chart.has_open_landings == @model.has_open_landings()
   expect chart.order == @model.order
   expect chart.voyage == Voyage { trip: @model.trip, is_in_port: @model.is_in_port }
 
@@ -137,7 +139,7 @@ fn Shift.compare(self) {
 
 // Ticks off this many lifts as the page lists them, none of which may be refused.
 fn Shift.unload(edit self, limit: Int) {
-  expect @take_step(:sigrun, :set_in_port(true))
+  expect @take_step(:sigrun, :set_in_port(true, was_warned: false))
   chart = @crew[Int(Person.jon)].send(Server.hold.chart())
   var lifts = lift_list(chart.stacks, chart.deck, chart.order)
   lifts.truncate(limit)
@@ -147,7 +149,9 @@ fn Shift.unload(edit self, limit: Int) {
 }
 
 fn Shift.sail_to_next_port(edit self) {
-  for is_in_port in [false, true] { expect @take_step(:sigrun, :set_in_port(is_in_port)) }
+  for is_in_port in [false, true] {
+    expect @take_step(:sigrun, :set_in_port(is_in_port, was_warned: true))
+  }
 }
 
 // ## Generating shifts
@@ -188,7 +192,7 @@ fn any_decision(edit rng: random.Rng) -> Step {
     0 | 1 => :set_order(shuffled([any_species(edit rng), any_species(edit rng)]))
     2 | 3 => :set_height(any_place(edit rng), rng.below(4))
     4 => :resize(1 + rng.below(3), 1 + rng.below(3))
-    5 | 6 => :set_in_port(rng.below(2) == 0)
+    5 | 6 => :set_in_port(rng.below(2) == 0, was_warned: rng.below(2) == 0)
     else => :start_next_trip
   }
 }

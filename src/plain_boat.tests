@@ -187,8 +187,11 @@ pub fn PlainBoat.resize(edit self, bays: Bay, height: UsualHeight) -> Bool {
   @logged(:resized(1, bays, height))
 }
 
-pub fn PlainBoat.set_in_port(edit self, is_in_port: Bool) -> Bool {
+pub fn PlainBoat.has_open_landings(self) -> Bool { @at(:ashore) != @left_in_port }
+
+pub fn PlainBoat.set_in_port(edit self, is_in_port: Bool, was_warned: Bool) -> Bool {
   if is_in_port == @is_in_port { return true }
+  if @has_open_landings() and not was_warned { return false }
   @is_in_port = is_in_port
   if is_in_port { @touches = Map() } else { @left_in_port = @at(:ashore) }
   @logged(if is_in_port { :came_in } else { :went_out })
@@ -196,6 +199,6 @@ pub fn PlainBoat.set_in_port(edit self, is_in_port: Bool) -> Bool {
 
 pub fn PlainBoat.start_next_trip(edit self) -> Bool {
   if not @is_in_port or @tubs.any(it => it.spot is not :ashore) { return false }
-  self = PlainBoat { ..self, trip: @trip + 1, is_in_port: false, tubs: [], log: [], touches: Map() }
+  self = PlainBoat { ..self, trip: @trip + 1, is_in_port: false, tubs: [], log: [], touches: Map(), left_in_port: [] }
   true
 }

@@ -1,14 +1,19 @@
 // Leaving port makes the landings final.
 import calls { Edit, Seen }
+import tasks
 import test_tabs { BrowserTab, css }
-import server/scenarios { TestClient, kill, start }
+import server/scenarios { TestClient, becomes_true, kill, start, wait }
 import ../share/sketch { lot }
 import ../share/stacks { PlacedTub, Spot, Tub }
-import ./boat { contents, mate_with_hold, move_tub, place, set_in_port, stow_all }
+import ./boat {
+  contents, deckhand, figures, mate_with_hold, move_tub, place, set_in_port, stow_all,
+}
 import ./main { play }
 import ./tally
 import ./tubs
 import ./undo
+import ./trips
+import ./logbook
 
 with scenarios, test_tabs
 
@@ -89,5 +94,57 @@ test "a tub that was set aside before this stay isn't offered, but can be moved 
     expect tab.is_visible("Trip 1 · in port") and not tab.is_visible("Just lifted")
     move_tub(mate, 2, :stack(place("A2")))
     expect contents(mate) == "A1: cod; A2: ling"
+  })
+}
+
+const warning = "The landings that were made in this port can't be undone afterwards."
+
+test "going back to sea asks first if a tub from this stay is ashore" {
+  play(() => {
+    tab = mate_with_cod_ashore().open_tab("/landing")
+    tab.click("Back to sea on this trip")
+    expect tab.is_visible(warning)
+    tab.click("Cancel")
+    expect tab.is_visible("Trip 1 · in port") and just_lifted(tab) == ["Landed tub 1 (cod) from A1"]
+
+    tab.click("Back to sea on this trip")
+    tab.click("Leave port")
+    expect tab.is_visible("Trip 1 · at sea")
+  })
+}
+
+test "a landing that the mate's screen hasn't shown yet isn't made final unasked" {
+  play(() => {
+    (mate, jon) = (mate_with_hold(1, 2, 4), deckhand("jon"))
+    stow_all(mate, "A1", [:cod])
+    set_in_port(mate, true)
+    tab = mate.open_tab("/landing")
+    tab.set_network(:late_request(2s))
+    tab.click("Back to sea on this trip")
+    move_tub(jon, 1, :ashore)
+    wait(5s)
+    tab.set_network(:ok)
+    expect tab.is_visible("A tub has just been landed, so the boat is still in port. Press again.")
+    expect becomes_true(15s, () => figures(tab).starts_with("Landed 1"))
+    expect tab.is_visible("Trip 1 · in port")
+
+    tab.click("Back to sea on this trip")
+    expect tab.is_visible(warning)
+    tab.click("Leave port")
+    expect tab.is_visible("Trip 1 · at sea")
+  })
+}
+
+test "an undo races the boat's leaving, and only works if it's first" {
+  play(() => {
+    (mate, jon) = (mate_with_cod_ashore(), deckhand("jon"))
+    undoing = Server.undo.lift(jon.send(Server.undo.offered())[0].entry.id, [])
+    leaving = Server.trips.set_in_port(boat.voyage(mate), false, was_warned: true)
+    replies = simulate(only: [], () => tasks.map_index(2, i => {
+      if i == 0 { mate.post_call(leaving) } else { jon.post_call(undoing) }
+    }))
+
+    expect replies[0].status() == 200 and mate.send(Server.logbook.latest())[0].event is :went_out
+    expect (replies[1].status(), contents(jon)) is (200, "A1: cod") | (400, "")
   })
 }

@@ -10,7 +10,7 @@ pub view VoyageHeading(title: Str, voyage: Voyage) {
   </hgroup>
 }
 
-pub view VoyageButton(voyage: Voyage, is_empty: Bool) {
+pub view VoyageButton(voyage: Voyage, is_empty: Bool, has_open_landings: Bool) {
   live decision = calls.deciding_on(voyage)
 
   if not voyage.is_in_port {
@@ -28,10 +28,26 @@ pub view VoyageButton(voyage: Voyage, is_empty: Bool) {
         "Start trip {voyage.trip + 1}"
       </button>
     }
-    <button class="link" on.click={await Server.trips.set_in_port(@decision.seen, false)}>
+    <button
+      class="link"
+      on.click={
+        asks = has_open_landings
+        if not asks or await confirm_leaving() {
+          await Server.trips.set_in_port(@decision.seen, false, was_warned: asks)
+        }
+      }
+    >
       "Back to sea on this trip"
     </button>
   }
+}
+
+fn confirm_leaving() -> Bool {
+  await dialog.confirm(
+    "Go back to sea?",
+    detail: "The landings that were made in this port can't be undone afterwards.",
+    accept: "Leave port",
+  )
 }
 
 fn confirm_ending(trip: Int) -> Bool {
