@@ -96,7 +96,9 @@ pub fn already_landed(db: State, tub: Tub) -> calls.CallError {
 }
 
 fn left_in_port(tub: Tub) -> calls.CallError {
-  calls.invalid("The boat has left port since tub {tub.number} was landed, so that landing is final.")
+  calls.invalid(
+    "The boat has left port since tub {tub.number} was landed, so that landing is final."
+  )
 }
 
 fn check_in_port(db: State) {
