@@ -39,10 +39,15 @@ type Shift { crew: List<TestClient>, model: PlainBoat, authors: List<Text> }
 
 fn Shift.new() -> Shift {
   crew: List<TestClient> = [mate_with_hold(1, 3, 2), deckhand("jon")]
-  wait(24h)  // so that there are two catch days
-  var model = PlainBoat()
-  _ = model.resize(3, 2)
-  Shift { crew, model, authors: ["sigrun"] }
+  var shift = Shift { crew, model: PlainBoat(), authors: ["sigrun"] }
+  _ = shift.model.resize(3, 2)
+  shift.pass_a_day()  // so that there are two catch days
+  shift
+}
+
+fn Shift.pass_a_day(edit self) {
+  wait(24h)
+  @model.pass_a_day()
 }
 
 // Returns whether the step was allowed.
@@ -158,8 +163,12 @@ fn Shift.sail_to_next_port(edit self) {
 
 // With so few choices, steps often meet the same stack or species.
 fn any_species(edit rng: random.Rng) -> Species { Species.all[rng.below(3)] }
-fn any_lot(edit rng: random.Rng) -> Lot { lot(any_species(edit rng), day: 1 + rng.below(2)) }
 fn any_place(edit rng: random.Rng) -> Place { Place { row: 1, bay: 1 + rng.below(3) } }
+
+// It was caught today or yesterday.
+fn any_lot(edit rng: random.Rng, model: PlainBoat) -> Lot {
+  lot(any_species(edit rng), day: model.today - rng.below(2))
+}
 
 // The tubs that someone has been warned of: none, all, or all but one.
 fn any_warning(edit rng: random.Rng, model: PlainBoat) -> List<Tub> {
@@ -171,7 +180,7 @@ fn any_warning(edit rng: random.Rng, model: PlainBoat) -> List<Tub> {
 
 fn any_deck_work(edit rng: random.Rng, model: PlainBoat) -> Step {
   (place, new_lot, may_bury) =
-    (any_place(edit rng), any_lot(edit rng), any_warning(edit rng, model))
+    (any_place(edit rng), any_lot(edit rng, model), any_warning(edit rng, model))
   if model.tubs.is_empty() { return :stow(place, new_lot, may_bury) }
   seen = model.tubs[rng.below(model.tubs.size)]
   match rng.below(15) {
@@ -205,14 +214,15 @@ test "the server agrees with a plain model" (seed: u64) with scenarios {
     for _ in 0..80 {
       history.push(any_deck_work(edit rng, shift.model))
       person = Person.all[rng.below(2)]
-      match rng.below(21) {
+      match rng.below(22) {
         0..=2 => _ = shift.take_step(:sigrun, any_decision(edit rng))
         3 => _ = shift.take_step(person, any_decision(edit rng))
         4 => shift.unload(limit: rng.below(6))
         5 => shift.sail_to_next_port()
+        6 => shift.pass_a_day()
 
         // This comes from a screen that's out of date.
-        6 | 7 => _ = shift.take_step(person, history[rng.below(history.size)])
+        7 | 8 => _ = shift.take_step(person, history[rng.below(history.size)])
         else => _ = shift.take_step(person, history[history.size - 1])
       }
     }

@@ -14,8 +14,10 @@ pub type PlainBoat {
   pub readonly trip: Int = 1,
   pub readonly is_in_port: Bool = false,
   pub readonly log: List<Event> = [],  // This trip's, with the oldest first.
+  pub readonly today: Int = 1,  // The day in March, which is when all of the tubs are caught.
   recorded: Int = 0,
-  left_in_port: List<Tub> = [],  // Whatever was ashore when the boat last left.
+  days_recorded: Map<Int, Int> = Map(),  // by the tub's number
+  left_in_port: List<Tub> = [],          // Whatever was ashore when the boat last left.
 
   // The hold has one row.
   pub readonly bays: Bay = 3,
@@ -28,6 +30,8 @@ pub type PlainBoat {
 }
 
 pub fn PlainBoat.new() -> PlainBoat { PlainBoat {} }
+
+pub fn PlainBoat.pass_a_day(edit self) { @today += 1 }
 
 pub fn PlainBoat.at(self, spot: Spot) -> List<Tub> {
   @tubs.filter(it => it.spot == spot).map(it => it.tub)
@@ -50,6 +54,7 @@ pub fn PlainBoat.stow(edit self, place: Place, lot: Lot, may_bury: [Tub]) -> Boo
   tub = Tub { number: @recorded + 1, lot }
   if not @can_put(tub, :stack(place), may_bury) { return false }
   @recorded += 1
+  @days_recorded[tub.number] = @today
   @tubs.push(PlacedTub { tub, spot: :stack(place) })
   @touch(things(tub, [:stack(place)]))
   @logged(:stowed(tub, place))
@@ -83,6 +88,8 @@ pub fn PlainBoat.correct(edit self, seen: Tub, lot: Lot) -> Bool {
   index = @tubs.find_where(it => it.tub == seen) else return false
   if lot == seen.lot { return true }
   if @tubs[index].spot is :ashore { return false }
+  day_recorded = @days_recorded.get(seen.number) else panic("it was never stowed")
+  if lot.caught != seen.lot.caught and lot.caught.day > day_recorded { return false }
   @tubs[index].tub.lot = lot
   @logged(:corrected(Tub { ..seen, lot }, seen.lot))
 }
@@ -199,6 +206,15 @@ pub fn PlainBoat.set_in_port(edit self, is_in_port: Bool, was_warned: Bool) -> B
 
 pub fn PlainBoat.start_next_trip(edit self) -> Bool {
   if not @is_in_port or @tubs.any(it => it.spot is not :ashore) { return false }
-  self = PlainBoat { ..self, trip: @trip + 1, is_in_port: false, tubs: [], log: [], touches: Map(), left_in_port: [] }
+  self = PlainBoat {
+    ..self,
+    trip: @trip + 1,
+    is_in_port: false,
+    tubs: [],
+    log: [],
+    touches: Map(),
+    left_in_port: [],
+  }
+
   true
 }

@@ -1,5 +1,6 @@
 // What each rule in `State.rules` tests. Each compares the State before a change with the State
 // after it.
+import time
 import server/members { Members }
 import ../share/stacks { Lot, Tub }
 import ./state { SavedStack, State }
@@ -97,6 +98,40 @@ pub fn moves_keep_labels(before: State, after: State) -> Bool {
   all_arrivals(before, after, tub => {
     tub.number > before.recorded or gained(before, after, tub.number, tub.lot) == 0
   })
+}
+
+// A tub gets its catch day as it's recorded, or where it lies aboard, since moves keep labels.
+pub fn catch_days_are_possible(before: State, after: State, today: time.Date) -> Bool {
+  in_stacks = after.stacks.all_changes(before.stacks, (_, old_stack, new_stack) => {
+    may_all_become(before, tubs_in(old_stack), tubs_in(new_stack))
+  })
+
+  on_deck = after.deck.all_changes(before.deck, (_, old_tub, new_tub) => {
+    (some(was), some(now)) = (old_tub, new_tub) else return true
+    may_become(before, was, now)
+  })
+
+  in_stacks and on_deck and all_arrivals(before, after, tub => {
+    is_new = before.recorded < tub.number <= after.recorded
+    not is_new or tub.lot.caught <= today
+  })
+}
+
+fn may_all_become(before: State, was: [Tub], now: [Tub]) -> Bool {
+  claim result
+    == every level in 0..min(was.size, now.size) { may_become(before, was[level], now[level]) }
+
+  for level in 0..min(was.size, now.size) {
+    if not may_become(before, was[level], now[level]) { return false }
+  }
+
+  true
+}
+
+// An earlier release may have saved a day that's too late, and that can be left alone.
+fn may_become(before: State, was: Tub, now: Tub) -> Bool {
+  now.lot.caught == was.lot.caught
+    or (before.day_recorded(now.number) is some(day) and now.lot.caught <= day)
 }
 
 // Tests each tub that's somewhere it wasn't. One that's corrected aboard hasn't arrived, but any

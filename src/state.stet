@@ -1,6 +1,7 @@
 // What the server saves, and the rules that it follows. Rows are held in memory, and each change is
 // synced to a log on disk before the reply is sent.
 import calls
+import time
 import server/members
 import server/private_rows { Private }
 import server/saved_state
@@ -34,13 +35,16 @@ pub data LogRow { at: Moment, event: Event }
 
 // So that one tub's history can be found without reading the log. Any code can search these.
 pub data LogIndexes {
-  departures: store.Index<Int>,  // by trip
-  landings: store.Index<Int>,    // by the tub's number
+  departures: store.Index<Int>,               // by trip
+  landings: store.Index<Int>,                 // by the tub's number
+  recordings: store.Index<(Int, time.Date)>,  // by the tub's number and the day
 }
 
 pub LogIndexes is store.Indexes<(Int, Text), Private<LogRow>> {
   fn add_keys(edit self, key: (Int, Text), row: Private<LogRow>) {
-    match row.read_for_index(@departures).event {
+    logged = row.read_for_index(@departures)
+    match logged.event {
+      :stowed(tub, _) => @recordings.add((tub.number, time.date(logged.at)))
       :went_out => @departures.add(key.0)
       :moved(tub, _, :ashore) => @landings.add(tub.number)
       else => {}
@@ -87,6 +91,12 @@ pub fn State.stack(self, place: Place) -> Stack {
 
 pub fn State.add_to_log(edit self, edit tx: saved_state.Tx, take event: Event) {
   @log.insert((@trip, tx.new_id()), Private(tx.user_id, LogRow { at: tx.now, event }))
+}
+
+// By Iceland's clock, which is UTC.
+pub fn State.day_recorded(self, number: Int) -> time.Date? {
+  for row in @log.all_by(it => it.recordings).under(number) { return row.walk_key().1 }
+  none
 }
 
 // The keys of the log's entries for each time that the boat has gone back to sea on this trip.
@@ -224,6 +234,12 @@ pub State is saved_state.Stored {
       rules.moves_keep_labels(before, after),
     )
     proved require kept_labels
+
+    kept_days = tx.keeps_rule(
+      "no tub is given a catch day after it was recorded",
+      rules.catch_days_are_possible(before, after, today: time.date(tx.now)),
+    )
+    proved require kept_days
 
     kept_trip = tx.keeps_rule(
       "a trip can't end with tubs aboard",

@@ -18,13 +18,15 @@ fn signed_by(user_id: Str) -> Private<LogRow> {
   Private(user_id, LogRow { at: Moment.epoch(), event: :came_in })
 }
 
-// Makes and logs an edit as Jón, to a hold with tubs 1 to 3 in A1 and nothing in A2. Returns the
-// name of the first rule that it breaks.
+// Makes and logs an edit as Jón, to a hold with tubs 1 to 3 in A1 and nothing in A2. Tub 3 was
+// recorded the day after it was caught. Returns the name of the first rule that the edit breaks.
 fn broken_rule(role: Role, is_in_port: Bool = false, make_edit: fn(edit State)) -> Text? {
   var before = State { recorded: 3, is_in_port }
   set_stack(edit before, a1, [1, 2, 3])
   set_stack(edit before, a2, [])
   before.log.insert((1, "old"), signed_by("jon"))
+  stowing = LogRow { at: Moment.epoch() + 24h, event: :stowed(tub(3), a1) }
+  before.log.insert((1, "stowing"), Private("jon", stowing))
   var after = copy before, tx = saved_state.fake_tx("jon", Moment.epoch(), role.rank())
   after.log.insert((1, "new"), signed_by("jon"))
   make_edit(edit after)
@@ -163,6 +165,37 @@ test "a tub's species or catch day can be corrected where it lies, but not as it
     } else {
       "a tub keeps its species and catch day when it's moved"
     }
+}
+
+fn caught_on(day: Int, number: Int) -> Tub {
+  Tub { number, lot: Lot { species: :cod, caught: time.date(Moment.epoch() + 24h * day) } }
+}
+
+test "no tub is given a catch day after it was recorded" {
+  rule = "no tub is given a catch day after it was recorded"
+  expect broken_rule(:skipper, db => {
+    db.stacks.put(a1, SavedStack { height: 3, tubs: [tub(1), tub(2), caught_on(2, number: 3)] })
+  }) == rule
+
+  expect broken_rule(:skipper, db => {
+    db.stacks.put(a2, SavedStack { height: 3, tubs: [caught_on(1, number: 4)] })
+    db.recorded = 4
+  }) == rule
+}
+
+test "a catch day that an earlier release made too late can be kept, or mended in full" {
+  var before = State { recorded: 1 }, tx = saved_state.fake_tx("jon", Moment.epoch() + 95h, 0)
+  before.add_to_log(edit tx, :stowed(tub(1), a1))  // late on day 3
+  before.deck.put(1, caught_on(5, number: 1))
+
+  day = each(2..=6)
+  var after = copy before, corrected = caught_on(day, number: 1)
+  corrected.lot.species = :ling
+  after.deck.put(1, corrected)
+  after.add_to_log(edit tx, :corrected(corrected, tub(1).lot))
+  saved_state.run_rules(before, after, edit tx)
+  expect tx.broken_rule.map(rule => "{rule.text()}")
+    == if day is 4 | 6 { some("no tub is given a catch day after it was recorded") } else { none }
 }
 
 // Takes tub 3 off A1, and puts this one down.
