@@ -5,7 +5,6 @@
 - **Is there always room on deck?** The lift list takes it that there is, so a tub that's set aside waits there until its species is landed.
 - **Must a species be landed by catch day?** The brief orders only species. The catch day just breaks ties between stacks, so newer cod may go on older cod.
 - **Are these the right species?** They're cod, haddock, ling, tusk, wolffish, redfish, saithe, Greenland halibut and "other". The crew can't add one.
-- **Can a catch day be corrected to after the tub was stowed?** It can, up to today, which makes the fish look fresher than it can be. The limit could be the day that it was recorded.
 
 ## Rules that always hold
 Who may see and do what:
@@ -22,6 +21,7 @@ The hold:
 - Nobody stows, moves or puts back a tub onto an earlier species without being warned of each tub that it buries, even if their screen is out of date.
 - No tub goes missing. Each one that was recorded is in a stack, on deck, landed or taken back, and in only one of those.
 - Only a correction changes a tub's species or catch day.
+- No tub is ever given a catch day later than the day it was recorded.
 - Tubs are only landed in port, and never while an earlier species is still aboard.
 - A tub that was ashore when the boat left port never comes back aboard.
 - The lift list lands every tub, and sets aside only those that are on top of an earlier species.
@@ -34,7 +34,8 @@ The hold:
 - Of the stacks that bury the fewest tubs, the suggestion is the one that will be dug into soonest, which saves empty stacks for later species. Ties go to a top tub of the same species and catch day, then to the taller stack, and then to the first by name.
 - A deckhand may use any stack with room, whatever is suggested. For a tub that's being moved, the suggestion is the best of the other stacks.
 - Once a species is picked, the stack on the Stow button never changes by itself, since the tub may be on its way there.
-- A catch day is today or one of the 30 days before, by Iceland's clock, which is UTC.
+- A catch day is today or one of the 30 days before, by Iceland's clock, which is UTC. A correction is also held to the day that the tub was recorded, and its refusal names that day.
+- A correction that leaves the catch day alone is never refused on account of it, even if it's now over 30 days old, or an earlier release let it be set too late.
 - Whatever is picked, rearranged or corrected while a save is on its way stays on the screen, and still has to be saved.
 - An earlier catch day stays picked for the next tub, until it's changed or the person leaves the screen. "Today" moves on at midnight.
 - Tubs are numbered as they're recorded, and a number is never used again.

@@ -13,6 +13,7 @@ For every call that the server takes, in whatever order they arrive:
 - Only a stack's top tub is removed.
 - As many tubs are in stacks, on deck, landed or taken back as were recorded. None is in two places or made up, and no number is used twice.
 - A tub keeps its species and catch day when it's moved.
+- A new tub's catch day is never after today, and a correction never changes one to after the day that was found for the tub's recording. Finding that day in the log is only tested.
 - Tubs are only landed in port, never while an earlier species is aboard, and a trip can't end with tubs aboard.
 - A landed tub never comes back aboard once the log shows the boat leaving port after its landing, or once its trip has ended.
 - Only the mate or a skipper changes the order, the layout, the trip or whether the boat is in port.

@@ -71,7 +71,7 @@ test "a tub is corrected where it lies, and then can't be handled as it was" {
     expect mate.send(Server.tubs.correct(1, Edit.of(lot(:ling), lot(:cod)))) fails e
       and e.code == "changed_elsewhere"
     expect mate.send(Server.tubs.correct(2, Edit.of(lot(:cod), lot(:cod, day: 2)))) fails e
-      and e.message == "The catch day can't be later than today."
+      and e.message == "Tub 2 was recorded on 1 March, so its catch day can't be later than that."
     expect mate.send(Server.tubs.correct(9, Edit.of(lot(:cod), lot(:ling)))) fails e
       and e.message == "Tub 9 is no longer aboard."
   })

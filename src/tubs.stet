@@ -1,6 +1,7 @@
 // Recording tubs as they come aboard, moving them, and mending mistakes. Any of the crew may.
 import calls { Edit, Seen }
 import time
+import zone
 import server/backend { Tx, User }
 import ../share/stacks { Lot, max_age_days, Place, PlacedTub, Spot, Tub }
 import ./access
@@ -109,7 +110,11 @@ export mutation correct(
   was = placed.tub.lot
   lot = change.over(was)
   if lot == was { return lot }
-  if lot.caught != was.caught { check_catch_day(lot.caught, today: time.date(tx.now)) }
+  if lot.caught != was.caught {
+    check_caught_before_recording(db, number, lot.caught)
+    check_catch_day(lot.caught, today: time.date(tx.now))
+  }
+
   corrected = Tub { number, lot }
   handling.relabel(edit db, corrected, placed.spot)
   db.add_to_log(edit tx, :corrected(corrected, was))
@@ -141,5 +146,15 @@ fn check_catch_day(caught: time.Date, today: time.Date) {
 
   if age > max_age_days {
     fail calls.invalid("That catch day is over {max_age_days} days ago. Check the date.")
+  }
+}
+
+fn check_caught_before_recording(db: State, number: Int, caught: time.Date) {
+  recorded = db.day_recorded(number) else panic("each tub is logged as it's recorded")
+  if caught > recorded {
+    day = zone.format("%-d %B", recorded.start_of_day())
+    fail calls.invalid(
+      "Tub {number} was recorded on {day}, so its catch day can't be later than that."
+    )
   }
 }

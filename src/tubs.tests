@@ -70,6 +70,8 @@ test "a catch day is today or one of the 30 before" {
   today = lot(:cod, day: 1).caught
   check_catch_day(today.plus_days(each(0, -30)) else never, today)
   expect check_catch_day(today.plus_days(each(1, -31, 40_000)) else never, today) fails _
+  expect check_catch_day(today.plus_days(1) else never, today) fails e
+    and e.message == "The catch day can't be later than today."
 }
 
 test "the hold can't shrink around its tubs" with scenarios {
