@@ -1,10 +1,7 @@
 # Notes
 
 ## Open questions
-- **Is one boat to a server enough?** The brief speaks of one boat, so everyone with an account is its crew, and nobody joins without an invitation.
-- **Is there always room on deck?** The lift list takes it that there is, so a tub that's set aside waits there until its species is landed.
-- **Must a species be landed by catch day?** The brief orders only species. The catch day just breaks ties between stacks, so newer cod may go on older cod.
-- **Are these the right species?** They're cod, haddock, ling, tusk, wolffish, redfish, saithe, Greenland halibut and "other". The crew can't add one.
+None.
 
 ## Rules that always hold
 Who may see and do what:
@@ -29,7 +26,11 @@ The hold:
 - Every change to the hold is logged in the name of whoever made it, and the log is never rewritten.
 
 ## Other rules
+- There's one boat to a server, so everyone with an account is its crew, and nobody joins without an invitation.
 - An invitation belongs to whoever sent it last. Disabling them, or giving them any lower role, deletes each of theirs that hasn't been accepted, and enabling or promoting them doesn't bring it back.
+- The species are cod, haddock, ling, tusk, wolffish, redfish, saithe, Greenland halibut and "other". The crew can't add one.
+- A species isn't landed by catch day, so newer cod may go on older cod.
+- Room on deck has no limit, so a tub that's set aside waits there until its species is landed.
 - A tub buries every tub under it whose species is landed sooner, and not just the one that it rests on.
 - Of the stacks that bury the fewest tubs, the suggestion is the one that will be dug into soonest, which saves empty stacks for later species. Ties go to a top tub of the same species and catch day, then to the taller stack, and then to the first by name.
 - A deckhand may use any stack with room, whatever is suggested. For a tub that's being moved, the suggestion is the best of the other stacks.
