@@ -46,7 +46,7 @@ The hold:
 - The page offers the last three such lifts. The server also lets any of the crew move any tub that was landed in this stay back aboard, and logs that.
 - If the next lift changes while it's on the screen, by someone else's tick, a new order or a correction, the next press on its button is stopped once.
 - A boat that has landed part of its catch can go back to sea on the same trip. Those landings are then final, and still count as landed and in the trip's catch.
-- "Back to sea on this trip" asks first if a tub that was landed in this stay is ashore. If the screen hadn't shown that landing yet, the press is refused, and the next one asks.
+- "Back to sea on this trip" asks first if a tub that was landed in this stay is ashore. If the first is landed while a press is on its way, that press is refused, and the next one asks.
 - The hold has up to 6 rows, lettered from port to starboard, and 16 bays, numbered from the bow. A stack is up to 8 tubs high, and a height of 0 closes its place, as for a ladder.
 - If two people set one stack's height at once, the later save stands, and neither is told.
 - A stack can't be lowered below its tubs, or removed while it has any.

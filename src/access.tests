@@ -130,6 +130,11 @@ fn set_up_users(name: Str) -> Customer {
 
   set_in_port(admin, true)
   move_tub(user, user.send(Server.tubs.stow(place(stack), lot(:cod), [])), :ashore)
+
+  // The test repeats a call to leave port, which a landing in this stay would refuse. So the lift
+  // that's left to undo is a tub that's set aside.
+  for is_in_port in [false, true] { set_in_port(admin, is_in_port) }
+  move_tub(user, user.send(Server.tubs.stow(place(stack), lot(:cod), [])), :deck)
   stow_all(user, stack, [:cod])
   Customer {
     people: [user],

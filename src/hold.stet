@@ -12,7 +12,6 @@ pub data Chart {
   stacks: List<Stack>,
   deck: List<Tub>,
   landed_count: Int,
-  has_open_landings: Bool,  // which leaving port would make final
   order: LandingOrder,
   today: time.Date,
   voyage: Voyage,
@@ -32,7 +31,6 @@ export query chart(user: User, now: Now, db: State) -> Chart {
     stacks: access.all_stacks(db, user),
     deck: access.on_deck(db, user),
     landed_count: access.landed(db, user, db.trip).size,
-    has_open_landings: db.has_open_landings(),
     order: db.order,
     today: time.date(now),
     voyage: trips.current(db),

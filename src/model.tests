@@ -120,9 +120,10 @@ fn Shift.compare(self) {
   expect chart.stacks == @model.stacks()
   expect chart.deck == @model.at(:deck).sorted_by(tub => tub.number)
   expect chart.landed_count == @model.at(:ashore).size
-  expect chart.has_open_landings == @model.has_open_landings()
   expect chart.order == @model.order
   expect chart.voyage == Voyage { trip: @model.trip, is_in_port: @model.is_in_port }
+  expect @crew[Int(Person.sigrun)].send(Server.trips.has_open_landings())
+    == @model.has_open_landings()
 
   log = reader.send(Server.logbook.of_trip(none)).reversed()
   expect log.map(entry => entry.event) == @model.log

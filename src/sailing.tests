@@ -113,14 +113,17 @@ test "going back to sea asks first if a tub from this stay is ashore" {
   })
 }
 
-test "a landing that the mate's screen hasn't shown yet isn't made final unasked" {
+test "a tub that's landed while the mate's press is on its way isn't made final unasked" {
   play(() => {
     (mate, jon) = (mate_with_hold(1, 2, 4), deckhand("jon"))
     stow_all(mate, "A1", [:cod])
     set_in_port(mate, true)
     tab = mate.open_tab("/landing")
+
+    // The page is told that nothing is ashore, and Jón lands the cod before it can leave.
     tab.set_network(:late_request(2s))
     tab.click("Back to sea on this trip")
+    wait(1s)
     move_tub(jon, 1, :ashore)
     wait(5s)
     tab.set_network(:ok)

@@ -1,12 +1,19 @@
 // Coming into port, and leaving it.
 import calls { Seen }
-import server/backend { Tx }
+import server/backend { Tx, User }
 import ./access
 import ./state { State }
 
 pub data Voyage { trip: Int, is_in_port: Bool }
 
 pub fn current(db: State) -> Voyage { Voyage { trip: db.trip, is_in_port: db.is_in_port } }
+
+// Whether leaving port would make a landing final. It may read all of the trip's, so it's only
+// asked at a press, and isn't part of the chart.
+export query has_open_landings(user: User, db: State) -> Bool {
+  access.check_is_mate(user.role)
+  db.has_open_landings()
+}
 
 // Going back to sea this way carries on with the same trip. `was_warned` says that the person has
 // been told that it makes this stay's landings final.

@@ -34,11 +34,7 @@ view LandingScreen() at "/landing" in Shell {
           <Idle chart={@chart}/>
         }
         if @chart.is_mate {
-          <VoyageButton
-            voyage={@chart.voyage}
-            is_empty={@planned.is_empty()}
-            has_open_landings={@chart.has_open_landings}
-          />
+          <VoyageButton voyage={@chart.voyage} is_empty={@planned.is_empty()}/>
         }
       </div>
       if not @chart.stacks.is_empty() {

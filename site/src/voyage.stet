@@ -10,7 +10,7 @@ pub view VoyageHeading(title: Str, voyage: Voyage) {
   </hgroup>
 }
 
-pub view VoyageButton(voyage: Voyage, is_empty: Bool, has_open_landings: Bool) {
+pub view VoyageButton(voyage: Voyage, is_empty: Bool) {
   live decision = calls.deciding_on(voyage)
 
   if not voyage.is_in_port {
@@ -31,7 +31,7 @@ pub view VoyageButton(voyage: Voyage, is_empty: Bool, has_open_landings: Bool) {
     <button
       class="link"
       on.click={
-        asks = has_open_landings
+        asks = await Server.trips.has_open_landings()
         if not asks or await confirm_leaving() {
           await Server.trips.set_in_port(@decision.seen, false, was_warned: asks)
         }
