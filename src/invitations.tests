@@ -78,11 +78,17 @@ test "promoting a mate leaves their invitation open" {
   })
 }
 
-test "an invitation that's been disabled itself still ends with its sender" {
+test "an invitation that has expired or been disabled itself is deleted all the same" {
   play(() => {
     ((mate, mate_id), skipper) = (invited("ann", :mate), signed_in("admin"))
     _ = invite(mate, "d")
-    for id in [id_of(skipper, "d"), mate_id] { skipper.send(Server.people.set_disabled(id, true)) }
+    if each(true, false) {
+      wait(192h)
+    } else {
+      skipper.send(Server.people.set_disabled(id_of(skipper, "d"), true))
+    }
+
+    skipper.send(Server.people.set_disabled(mate_id, true))
     expect skipper.send(Server.people.list()).map(person => person.name) == ["Skipper", "ann"]
   })
 }
