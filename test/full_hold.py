@@ -1,5 +1,5 @@
 #!/usr/bin/env python3
-"""Overfills the largest hold from eight threads on the built server, and then lands it all."""
+"""Overfills the largest hold from eight threads on the built server, lands it all and sails."""
 import datetime
 import json
 import os
@@ -61,13 +61,34 @@ def land_everything():
     assert len(call("undo/offered")) == 3
 
 
+def refusal_of(export, **arguments):
+    try:
+        call(export, **arguments)
+    except urllib.error.HTTPError as refusal:
+        return json.load(refusal)["message"]
+    raise AssertionError(f"{export} was accepted")
+
+
+def sail_to_next_port(landed):
+    assert call("trips/has_open_landings")
+    call("trips/set_in_port", seen=call("hold/chart")["voyage"], is_in_port=False, was_warned=True)
+    call("trips/set_in_port", seen=call("hold/chart")["voyage"], is_in_port=True)
+    assert not call("trips/has_open_landings") and call("undo/offered") == []
+    for tub in landed:
+        seen = {"tub": tub, "spot": "ashore"}
+        message = refusal_of("tubs/move", seen=seen, to="deck", may_bury=[])
+        assert "that landing is final" in message, message
+
+
 settings = {"ADMIN_EMAIL": SKIPPER["email"], "ADMIN_PASSWORD": SKIPPER["password"]}
 server = subprocess.Popen(os.environ["PROGRAM"], env=os.environ | settings, stdout=subprocess.PIPE)
 try:
     assert server.stdout.readline().startswith(b"ready")
     call("account/sign_in", **SKIPPER)
     overfill()
+    tubs = [tub for stack in call("hold/chart")["stacks"] for tub in stack["tubs"]]
     land_everything()
+    sail_to_next_port(tubs)
 finally:
     server.terminate()
     server.wait()
