@@ -9,7 +9,7 @@ Who may see and do what:
 - A deckhand sees the hold, the lift list, the catch and the log, and can record, correct, move and land any tub.
 - Only the mate or the skipper sets the landing order, lays out the hold, says that the boat is in port, or ends a trip.
 - Only the mate or the skipper sees email addresses, and invites or disables deckhands. Only a skipper gives roles.
-- Nobody joins on an invitation whose sender has since been disabled or demoted.
+- Nobody joins on an invitation whose sender has since been disabled or demoted. README.md has the one exception, for invitations that earlier releases sent.
 
 The hold:
 - Only a stack's top tub can be removed.

@@ -15,7 +15,7 @@ For every call that the server takes, in whatever order they arrive:
 - A tub keeps its species and catch day when it's moved.
 - A new tub's catch day is never after today, and a correction never changes one to after the day that was found for the tub's recording. Finding that day in the log is only tested.
 - Tubs are only landed in port, never while an earlier species is aboard, and a trip can't end with tubs aboard.
-- A landed tub never comes back aboard once the log shows the boat leaving port after its landing, or once its trip has ended.
+- A landed tub never comes back aboard once the log shows the boat leaving port after that tub's last landing, or once its trip has ended.
 - Only the mate or a skipper changes the order, the layout, the trip or whether the boat is in port.
 - A change to the hold adds a log entry in its maker's name, and no entry is changed or removed.
 
@@ -57,7 +57,7 @@ The page uses the look, data_table, sortable, dialog, toasts, relative_time, ava
 ## Putting it online
 The page needs its server, so on a boat with a poor link, run that aboard. Only invitations and forgotten passwords need the internet, since they go by mail.
 
-Earlier releases didn't save who sent an invitation. One that they sent is left alone when its sender is disabled or demoted, and works until its week is up. So after upgrading, look under Crew, and delete or send again any that's still open.
+Earlier releases didn't save who sent an invitation. One that they sent is left alone when its sender is disabled or demoted, and works until its week is up. So after upgrading, look under Crew, and delete or send again any that's still open. An earlier release may refuse the data once this one has sent an invitation, so take a backup first.
 
 For a hosting service, run `stet release --verify --target x86_64-linux-gnu` and then `stet deploy docker`, which adds a Dockerfile and out/backup. Ship everything in out/, and give it these settings. `stet doc DEPLOY BACKUPS` has the rest.
 - HOST=0.0.0.0 serves other machines, and PORT is 8080 by default. HOSTS lists the names that people call it by, separated by commas, such as notes.example.com or a router's nas.lan or nas.fritz.box. The server refuses any other, apart from an address or a local name such as localhost.

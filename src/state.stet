@@ -212,7 +212,7 @@ pub State is saved_state.Stored {
     )
     proved require kept_final
 
-    // The last rule goes by the log, so this makes sure that the log shows the boat leaving.
+    // The rule above goes by the log, so this makes sure that the log shows the boat leaving.
     has_left = before.is_in_port and not after.is_in_port
     tx.guard_rule(
       "leaving port makes every landing final",
