@@ -7,13 +7,14 @@ None.
 Who may see and do what:
 - A visitor, or someone whose account is disabled, sees nothing of the boat and changes nothing.
 - A deckhand sees the hold, the lift list, the catch and the log, and can record, correct, move and land any tub.
-- Only the mate or the skipper sets the landing order, lays out the hold, says that the boat is in port, or ends a trip.
+- Only the mate or the skipper sets the landing order, lays out the hold, sets the deck's limit, says that the boat is in port, or ends a trip.
 - Only the mate or the skipper sees email addresses, and invites or disables deckhands. Only a skipper gives roles.
 - Nobody joins on an invitation whose sender has since been disabled or demoted. README.md has the one exception, for invitations that earlier releases sent.
 
 The hold:
 - Only a stack's top tub can be removed.
 - No stack exceeds its height, even when two deckhands save at once.
+- The deck never holds more than its limit, even when two people save at once.
 - A suggestion never buries an earlier species if some stack with room would avoid it.
 - Nobody stows, moves or puts back a tub onto an earlier species without being warned of each tub that it buries, even if their screen is out of date.
 - No tub goes missing. Each one that was recorded is in a stack, on deck, landed or taken back, and in only one of those.
@@ -21,7 +22,9 @@ The hold:
 - No tub is ever given a catch day later than the day it was recorded.
 - Tubs are only landed in port, and never while an earlier species is still aboard.
 - A tub that was ashore when the boat left port never comes back aboard.
-- The lift list lands every tub, and sets aside only those that are on top of an earlier species.
+- Every lift on the list can be made when its turn comes, and only a tub that's on top of an earlier species is set aside or restacked.
+- The lift list lands every tub, unless no sequence of lifts could do so in that order and that room.
+- A tick records only the tub and the destination that the person was shown.
 - A trip can't end with tubs aboard.
 - Every change to the hold is logged in the name of whoever made it, and the log is never rewritten.
 
@@ -30,7 +33,8 @@ The hold:
 - An invitation belongs to whoever sent it last. Disabling them, or giving them any lower role, deletes each of theirs that hasn't been accepted, and enabling or promoting them doesn't bring it back.
 - The species are cod, haddock, ling, tusk, wolffish, redfish, saithe, Greenland halibut and "other". The crew can't add one.
 - A species isn't landed by catch day, so newer cod may go on older cod.
-- Room on deck has no limit, so a tub that's set aside waits there until its species is landed.
+- The deck takes from 0 to 99 tubs, or has no limit, which is how a boat starts. The limit is set under Layout, lasts from trip to trip, and can't be set below the number on deck. With one, the deck shows how full it is, even when it's empty.
+- Putting a tub on a full deck is refused, with the reason, at sea and in port.
 - A tub buries every tub under it whose species is landed sooner, and not just the one that it rests on.
 - Of the stacks that bury the fewest tubs, the suggestion is the one that will be dug into soonest, which saves empty stacks for later species. Ties go to a top tub of the same species and catch day, then to the taller stack, and then to the first by name.
 - A deckhand may use any stack with room, whatever is suggested. For a tub that's being moved, the suggestion is the best of the other stacks.
@@ -42,9 +46,20 @@ The hold:
 - Tubs are numbered as they're recorded, and a number is never used again.
 - A tub's species and catch day can be corrected while it's aboard, even if it's buried. A tub that was recorded by mistake can be taken back from the top of a stack or from the deck.
 - Tubs can be recorded, restacked and set aside both at sea and in port.
-- In port, a recent lift can be undone if it was made since the boat last came in, its tub and its stack haven't been touched since, and the stack still has room. A correction doesn't count as touching. The tub goes back where it was, after the usual warning if that buries anything, as it does for a tub that was in the way. A landed tub can't be corrected or taken back until it's aboard again.
+- The species that's due is the earliest still aboard. Each lift on the list is chosen from the boat as the lifts before it leave it:
+  1. A tub of that species is landed if it's on deck or on top of a stack. The deck goes first, by tub number, and then the stacks, by row and bay.
+  2. Otherwise a stack is dug. Its cover is the tubs above its highest tub of that species, and it can be dug if the free places in the other stacks and on deck are together enough for those. The smallest such cover goes first, and then the first by row and bay.
+  3. Its top tub is restacked on the stack that's suggested for moving it, if that buries nothing. Failing that it's set aside, if the deck has room, and failing that it's restacked there anyway.
+  4. If no stack can be dug, the list stops. It says which species can't be reached, how many tubs would stay aboard, and that more room or another order is needed. That shows from the start, at sea too, and in print.
+- A tub may be listed several times, but never from the deck to a stack.
+- A restack names both stacks, the chart marks both, and it's one press. One that buries anything says so in the list, and gives the usual warning when it's ticked.
+- Every tub that can be landed now has its "Done". Setting aside and restacking have one only as the next lift.
+- "To land" counts every tub aboard, even if the list stops short. "To set aside" and "To restack" count lifts.
+- Order says so if the order on the screen, saved or not, would stop the list short. It can still be saved.
+- A lift is a landing, a setting aside or a move from stack to stack, by the list or by hand. An Undo isn't one, so it can't itself be undone. Moving a tub back to its last stack by hand or by the list is one.
+- In port, a recent lift can be undone if it was made since the boat last came in, its tub and its stacks haven't been touched since, and the stack or the deck that it came from has room. A correction doesn't count as touching. The tub goes back where it was, after the usual warning if that buries anything, as it does for a tub that was in the way. A landed tub can't be corrected or taken back until it's aboard again.
 - The page offers the last three such lifts. The server also lets any of the crew move any tub that was landed in this stay back aboard, and logs that.
-- If the next lift changes while it's on the screen, by someone else's tick, a new order or a correction, the next press on its button is stopped once.
+- If the next lift changes while it's on the screen, by someone else's tick, a new order, a new limit or a correction, the next press on its button is stopped once.
 - A boat that has landed part of its catch can go back to sea on the same trip. Those landings are then final, and still count as landed and in the trip's catch.
 - "Back to sea on this trip" asks first if a tub that was landed in this stay is ashore. If the first is landed while a press is on its way, that press is refused, and the next one asks.
 - The hold has up to 6 rows, lettered from port to starboard, and 16 bays, numbered from the bow. A stack is up to 8 tubs high, and a height of 0 closes its place, as for a ladder.
