@@ -14,6 +14,7 @@ pub type Event =
   | came_in
   | went_out
   | trip_ended
+  | deck_limit_set(limit: Int?)
 
 pub Event is Json
 

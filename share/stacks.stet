@@ -18,6 +18,9 @@ pub type Bay = Int where 1 <= it <= max_bays, "Choose from 1 to 16 bays."
 pub type Height = Int where 0 <= it <= max_height, "Choose a height of up to 8 tubs."
 pub type UsualHeight = Int where 1 <= it <= max_height, "Choose a height of 1 to 8 tubs."
 
+// How many tubs the deck takes. Wherever one is optional, none means that there's no limit.
+pub type DeckLimit = Int where 0 <= it <= 99, "Choose from 0 to 99 tubs, or leave it blank."
+
 pub data Place { row: Row, bay: Bay }
 
 pub Place is Ordered

@@ -5,7 +5,7 @@ import server/scenarios { TestClient }
 import ../share/landing_order { LandingOrder }
 import ../share/sketch { lot }
 import ../share/species { Species }
-import ../share/stacks { Bay, Height, Place, PlacedTub, Row, Spot, Tub }
+import ../share/stacks { Bay, DeckLimit, Height, Place, PlacedTub, Row, Spot, Tub }
 import ./hold
 import ./hold_plan { Dimensions }
 import ./order
@@ -25,6 +25,11 @@ pub fn mate_with_hold(rows: Row, bays: Bay, height: Height) -> TestClient {
 pub fn resize_hold(mate: TestClient, wanted: Dimensions) {
   seen = mate.send(Server.hold_plan.plan()).dimensions
   _ = mate.send(Server.hold_plan.resize(Edit.of(seen, wanted)))
+}
+
+pub fn set_deck_limit(mate: TestClient, limit: DeckLimit?) {
+  seen = mate.send(Server.hold.chart()).deck_limit
+  _ = mate.send(Server.hold_plan.set_deck_limit(Edit.of(seen, limit)))
 }
 
 // Reads a name such as "B3".

@@ -68,7 +68,7 @@ pub fn put_down(edit db: State, tub: Tub, spot: Spot, may_bury: [Tub]) {
 
   match spot {
     :stack(place) => put_on_stack(edit db, place, tub, may_bury)
-    :deck => db.deck.insert(tub.number, tub)
+    :deck => put_on_deck(edit db, tub)
     :ashore => land(edit db, tub)
   }
 }
@@ -119,6 +119,14 @@ fn land(edit db: State, tub: Tub) {
   }
 
   db.landed.insert((db.trip, tub.number), tub)
+}
+
+fn put_on_deck(edit db: State, tub: Tub) {
+  if not db.has_room_on_deck() {
+    fail calls.invalid("The deck is full, so nothing was saved.")
+  }
+
+  db.deck.insert(tub.number, tub)
 }
 
 fn take_off_stack(edit db: State, place: Place, tub: Tub) {

@@ -1,7 +1,9 @@
-// Laying out the hold: where stacks stand, and how high each may be.
+// Laying out the hold: where stacks stand, how high each may be, and how many tubs the deck takes.
 import calls { Edit }
 import server/backend { Tx, User }
-import ../share/stacks { Bay, Height, max_bays, max_rows, Place, Row, Stack, Tub, UsualHeight }
+import ../share/stacks {
+  Bay, DeckLimit, Height, max_bays, max_rows, Place, Row, Stack, Tub, UsualHeight,
+}
 import ./access
 import ./state { SavedStack, State }
 import ./whereabouts { has_same_tubs }
@@ -9,7 +11,7 @@ import ./whereabouts { has_same_tubs }
 // A stack that has been given a height of its own keeps that.
 pub data Dimensions { rows: Row, bays: Bay, height: UsualHeight }
 
-pub data HoldPlan { dimensions: Dimensions, stacks: List<Stack> }
+pub data HoldPlan { dimensions: Dimensions, stacks: List<Stack>, deck_limit: DeckLimit? }
 
 fn shown(saved: state.Dimensions) -> Dimensions {
   Dimensions { rows: saved.rows, bays: saved.bays, height: saved.height }
@@ -17,7 +19,11 @@ fn shown(saved: state.Dimensions) -> Dimensions {
 
 export query plan(user: User, db: State) -> HoldPlan {
   access.check_is_mate(user.role)
-  HoldPlan { dimensions: shown(db.dimensions), stacks: access.all_stacks(db, user) }
+  HoldPlan {
+    dimensions: shown(db.dimensions),
+    stacks: access.all_stacks(db, user),
+    deck_limit: db.deck_limit,
+  }
 }
 
 export mutation resize(edit db: State, edit tx: Tx, change: Edit<Dimensions>) -> Dimensions {
@@ -60,6 +66,26 @@ export mutation set_height(edit db: State, edit tx: Tx, place: Place, height: He
   }
 
   db.add_to_log(edit tx, :height_set(place, height))
+}
+
+export mutation set_deck_limit(
+  edit db: State,
+  edit tx: Tx,
+  change: Edit<DeckLimit?>,
+) -> DeckLimit? {
+  claim has_same_tubs(old db, db)
+  claim if succeeds { db.deck_limit == result }
+
+  access.check_is_mate(tx.role)
+  wanted = change.over(db.deck_limit)
+  if wanted is some(limit) and db.deck.size() > limit {
+    count = db.deck.size().with_noun("tub", "tubs")
+    fail calls.invalid("The deck has {count} on it, so its limit can't be {limit}.")
+  }
+
+  db.deck_limit = wanted
+  db.add_to_log(edit tx, :deck_limit_set(wanted))
+  wanted
 }
 
 spec fn is_laid_out(db: State, place: Place, dimensions: Dimensions) -> Bool {

@@ -6,7 +6,7 @@ import server/scenarios { TestClient, wait }
 import ../share/lifts { lift_list }
 import ../share/sketch { lot, shuffled }
 import ../share/species { Species }
-import ../share/stacks { Bay, Height, Lot, Place, PlacedTub, Spot, Tub, UsualHeight }
+import ../share/stacks { Bay, DeckLimit, Height, Lot, Place, PlacedTub, Spot, Tub, UsualHeight }
 import ./boat { deckhand, mate_with_hold, starting_with }
 import ./hold
 import ./hold_plan { Dimensions }
@@ -29,6 +29,7 @@ type Step =
   | set_order(first: List<Species>)
   | set_height(place: Place, height: Height)
   | resize(bays: Bay, height: UsualHeight)
+  | set_deck_limit(DeckLimit?)
   | set_in_port(is_in_port: Bool, was_warned: Bool)
   | start_next_trip
 
@@ -74,6 +75,7 @@ fn apply(edit model: PlainBoat, step: Step, is_mate: Bool) -> Bool {
     :set_order(first) => is_mate and model.set_order(starting_with(first))
     :set_height(place, height) => is_mate and model.set_height(place, height)
     :resize(bays, height) => is_mate and model.resize(bays, height)
+    :set_deck_limit(limit) => is_mate and model.set_deck_limit(limit)
     :set_in_port(is_in_port, was_warned) => is_mate and model.set_in_port(is_in_port, was_warned)
     :start_next_trip => is_mate and model.start_next_trip()
   }
@@ -108,6 +110,8 @@ fn send(client: TestClient, step: Step, shown: PlainBoat) {
       was = Dimensions { rows: 1, bays: shown.bays, height: shown.usual_height }
       _ = client.send(Server.hold_plan.resize(Edit.of(was, Dimensions { rows: 1, bays, height })))
     }
+    :set_deck_limit(limit) =>
+      _ = client.send(Server.hold_plan.set_deck_limit(Edit.of(shown.deck_limit, limit)))
     :set_in_port(is_in_port, was_warned) =>
       client.send(Server.trips.set_in_port(voyage, is_in_port, was_warned))
     :start_next_trip => client.send(Server.trips.start_next(voyage))
@@ -119,6 +123,7 @@ fn Shift.compare(self) {
   chart = reader.send(Server.hold.chart())
   expect chart.stacks == @model.stacks()
   expect chart.deck == @model.at(:deck).sorted_by(tub => tub.number)
+  expect chart.deck_limit == @model.deck_limit
   expect chart.landed_count == @model.at(:ashore).size
   expect chart.order == @model.order
   expect chart.voyage == Voyage { trip: @model.trip, is_in_port: @model.is_in_port }
@@ -146,6 +151,7 @@ fn Shift.compare(self) {
 // Ticks off this many lifts as the page lists them, none of which may be refused.
 fn Shift.unload(edit self, limit: Int) {
   expect @take_step(:sigrun, :set_in_port(true, was_warned: false))
+  expect @take_step(:sigrun, :set_deck_limit(none))  // The list doesn't heed the limit yet.
   chart = @crew[Int(Person.jon)].send(Server.hold.chart())
   var lifts = lift_list(chart.stacks, chart.deck, chart.order)
   lifts.truncate(limit)
@@ -198,11 +204,13 @@ fn any_deck_work(edit rng: random.Rng, model: PlainBoat) -> Step {
 }
 
 fn any_decision(edit rng: random.Rng) -> Step {
-  match rng.below(8) {
+  match rng.below(11) {
     0 | 1 => :set_order(shuffled([any_species(edit rng), any_species(edit rng)]))
     2 | 3 => :set_height(any_place(edit rng), rng.below(4))
     4 => :resize(1 + rng.below(3), 1 + rng.below(3))
     5 | 6 => :set_in_port(rng.below(2) == 0, was_warned: rng.below(2) == 0)
+    7 | 8 => :set_deck_limit(rng.below(3))
+    9 => :set_deck_limit(none)
     else => :start_next_trip
   }
 }

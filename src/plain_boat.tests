@@ -1,7 +1,9 @@
 // A slow, plain model of the boat, written from NOTES.md. It calls none of the server's code.
 import ../share/events { Event }
 import ../share/species { Species }
-import ../share/stacks { Bay, Height, Lot, Place, PlacedTub, Spot, Stack, Tub, UsualHeight }
+import ../share/stacks {
+  Bay, DeckLimit, Height, Lot, Place, PlacedTub, Spot, Stack, Tub, UsualHeight,
+}
 
 // What a move touches. Undo goes by these.
 type Thing = tub(Int) | stack(Place)
@@ -23,6 +25,7 @@ pub type PlainBoat {
   pub readonly bays: Bay = 3,
   pub readonly usual_height: UsualHeight = 2,
   own_heights: Map<Bay, Height> = Map(),
+  pub readonly deck_limit: DeckLimit? = none,
 
   // For each thing, the places in the log of the moves that have touched it and still stand.
   // It starts afresh when the boat comes into port.
@@ -139,7 +142,7 @@ fn PlainBoat.can_put(self, tub: Tub, to: Spot, may_bury: [Tub]) -> Bool {
   match to {
     :stack(place) =>
       @at(to).size < @height_at(place) and @buried(species, to).all(it => may_bury.has(it))
-    :deck => true
+    :deck => @deck_limit != @at(:deck).size
     :ashore => @is_in_port and @ahead_of(species).all(it => it.spot is :ashore)
   }
 }
@@ -192,6 +195,12 @@ pub fn PlainBoat.resize(edit self, bays: Bay, height: UsualHeight) -> Bool {
   if @stacks().any(stack => stack.tubs.size > resized.height_at(stack.place)) { return false }
   self = resized
   @logged(:resized(1, bays, height))
+}
+
+pub fn PlainBoat.set_deck_limit(edit self, limit: DeckLimit?) -> Bool {
+  if limit is some(most) and most < @at(:deck).size { return false }
+  @deck_limit = limit
+  @logged(:deck_limit_set(limit))
 }
 
 pub fn PlainBoat.has_open_landings(self) -> Bool { @at(:ashore) != @left_in_port }

@@ -42,11 +42,20 @@ fn differs_only_on_top(was: [Tub], now: [Tub]) -> Bool {
 pub fn mates_decisions_stand(before: State, after: State) -> Bool {
   after.dimensions == before.dimensions
     and after.own_heights.all_changes(before.own_heights, (_, _, _) => false)
+    and after.deck_limit == before.deck_limit
     and after.order == before.order
     and after.trip == before.trip
     and after.is_in_port == before.is_in_port
     and after.stacks.all_changes(before.stacks, (_, was, now) => was?.height == now?.height)
 }
+
+// A proof starts from any rows at all, so this asks that no change is the first to break the limit.
+// A start compares the saved rows with an empty boat, so they can't have broken it already.
+pub fn deck_stays_within_limit(before: State, after: State) -> Bool {
+  is_overloaded(before) or not is_overloaded(after)
+}
+
+fn is_overloaded(db: State) -> Bool { db.deck_limit is some(limit) and db.deck.size() > limit }
 
 pub fn lands_in_port(before: State, after: State) -> Bool {
   after.landed.all_changes(before.landed, (key, _, _) => before.is_in_port and key.0 == before.trip)

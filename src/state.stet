@@ -9,7 +9,7 @@ import server/store
 import ../share/events { Event }
 import ../share/landing_order { LandingOrder, lands_before, turn_of }
 import ../share/species { Species }
-import ../share/stacks { Bay, Height, Place, Row, Stack, Tub, UsualHeight }
+import ../share/stacks { Bay, DeckLimit, Height, Place, Row, Stack, Tub, UsualHeight }
 import ./numbering
 import ./roles { Role }
 import ./rules
@@ -63,6 +63,7 @@ pub type State {
   // The mate decides these.
   pub dimensions: Dimensions = Dimensions {},
   pub own_heights: store.Table<Place, Height> = store.Table(),  // which a resize leaves alone
+  pub deck_limit: DeckLimit? = none,
   pub order: LandingOrder = Species.all.map(species => species),
   pub trip: Int = 1,
   pub is_in_port: Bool = false,
@@ -87,6 +88,11 @@ pub fn State.stack(self, place: Place) -> Stack {
   saved =
     @stacks.get(place) else fail calls.invalid("The hold no longer has a stack {place.name()}.")
   saved.at(place)
+}
+
+pub fn State.has_room_on_deck(self) -> Bool {
+  limit = @deck_limit else return true
+  @deck.size() < limit
 }
 
 pub fn State.add_to_log(edit self, edit tx: saved_state.Tx, take event: Event) {
@@ -263,6 +269,12 @@ pub State is saved_state.Stored {
   fn invariants(before: State, after: State, edit checks: saved_state.Checks) {
     kept_count = checks.keeps_rule("no tub goes missing", rules.tubs_add_up(before, after))
     proved require kept_count
+
+    kept_limit = checks.keeps_rule(
+      "the deck never holds more than its limit",
+      rules.deck_stays_within_limit(before, after),
+    )
+    proved require kept_limit
 
     // The claims on the mutations rest on this. It's tested at a start, and proved of each change.
     has_own_numbers = before.stacks.size() > 0 or numbering.is_sound(after)

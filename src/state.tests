@@ -101,6 +101,22 @@ test "only the mate sets the landing order" {
     == "only the mate makes the mate's decisions"
 }
 
+test "only the mate sets the deck's limit" {
+  expect broken_rule(:mate, db => { db.deck_limit = 4 }) is none
+  expect broken_rule(:deckhand, db => { db.deck_limit = 4 })
+    == "only the mate makes the mate's decisions"
+}
+
+test "the deck never holds more than its limit" {
+  limit = each(0, 1)
+  broken = broken_rule(:skipper, db => {
+    db.deck_limit = limit
+    replace_top_tub(edit db, tub(3), :deck)
+  })
+
+  expect broken == if limit == 0 { some("the deck never holds more than its limit") } else { none }
+}
+
 test "no tub goes missing, unless it's counted as taken back" {
   rule = "no tub goes missing"
   expect broken_rule(:skipper, db => restack(edit db, [1, 2], [])) == rule

@@ -47,23 +47,32 @@ export mutation lift(user: User, edit db: State, edit tx: Tx, entry_id: Text, ma
   claim if succeeds { buries_only(old db, db, may_bury) }
 
   some(:moved(tub, from, to)) = undoable(db, user).first_where(it => it.id == entry_id)?.event
-    else fail calls.invalid(why_too_late(db, entry_id))
+    else fail calls.invalid(why_not(db, user, entry_id))
 
   placed = access.tub(db, user, tub.number)
   if (placed.tub.number, placed.spot) != (tub.number, to) { panic("the log has missed a move") }
   handling.carry(edit db, edit tx, placed, from, may_bury)
 }
 
-fn why_too_late(db: State, entry_id: Text) -> Str {
+fn why_not(db: State, user: User, entry_id: Text) -> Str {
   if db.departures().any(((_, departure_id)) => entry_id < departure_id) {
     return "The boat has left port since that lift, so it can't be undone."
+  }
+
+  if untouched_lifts(db, user).first_where(it => it.id == entry_id)?.event
+      is some(:moved(_, :deck, _)) {
+    return "The deck is full, so that lift can't be undone now."
   }
 
   "That lift can't be undone now, since too much has happened after it."
 }
 
-// This stay's lifts whose tub and stack haven't been touched since, with the oldest first.
 fn undoable(db: State, user: User) -> List<Entry> {
+  untouched_lifts(db, user).filter(entry => has_room_to_go_back(db, entry.event))
+}
+
+// This stay's lifts whose tub and stack haven't been touched since, with the oldest first.
+fn untouched_lifts(db: State, user: User) -> List<Entry> {
   if not db.is_in_port { return [] }
   var recent = logbook.newest(db, user, db.trip, look_back)
   if recent.find_where(entry => entry.event is :came_in) is some(at) { recent.truncate(at) }
@@ -71,17 +80,15 @@ fn undoable(db: State, user: User) -> List<Entry> {
   var lifts = List<Entry>()
   for at, entry in entries {
     is_untouched = not entries[at + 1..].any(later => later.event.overlaps(entry.event))
-    if entry.event.is_lift() and is_untouched and has_room_to_go_back(db, entry.event) {
-      lifts.push(entry)
-    }
+    if entry.event.is_lift() and is_untouched { lifts.push(entry) }
   }
 
   lifts
 }
 
-// The mate may have lowered or removed the stack since.
+// The mate may have lowered or removed the stack since, or the deck may have filled up.
 fn has_room_to_go_back(db: State, lift: Event) -> Bool {
-  :moved(_, :stack(place), _) = lift else return true
+  :moved(_, :stack(place), _) = lift else return db.has_room_on_deck()
   db.stacks.get(place) is some(saved) and saved.at(place).has_room()
 }
 

@@ -70,7 +70,7 @@ pub spec fn can_put(db: State, species: Species, to: Spot, may_bury: [Tub]) -> B
   match to {
     :stack(place) => stacked_at(db, place).size < (db.stacks.row(place)?.height else 0)
       and has_no_other_earlier(db, place, species, may_bury)
-    :deck => true
+    :deck => not (db.deck_limit is some(limit) and db.deck.size() >= limit)
     :ashore => db.is_in_port and is_due(db, species)
   }
 }

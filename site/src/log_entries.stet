@@ -3,7 +3,7 @@ import widgets/relative_time { RelativeTime }
 import ../../share/events
 import ../../share/stacks { Spot, Tub }
 import ../../src/logbook { Entry }
-import ./labels { lot_text }
+import ./labels { lot_text, tub_count }
 
 pub fn event_text(event: events.Event) -> Text {
   match event {
@@ -18,6 +18,8 @@ pub fn event_text(event: events.Event) -> Text {
     :resized(rows, bays, height) => "Laid out the hold as {rows} × {bays} stacks, {height} high"
     :height_set(place, 0) => "Closed {place.name()}"
     :height_set(place, height) => "Made {place.name()} {height} high"
+    :deck_limit_set(some(limit)) => "Limited the deck to {tub_count(limit)}"
+    :deck_limit_set(none) => "Removed the deck's limit"
     :came_in => "Came into port"
     :went_out => "Went back to sea"
     :trip_ended => "Ended the trip"
