@@ -1,7 +1,8 @@
 // The deck's limit.
 import calls { Edit, Seen }
 import tasks
-import server/scenarios { TestClient, kill, start }
+import test_tabs { css }
+import server/scenarios { TestClient, becomes_true, kill, start }
 import ../share/stacks { DeckLimit, PlacedTub }
 import ./boat {
   aboard, contents, deckhand, mate_with_hold, move_tub, set_deck_limit, set_in_port, stow_all,
@@ -9,6 +10,7 @@ import ./boat {
 }
 import ./hold
 import ./hold_plan
+import ./logbook
 import ./main { play }
 import ./trips
 import ./tubs
@@ -111,5 +113,50 @@ test "a new boat has no limit, and one that's set lasts through a restart and in
     set_in_port(mate, true)
     mate.send(Server.trips.start_next(voyage(mate)))
     expect limit_of(mate) == 1
+  })
+}
+
+// ## Through the page
+
+test "the mate sets the limit under Layout, and the crew see how full the deck is" with test_tabs {
+  play(() => {
+    mate = mate_with_hold(1, 1, 3)
+    stow_all(mate, "A1", [:cod, :cod, :cod])
+    for number in [3, 2] { move_tub(mate, number, :deck) }
+    (bridge, deck) = (mate.open_tab("/layout"), deckhand("jon").open_tab(each("/", "/landing")))
+    expect bridge.value("Room on deck") == "" and deck.count(css(".fullness")) == 0
+
+    for (typed, refusal) in [
+      ("100", "Choose from 0 to 99 tubs, or leave it blank."),
+      ("1", "The deck has 2 tubs on it, so its limit can't be 1."),
+    ] {
+      bridge.type("Room on deck", typed)
+      bridge.click("Save deck limit")
+      expect bridge.is_visible(refusal) and limit_of(mate) is none
+    }
+
+    bridge.type("Room on deck", "4")
+    bridge.click("Save deck limit")
+    expect becomes_true(15s, () => deck.texts(css(".fullness")) == ["2 of 4"])
+    bridge.type("Room on deck", "")
+    bridge.click("Save deck limit")
+    expect becomes_true(15s, () => deck.count(css(".fullness")) == 0)
+
+    bridge.visit("/")
+    expect bridge.texts(css(".latest .event"))[..2]
+      == ["Removed the deck's limit", "Limited the deck to 4 tubs"]
+  })
+}
+
+test "a deckhand is told why a tub can't be set aside" with test_tabs {
+  play(() => {
+    _ = mate_with_small_deck()
+    tab = deckhand("jon").open_tab("/")
+    expect tab.texts(css(".fullness")) == ["0 of 1"]
+    for button in ["Stack A1", "Set aside tub 1", "Close", "Stack A2", "Set aside tub 2"] {
+      tab.click(button)
+    }
+
+    expect tab.has_text(css("body"), is_full) and tab.texts(css(".fullness")) == ["1 of 1"]
   })
 }

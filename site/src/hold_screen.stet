@@ -42,7 +42,7 @@ view Stowing(chart: Chart) {
   <div class="workbench">
     <StowPanel chart={chart} next={edit @next}/>
     <div class="chart">
-      <Deck tubs={chart.deck} on.pick={@opened = :deck}/>
+      <Deck tubs={chart.deck} limit={chart.deck_limit} on.pick={@opened = :deck}/>
       <SideView
         stacks={chart.stacks}
         order={chart.order}

@@ -39,7 +39,7 @@ view LandingScreen() at "/landing" in Shell {
       </div>
       if not @chart.stacks.is_empty() {
         <div class="chart">
-          <Deck tubs={@chart.deck} on.pick={@opened = :deck}/>
+          <Deck tubs={@chart.deck} limit={@chart.deck_limit} on.pick={@opened = :deck}/>
           <SideView
             stacks={@chart.stacks}
             order={@chart.order}

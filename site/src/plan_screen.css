@@ -1,5 +1,7 @@
 .dimensions { display: grid; grid-template-columns: repeat(3, 1fr); align-items: start; max-width: 32rem }
 .dimensions > button { grid-column: 1 / -1; justify-self: start }
+.deck-limit { max-width: 32rem }
+.deck-limit > button { align-self: start; justify-self: start }
 
 .from-above {
   display: flex;

@@ -1,7 +1,7 @@
 // Where the mate lays out the hold.
 import editing { Draft }
 import widgets/toasts
-import ../../share/stacks { Height, max_height, Stack }
+import ../../share/stacks { DeckLimit, Height, max_height, Stack }
 import ../../src/hold_plan { Dimensions }
 import ./layout { Field, Shell }
 
@@ -16,6 +16,7 @@ view PlanScreen() at "/layout" in Shell {
       <p>"Rows are lettered from port to starboard, and bays are numbered from the bow."</p>
     </hgroup>
     <DimensionsForm dimensions={@plan.dimensions}/>
+    <DeckForm limit={@plan.deck_limit}/>
     if not @plan.stacks.is_empty() {
       <hgroup>
         <h2>"Room for {@room.with_noun("tub", "tubs")}"</h2>
@@ -54,6 +55,24 @@ view DimensionsForm(dimensions: Dimensions) {
     <Field label="Bays" type="number" value={edit @draft.bays} required/>
     <Field label="Tubs high" type="number" value={edit @draft.height} required/>
     <button class="primary">"Save layout"</button>
+  </form>
+}
+
+view DeckForm(limit: DeckLimit?) {
+  var draft = Draft.of(limit)
+
+  <form
+    class="card deck-limit"
+    edits={edit @draft}
+    key={1}
+    on.submit={
+      await Server.hold_plan.set_deck_limit(form)
+      toasts.show("The deck's limit is saved.", kind: :success)
+    }
+  >
+    <Field label="Room on deck" type="number" placeholder="No limit" value={edit @draft}/>
+    <p class="muted">"How many tubs the deck takes, from 0 to 99. Leave it blank for no limit."</p>
+    <button class="primary">"Save deck limit"</button>
   </form>
 }
 

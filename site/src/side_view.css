@@ -65,7 +65,7 @@
 .incoming { outline: 2px dashed var(--foreground); animation: hover 1s ease-in-out infinite alternate }
 
 .deck { display: flex; flex-wrap: wrap; gap: .4rem; align-items: center; justify-content: start; width: 100%; margin-bottom: .5rem; padding: .6rem .75rem; border-radius: var(--radius); background: var(--muted) }
-.deck > b { margin-right: .5rem }
+.deck > b, .fullness { margin-right: .5rem }
 .deck .tub { width: 4rem }
 
 .key { display: flex; max-width: none; flex-wrap: wrap; gap: .25rem 1.5rem; margin-top: .5rem; font-size: .85rem }

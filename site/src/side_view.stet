@@ -1,7 +1,7 @@
 // The hold, drawn from the port side with the bow on the left. Each row is a slice of the boat.
 import ../../share/landing_order { is_in_the_way }
 import ../../share/species { Species }
-import ../../share/stacks { Lot, Place, Row, row_letter, Stack, Tub }
+import ../../share/stacks { DeckLimit, Lot, Place, Row, row_letter, Stack, Tub }
 import ./labels { lot_text }
 
 // The stack to draw attention to, and the tub that's about to go on it, if one is.
@@ -48,10 +48,11 @@ pub view SideView(
 }
 
 // The tubs that have been set aside.
-pub view Deck(tubs: [Tub], on.pick) {
-  if not tubs.is_empty() {
+pub view Deck(tubs: [Tub], limit: DeckLimit?, on.pick) {
+  if limit is not none or not tubs.is_empty() {
     <button class="plain deck" aria-label="On deck" on.click={on.pick()}>
       <b>"On deck"</b>
+      if limit is some(most) { <span class="fullness">"{tubs.size} of {most}"</span> }
       for tub in tubs { <TubShape lot={tub.lot}/> }
     </button>
   }
