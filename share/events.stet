@@ -18,8 +18,8 @@ pub type Event =
 
 pub Event is Json
 
-// Whether it took a tub a step nearer to the shore.
-pub fn Event.is_lift(self) -> Bool { self is :moved(_, _, :ashore) | :moved(_, :stack(_), :deck) }
+// Whether it landed a tub, set one aside or restacked one.
+pub fn Event.is_lift(self) -> Bool { self is :moved(_, _, :ashore) | :moved(_, :stack(_), _) }
 
 // Whether both moved the same tub, or changed the top of the same stack.
 pub fn Event.overlaps(self, other: Event) -> Bool {

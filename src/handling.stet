@@ -11,7 +11,7 @@ import ./whereabouts {
   relabels_only,
 }
 
-pub fn carry(edit db: State, edit tx: Tx, placed: PlacedTub, to: Spot, may_bury: [Tub]) {
+pub fn carry(edit db: State, edit tx: Tx, placed: PlacedTub, to: Spot, may_bury: [Tub], is_undo: Bool = false) {
   claim if lies_at(old db, placed.tub, placed.spot) {
     succeeds
       == (to != placed.spot
@@ -33,7 +33,7 @@ pub fn carry(edit db: State, edit tx: Tx, placed: PlacedTub, to: Spot, may_bury:
 
   pick_up(edit db, placed)
   put_down(edit db, placed.tub, to, may_bury)
-  db.add_to_log(edit tx, :moved(placed.tub, placed.spot, to))
+  db.add_to_log(edit tx, :moved(placed.tub, placed.spot, to), is_undo)
 }
 
 pub fn pick_up(edit db: State, placed: PlacedTub) {

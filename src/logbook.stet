@@ -5,7 +5,7 @@ import ./access
 import ./account
 import ./state { State }
 
-pub data Entry { key id: Text, at: Moment, author: Text, event: Event }
+pub data Entry { key id: Text, at: Moment, author: Text, event: Event, is_undo: Bool }
 
 const latest_count = 4
 
@@ -28,6 +28,7 @@ pub fn newest(db: State, user: User, trip: Int, limit: Size) -> List<Entry> {
       at: logged.at,
       author: account.name_of(db, stored.owner),
       event: logged.event,
+      is_undo: logged.is_undo,
     }
   })
 }

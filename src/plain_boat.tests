@@ -63,13 +63,13 @@ pub fn PlainBoat.stow(edit self, place: Place, lot: Lot, may_bury: [Tub]) -> Boo
   @logged(:stowed(tub, place))
 }
 
-pub fn PlainBoat.move(edit self, seen: PlacedTub, to: Spot, may_bury: [Tub]) -> Bool {
+pub fn PlainBoat.move(edit self, seen: PlacedTub, to: Spot, may_bury: [Tub], is_undo: Bool = false) -> Bool {
   (tub, from) = (seen.tub, seen.spot)
   if to == from or not @can_lift(seen) or not @can_put(tub, to, may_bury) { return false }
-  is_undoing = @undoable().any(
+  goes_back = @undoable().any(
     at => @log[at] is :moved(lifted, origin, _) and lifted.number == tub.number and origin == to
   )
-  if is_undoing {
+  if is_undo or (goes_back and not is_lift(from, to)) {
     for thing in things(tub, [from, to]) { _ = @touches.get_or_insert(thing, []).pop() }
   } else {
     @touch(things(tub, [from, to]))
@@ -100,7 +100,7 @@ pub fn PlainBoat.correct(edit self, seen: Tub, lot: Lot) -> Bool {
 pub fn PlainBoat.undo(edit self, at: Int, may_bury: [Tub]) -> Bool {
   if not @undoable().has(at) { return false }
   (placed, origin) = @way_back(at)
-  @move(placed, origin, may_bury)
+  @move(placed, origin, may_bury, is_undo: true)
 }
 
 pub fn PlainBoat.buried_by_undoing(self, at: Int) -> List<Tub> {
@@ -119,14 +119,20 @@ pub fn PlainBoat.undoable(self) -> List<Int> {
   var found = List<Int>()
   for at, event in reverse @log {
     :moved(tub, from, to) = event else continue
-    is_lift = to is :ashore or (to is :deck and from is not :ashore)
-    is_latest = things(tub, [from]).all(thing => @touches.get(thing)?.last() == at)
-    if @is_in_port and is_lift and is_latest and @can_put(tub, from, may_bury: @at(from)) {
+    is_latest = things(tub, [from, to]).all(thing => @touches.get(thing)?.last() == at)
+    if @is_in_port and is_lift(from, to) and is_latest and @can_put(tub, from, may_bury: @at(from)) {
       found.push(at)
     }
   }
 
   found
+}
+
+table is_lift(from: Spot, to: Spot) -> Bool {
+  _ | :ashore => true
+  :stack(_) | :deck => true
+  :stack(_) | :stack(_) => true
+  _ | _ => false
 }
 
 fn PlainBoat.can_lift(self, seen: PlacedTub) -> Bool {

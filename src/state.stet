@@ -31,7 +31,8 @@ pub data Dimensions { rows: Row = 3, bays: Bay = 8, height: UsualHeight = 4 }
 // Whoever sent an invitation last, and their rank when they did.
 pub data Sender { id: Text, rank: Int }
 
-pub data LogRow { at: Moment, event: Event }
+// By its event alone, the Undo of a restack looks like any other restack.
+pub data LogRow { at: Moment, event: Event, is_undo: Bool = false }
 
 // So that one tub's history can be found without reading the log. Any code can search these.
 pub data LogIndexes {
@@ -95,8 +96,8 @@ pub fn State.has_room_on_deck(self) -> Bool {
   @deck.size() < limit
 }
 
-pub fn State.add_to_log(edit self, edit tx: saved_state.Tx, take event: Event) {
-  @log.insert((@trip, tx.new_id()), Private(tx.user_id, LogRow { at: tx.now, event }))
+pub fn State.add_to_log(edit self, edit tx: saved_state.Tx, take event: Event, is_undo: Bool = false) {
+  @log.insert((@trip, tx.new_id()), Private(tx.user_id, LogRow { at: tx.now, event, is_undo }))
 }
 
 // By Iceland's clock, which is UTC.

@@ -51,7 +51,7 @@ export mutation lift(user: User, edit db: State, edit tx: Tx, entry_id: Text, ma
 
   placed = access.tub(db, user, tub.number)
   if (placed.tub.number, placed.spot) != (tub.number, to) { panic("the log has missed a move") }
-  handling.carry(edit db, edit tx, placed, from, may_bury)
+  handling.carry(edit db, edit tx, placed, from, may_bury, is_undo: true)
 }
 
 fn why_not(db: State, user: User, entry_id: Text) -> Str {
@@ -71,7 +71,7 @@ fn undoable(db: State, user: User) -> List<Entry> {
   untouched_lifts(db, user).filter(entry => has_room_to_go_back(db, entry.event))
 }
 
-// This stay's lifts whose tub and stack haven't been touched since, with the oldest first.
+// This stay's lifts whose tub and stacks haven't been touched since, with the oldest first.
 fn untouched_lifts(db: State, user: User) -> List<Entry> {
   if not db.is_in_port { return [] }
   var recent = logbook.newest(db, user, db.trip, look_back)
@@ -80,11 +80,13 @@ fn untouched_lifts(db: State, user: User) -> List<Entry> {
   var lifts = List<Entry>()
   for at, entry in entries {
     is_untouched = not entries[at + 1..].any(later => later.event.overlaps(entry.event))
-    if entry.event.is_lift() and is_untouched { lifts.push(entry) }
+    if is_lift(entry) and is_untouched { lifts.push(entry) }
   }
 
   lifts
 }
+
+fn is_lift(entry: Entry) -> Bool { entry.event.is_lift() and not entry.is_undo }
 
 // The mate may have lowered or removed the stack since, or the deck may have filled up.
 fn has_room_to_go_back(db: State, lift: Event) -> Bool {
@@ -97,7 +99,7 @@ fn without_undone(entries: [Entry]) -> List<Entry> {
   var standing = List<Entry>()
   for entry in entries {
     previous = standing.find_last_where(it => it.event.overlaps(entry.event))
-    if previous is some(at) and undoes(entry.event, standing[at].event) {
+    if previous is some(at) and undoes(entry, standing[at]) {
       _ = standing.remove(at)
     } else {
       standing.push(entry)
@@ -107,8 +109,12 @@ fn without_undone(entries: [Entry]) -> List<Entry> {
   standing
 }
 
-// This goes by the tub's number, since it may have been corrected while it was on deck.
-fn undoes(later: Event, earlier: Event) -> Bool {
-  (:moved(tub, from, to), :moved(back, back_from, back_to)) = (earlier, later) else return false
-  earlier.is_lift() and (back.number, back_from, back_to) == (tub.number, to, from)
+// Moving a tub back by hand counts too, unless that's a lift itself. This goes by the tub's number,
+// since it may have been corrected meanwhile.
+fn undoes(later: Entry, earlier: Entry) -> Bool {
+  (:moved(tub, from, to), :moved(back, back_from, back_to)) =
+    (earlier.event, later.event) else return false
+  is_lift(earlier)
+    and not is_lift(later)
+    and (back.number, back_from, back_to) == (tub.number, to, from)
 }

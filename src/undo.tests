@@ -1,6 +1,7 @@
 import calls { Edit }
 import test_tabs { css }
-import server/scenarios
+import server/scenarios { TestClient }
+import ../share/stacks { Spot }
 import ../share/sketch { lot }
 import ./boat {
   contents, mate_with_hold, move_tub, place, resize_hold, set_in_port, set_order, stow_all,
@@ -132,5 +133,70 @@ test "an undo's warning goes by what the tub has been corrected to" {
     expect offer.buried.map(tub => tub.number) == [1]
     expect mate.send(Server.undo.lift(offer.entry.id, [])) fails e
       and e.message == "A1 now has ling in it, which is landed sooner, so nothing was saved."
+  })
+}
+
+// ## Restacks
+
+// The boat is in port, and tub 1 has been moved by hand from A1 to A2.
+fn mate_with_restack() -> TestClient {
+  mate = mate_with_hold(1, 3, 3)
+  stow_all(mate, "A1", [:cod])
+  set_in_port(mate, true)
+  move_tub(mate, 1, :stack(place("A2")))
+  mate
+}
+
+fn on_offer(crew: TestClient) -> List<Text> {
+  crew.send(Server.undo.offered()).map(offer => {
+    :moved(tub, from, to) = offer.entry.event else panic("only a move can be undone")
+    "{tub.number} {from.phrase()} went {to.phrase()}"
+  })
+}
+
+fn undo_newest(crew: TestClient) {
+  crew.send(Server.undo.lift(crew.send(Server.undo.offered())[0].entry.id, []))
+}
+
+test "a move from stack to stack can be undone, and its Undo can't" {
+  play(() => {
+    mate = mate_with_restack()
+    expect on_offer(mate) == ["1 on A1 went on A2"]
+    undo_newest(mate)
+    expect contents(mate) == "A1: cod" and on_offer(mate).is_empty()
+    undoing = copy mate.send(Server.logbook.latest())[0]
+    expect mate.send(Server.undo.lift(undoing.id, [])) fails e
+      and e.message.contains("can't be undone")
+  })
+}
+
+test "moving a tub back to its stack by hand is a lift of its own" {
+  play(() => {
+    mate = mate_with_restack()
+    move_tub(mate, 1, :stack(place("A1")))
+    expect on_offer(mate) == ["1 on A2 went on A1"]
+    undo_newest(mate)
+    expect contents(mate) == "A2: cod" and on_offer(mate) == ["1 on A1 went on A2"]
+  })
+}
+
+test "a restack can't be undone once either of its stacks has been touched" {
+  play(() => {
+    mate = mate_with_restack()
+    stack = each("A1", "A2", "A3")
+    stow_all(mate, stack, [:cod])
+    expect on_offer(mate).is_empty() == (stack != "A3")
+  })
+}
+
+test "an Undo isn't offered even when its restack is too far back to be seen" {
+  set_time_limit(2m)
+  play(() => {
+    mate = mate_with_restack()
+    for _ in 1..look_back { mate.send(Server.hold_plan.set_height(place("A3"), 3)) }
+    undo_newest(mate)
+    expect contents(mate) == "A1: cod" and on_offer(mate).is_empty()
+    move_tub(mate, 1, :stack(place("A2")))
+    expect on_offer(mate) == ["1 on A1 went on A2"]
   })
 }
