@@ -22,7 +22,7 @@ import ./undo { Offer }
 type Step =
   | stow(place: Place, lot: Lot, may_bury: List<Tub>)
   | move(seen: PlacedTub, to: Spot, may_bury: List<Tub>)
-  | tick_off(seen: PlacedTub, to: Spot)
+  | tick_off(seen: PlacedTub, to: Spot, may_bury: List<Tub>)
   | take_back(seen: PlacedTub)
   | correct(seen: Tub, lot: Lot)
   | undo(place_in_log: Int, may_bury: List<Tub>)
@@ -68,7 +68,7 @@ fn apply(edit model: PlainBoat, step: Step, is_mate: Bool) -> Bool {
   match step {
     :stow(place, lot, may_bury) => model.stow(place, lot, may_bury)
     :move(seen, to, may_bury) => model.move(seen, to, may_bury)
-    :tick_off(seen, to) => model.move(seen, to, [])
+    :tick_off(seen, to, may_bury) => model.move(seen, to, may_bury)
     :take_back(seen) => model.take_back(seen)
     :correct(seen, lot) => model.correct(seen, lot)
     :undo(at, may_bury) => model.undo(at, may_bury)
@@ -96,7 +96,8 @@ fn send(client: TestClient, step: Step, shown: PlainBoat) {
   match step {
     :stow(place, lot, may_bury) => _ = client.send(Server.tubs.stow(place, lot, may_bury))
     :move(seen, to, may_bury) => client.send(Server.tubs.move(Seen.of(seen), to, may_bury))
-    :tick_off(placed, to) => client.send(Server.tubs.tick_off(Seen.of(Instruction { placed, to })))
+    :tick_off(placed, to, may_bury) =>
+      client.send(Server.tubs.tick_off(Seen.of(Instruction { placed, to, may_bury })))
     :take_back(seen) => client.send(Server.tubs.take_back(Seen.of(seen)))
     :correct(seen, lot) => _ = client.send(Server.tubs.correct(seen.number, Edit.of(seen.lot, lot)))
     :undo(at, may_bury) => {
@@ -156,7 +157,7 @@ fn Shift.unload(edit self, limit: Int) {
   var lifts = lift_list(chart.stacks, chart.deck, chart.order)
   lifts.truncate(limit)
   for lift in lifts {
-    expect @take_step(:jon, :tick_off(PlacedTub { tub: lift.tub, spot: lift.from }, lift.to))
+    expect @take_step(:jon, :tick_off(PlacedTub { tub: lift.tub, spot: lift.from }, lift.to, []))
   }
 }
 
@@ -198,7 +199,7 @@ fn any_deck_work(edit rng: random.Rng, model: PlainBoat) -> Step {
     8 => :take_back(seen)
     9 | 10 => :correct(seen.tub, new_lot)
     11 => :undo(rng.below(model.log.size), may_bury)
-    12 => :tick_off(seen, [Spot.stack(place), :deck, :ashore][rng.below(3)])
+    12 => :tick_off(seen, [Spot.stack(place), :deck, :ashore][rng.below(3)], may_bury)
     else => :undo(model.undoable().get(rng.below(2)) else model.log.size - 1, may_bury)
   }
 }

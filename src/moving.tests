@@ -43,6 +43,23 @@ test "a tub stays where it was if it can't be put down" {
   })
 }
 
+test "a tick only buries the tubs that it was warned of" {
+  play(() => {
+    mate = mate_with_hold(1, 2, 3)
+    stow_all(mate, "A1", [:ling])
+    stow_all(mate, "A2", [:cod, :cod])
+    var restack = tubs.Instruction { placed: aboard(mate, 1), to: :stack(place("A2")) }
+    for number in [2, 3] {
+      expect mate.send(Server.tubs.tick_off(Seen.of(restack))) fails e
+        and e.message == "A2 now has cod in it, which is landed sooner, so nothing was saved."
+      restack.may_bury.push(aboard(mate, number).tub)
+    }
+
+    mate.send(Server.tubs.tick_off(Seen.of(restack)))
+    expect contents(mate) == "A2: cod cod ling"
+  })
+}
+
 test "of two deckhands who lift the same tub at once, one is told where it went" {
   play(() => {
     stow_all(mate_with_hold(1, 1, 3), "A1", [:ling, :cod])

@@ -61,21 +61,25 @@ export mutation move(
 }
 
 // What someone read on the lift list. It's the list that chooses `to`, so that can change too.
-pub data Instruction { placed: PlacedTub, to: Spot }
+// `may_bury` has the tubs that they were warned of, if it's a restack.
+pub data Instruction { placed: PlacedTub, to: Spot, may_bury: List<Tub> = [] }
 
-// allow(mass-assignment): The tub is only compared, and `to` only says where it goes.
+// allow(mass-assignment): Tubs are only compared, and `to` only says where it goes.
 export mutation tick_off(user: User, edit db: State, edit tx: Tx, seen: Seen<Instruction>) {
   spec tub = seen.value.placed.tub
   spec from = seen.value.placed.spot
   spec to = seen.value.to
+  spec may_bury = seen.value.may_bury
   spec is_valid =
-    to != from and can_lift(old db, tub, from) and can_put(old db, tub.lot.species, to, [])
+    to != from and can_lift(old db, tub, from) and can_put(old db, tub.lot.species, to, may_bury)
   claim if is_valid and has_each_tub_once(old db) { succeeds }
   claim if succeeds { is_valid and moves_only(old db, db, tub, from, to) }
-  claim if succeeds { buries_only(old db, db, []) }
+
+  // Nobody buries a tub that they haven't been warned of.
+  claim if succeeds { buries_only(old db, db, may_bury) }
 
   placed = unchanged_tub(db, user, Seen.of(seen.value.placed))
-  handling.carry(edit db, edit tx, placed, seen.value.to, may_bury: [])
+  handling.carry(edit db, edit tx, placed, seen.value.to, seen.value.may_bury)
 }
 
 // For a tub that was recorded by mistake.
