@@ -1,56 +1,87 @@
 import ./sketch { lot, row_of, shuffled }
 
-fn described(lifts: [Lift]) -> List<Text> {
-  lifts.map(lift => "{lift.tub.number} {lift.from.phrase()} goes {lift.to.phrase()}")
+// One row of stacks, 3 high. Tubs are numbered from 1, up each stack in turn.
+fn boat_with(contents: [List<Species>]) -> Boat {
+  var stacks = row_of(3, contents), count = 0
+  for edit stack in stacks {
+    for edit tub in stack.tubs {
+      count += 1
+      tub.number = count
+    }
+  }
+
+  Boat { stacks, deck: [], order: shuffled([]) }
 }
 
-test "an empty boat needs no lifts" {
-  expect lift_list(row_of(3, [[]]), [], Species.all).is_empty()
+fn described(boat: Boat) -> Text {
+  lift_list(boat)
+    .map(lift => match lift.to {
+      :ashore => "land {lift.tub.number}"
+      :deck => "set aside {lift.tub.number}"
+      :stack(place) => "{lift.tub.number} to {place.name()}"
+    })
+    .join(", ")
 }
 
-test "tubs are set aside only when what's under them is wanted" {
-  stacks = row_of(3, [[:haddock, :ling, :cod], [:cod, :haddock]])
-  expect described(lift_list(stacks, [Tub { number: 5, lot: lot(:ling) }], Species.all)) == [
-    "13 on A1 goes ashore",
-    "22 on A2 goes on deck",
-    "21 on A2 goes ashore",
-    "22 on deck goes ashore",
-    "12 on A1 goes on deck",
-    "11 on A1 goes ashore",
-    "5 on deck goes ashore",
-    "12 on deck goes ashore",
-  ]
+test "an empty boat needs no lifts" { expect described(boat_with([[]])) == "" }
+
+test "a tub that's in the way is restacked where it buries nothing" {
+  expect described(boat_with([[:cod, :ling], [:haddock, :haddock], [:cod]]))
+    == "land 5, 2 to A3, land 1, land 4, land 3, land 2"
+}
+
+test "the smallest cover is dug first, and goes on deck if no stack will do" {
+  expect described(boat_with([[:cod, :ling, :ling], [:cod, :tusk], [:haddock, :haddock, :haddock]]))
+    == "set aside 5, land 4, 3 to A2, 2 to A2, land 1, land 8, land 7, land 6, land 2, land 3, land 5"
+}
+
+test "tubs are moved only when what's under them is wanted, and the deck is landed by number" {
+  var boat = boat_with([[:haddock, :ling, :cod], [:cod, :haddock]])
+  boat.deck.push(Tub { number: 6, lot: lot(:ling) })
+  expect described(boat) == "land 3, 5 to A1, land 4, land 5, 2 to A2, land 1, land 6, land 2"
+
+  boat = boat_with([[:cod, :ling]])
+  boat.deck.push(Tub { number: 6, lot: lot(:ling) })
+  expect described(boat) == "set aside 2, land 1, land 2, land 6"
 }
 
 // Does what a crane would, which can only reach a top tub.
-fn carry_out(lift: Lift, edit stacks: List<Stack>, edit deck: List<Tub>) {
+fn carry_out(lift: Lift, edit boat: Boat) {
   match lift.from {
-    :stack(place) => expect stacks[place.bay - 1].tubs.pop() == lift.tub
-    else => _ = deck.remove(deck.find(lift.tub) else panic("it isn't on deck"))
+    :stack(place) => expect boat.stacks[place.bay - 1].tubs.pop() == lift.tub
+    else => _ = boat.deck.remove(boat.deck.find(lift.tub) else panic("it isn't on deck"))
   }
 
-  if lift.to is :deck { deck.push(lift.tub) }
+  match lift.to {
+    :stack(place) => {
+      expect lift.from != lift.to and boat.stacks[place.bay - 1].has_room()
+      boat.stacks[place.bay - 1].tubs.push(lift.tub)
+    }
+    :deck => boat.deck.push(lift.tub)
+    :ashore => {}
+  }
 }
+
+fn tubs_of(boat: Boat) -> List<Tub> { boat.stacks.flat_map(stack => stack.tubs) + boat.deck }
 
 test "following the list empties any boat in order, with no needless lift" (
   contents: List<List<Species>>,
   waiting: List<Species>,
   moves: List<Species>,
 ) {
-  order = shuffled(moves)
-  var stacks = row_of(8, contents)
-  var deck = List.filled_by(waiting.size, i => Tub { number: 1000 + i, lot: lot(waiting[i]) })
-  for lift in lift_list(stacks, deck, order) {
-    carry_out(lift, edit stacks, edit deck)
-    earlier = order[..(order.find(lift.tub.lot.species) else never)]
+  deck = List.filled_by(waiting.size, i => Tub { number: 1000 + i, lot: lot(waiting[i]) })
+  var boat = Boat { stacks: row_of(8, contents), deck, order: shuffled(moves) }
+  lifts = lift_list(boat)
+  for lift in lifts {
+    carry_out(lift, edit boat)
+    earlier = boat.order[..(boat.order.find(lift.tub.lot.species) else never)]
     if lift.to is :ashore {
-      aboard = stacks.flat_map(stack => stack.tubs) + deck
-      expect not aboard.any(tub => earlier.has(tub.lot.species))
+      expect not tubs_of(boat).any(tub => earlier.has(tub.lot.species))
     } else {
-      :stack(place) = lift.from else panic("it was set aside twice")
-      expect stacks[place.bay - 1].tubs.any(tub => earlier.has(tub.lot.species))
+      :stack(place) = lift.from else panic("it went from the deck to a stack")
+      expect boat.stacks[place.bay - 1].tubs.any(tub => earlier.has(tub.lot.species))
     }
   }
 
-  expect deck.is_empty() and stacks.all(stack => stack.tubs.is_empty())
+  expect tubs_of(boat).is_empty()
 }

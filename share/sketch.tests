@@ -1,5 +1,6 @@
 // Builds holds for tests from a few words.
 import time
+import ./landing_order { LandingOrder }
 import ./species { Species }
 import ./stacks { Lot, max_bays, max_height, Place, Stack, Tub }
 
@@ -23,12 +24,12 @@ pub fn row_of(height: Int, contents: [List<Species>]) -> List<Stack> {
 }
 
 // The usual order, with each of these species moved to the front in turn.
-pub fn shuffled(moves: [Species]) -> List<Species> {
+pub fn shuffled(moves: [Species]) -> LandingOrder {
   var order = Species.all.map(species => species)
   for moved in moves {
     order.retain(species => species != moved)
     order.insert(0, moved)
   }
 
-  order
+  LandingOrder.of(order) else never
 }

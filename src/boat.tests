@@ -101,3 +101,5 @@ pub fn figures(tab: BrowserTab) -> Text {
 }
 
 pub fn advice(tab: BrowserTab) -> Text { tab.texts(css(".advice b, .advice p")).join(" | ") }
+
+pub fn listed(tab: BrowserTab) -> List<Text> { tab.texts(css(".turn h3, .turn p")) }

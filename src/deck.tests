@@ -10,7 +10,6 @@ import ./boat {
 }
 import ./hold
 import ./hold_plan
-import ./logbook
 import ./main { play }
 import ./trips
 import ./tubs

@@ -11,7 +11,14 @@ import ./whereabouts {
   relabels_only,
 }
 
-pub fn carry(edit db: State, edit tx: Tx, placed: PlacedTub, to: Spot, may_bury: [Tub], is_undo: Bool = false) {
+pub fn carry(
+  edit db: State,
+  edit tx: Tx,
+  placed: PlacedTub,
+  to: Spot,
+  may_bury: [Tub],
+  is_undo: Bool = false,
+) {
   claim if lies_at(old db, placed.tub, placed.spot) {
     succeeds
       == (to != placed.spot

@@ -1,13 +1,13 @@
 // Scenes of the crew unloading through the page.
 import calls { Edit }
-import test_tabs { BrowserTab, css }
+import test_tabs { css }
 import server/scenarios { TestClient, becomes_true, kill, start, wait }
 import ../share/sketch { lot }
 import ../share/species { Species }
 import ../share/stacks { Spot, Tub }
 import ./boat {
-  aboard, advice, contents, deckhand, drawn, figures, mate_with_hold, set_in_port, set_order,
-  stow_all,
+  aboard, advice, contents, deckhand, drawn, figures, listed, mate_with_hold, set_in_port,
+  set_order, stow_all,
 }
 import ./main { play }
 import ./tubs
@@ -23,8 +23,6 @@ fn mate_with_catch() -> TestClient {
   mate
 }
 
-fn listed(tab: BrowserTab) -> List<Text> { tab.texts(css(".turn h3, .turn p")) }
-
 test "at sea the list follows the mate's order, but nothing can be ticked off" {
   play(() => {
     mate = mate_with_catch()
@@ -32,19 +30,22 @@ test "at sea the list follows the mate's order, but nothing can be ticked off" {
     expect listed(tab) == [
       "Cod 3 tubs",
       "A1 Land cod Mar 1 · tub 3",
+      "A2 Land cod Mar 1 · tub 5",
       "A1 Set aside ling Mar 1 · tub 2",
       "A1 Land cod Mar 1 · tub 1",
-      "A2 Land cod Mar 1 · tub 5",
       "Haddock 1 tub",
       "A2 Land haddock Mar 1 · tub 4",
       "Ling 1 tub",
       "Deck Land ling Mar 1 · tub 2",
     ]
-    expect figures(tab) == "Landed 0, To land 5, To set aside 1"
+    expect figures(tab) == "Landed 0, To land 5, To set aside 1, To restack 0"
     expect tab.count(css(".turn button, .card button")) == 0
 
     set_order(mate, [:haddock])
-    expect becomes_true(15s, () => figures(tab) == "Landed 0, To land 5, To set aside 2")
+    expect becomes_true(
+      15s,
+      () => figures(tab) == "Landed 0, To land 5, To set aside 1, To restack 1",
+    )
     expect listed(tab)[..2] == ["Haddock 1 tub", "A2 Set aside cod Mar 1 · tub 5"]
   })
 }
@@ -53,24 +54,24 @@ test "the boat is emptied lift by lift, through a restart, and sails again" {
   play(() => {
     tab = mate_with_catch().open_tab("/landing")
     tab.click("We're in port")
-    tab.click("It's ashore")
+    for _ in 0..2 { tab.click("It's ashore") }
     expect advice(tab) == "A1 | Set aside ling from Mar 1 | There's cod under it."
     tab.click("It's on deck")
     tab.click("It's ashore")
-    expect figures(tab) == "Landed 2, To land 3, To set aside 0"
+    expect figures(tab) == "Landed 3, To land 2, To set aside 0, To restack 0"
     expect tab.texts(css(".highlighted .name")) == ["A2"]
 
     kill()
     start([])
     wait(20s)
-    for _ in 0..2 { tab.click("It's ashore") }
+    tab.click("It's ashore")
     expect advice(tab) == "Deck | Land ling from Mar 1 | It goes ashore."
     expect not tab.is_visible("Start trip 2")
     tab.click("It's ashore")
     tab.click("Start trip 2")
     tab.click("End the trip")
     expect tab.is_visible("Trip 2 · at sea")
-      and figures(tab) == "Landed 0, To land 0, To set aside 0"
+      and figures(tab) == "Landed 0, To land 0, To set aside 0, To restack 0"
   })
 }
 

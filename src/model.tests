@@ -3,7 +3,7 @@
 import calls { Edit, Seen }
 import random
 import server/scenarios { TestClient, wait }
-import ../share/lifts { lift_list }
+import ../share/lifts { Boat, lift_list }
 import ../share/sketch { lot, shuffled }
 import ../share/species { Species }
 import ../share/stacks { Bay, DeckLimit, Height, Lot, Place, PlacedTub, Spot, Tub, UsualHeight }
@@ -154,7 +154,7 @@ fn Shift.unload(edit self, limit: Int) {
   expect @take_step(:sigrun, :set_in_port(true, was_warned: false))
   expect @take_step(:sigrun, :set_deck_limit(none))  // The list doesn't heed the limit yet.
   chart = @crew[Int(Person.jon)].send(Server.hold.chart())
-  var lifts = lift_list(chart.stacks, chart.deck, chart.order)
+  var lifts = lift_list(Boat { stacks: chart.stacks, deck: chart.deck, order: chart.order })
   lifts.truncate(limit)
   for lift in lifts {
     expect @take_step(:jon, :tick_off(PlacedTub { tub: lift.tub, spot: lift.from }, lift.to, []))

@@ -63,7 +63,13 @@ pub fn PlainBoat.stow(edit self, place: Place, lot: Lot, may_bury: [Tub]) -> Boo
   @logged(:stowed(tub, place))
 }
 
-pub fn PlainBoat.move(edit self, seen: PlacedTub, to: Spot, may_bury: [Tub], is_undo: Bool = false) -> Bool {
+pub fn PlainBoat.move(
+  edit self,
+  seen: PlacedTub,
+  to: Spot,
+  may_bury: [Tub],
+  is_undo: Bool = false,
+) -> Bool {
   (tub, from) = (seen.tub, seen.spot)
   if to == from or not @can_lift(seen) or not @can_put(tub, to, may_bury) { return false }
   goes_back = @undoable().any(
@@ -120,7 +126,10 @@ pub fn PlainBoat.undoable(self) -> List<Int> {
   for at, event in reverse @log {
     :moved(tub, from, to) = event else continue
     is_latest = things(tub, [from, to]).all(thing => @touches.get(thing)?.last() == at)
-    if @is_in_port and is_lift(from, to) and is_latest and @can_put(tub, from, may_bury: @at(from)) {
+    if @is_in_port
+        and is_lift(from, to)
+        and is_latest
+        and @can_put(tub, from, may_bury: @at(from)) {
       found.push(at)
     }
   }
@@ -129,10 +138,10 @@ pub fn PlainBoat.undoable(self) -> List<Int> {
 }
 
 table is_lift(from: Spot, to: Spot) -> Bool {
-  _ | :ashore => true
-  :stack(_) | :deck => true
+  _         | :ashore   => true
+  :stack(_) | :deck     => true
   :stack(_) | :stack(_) => true
-  _ | _ => false
+  _         | _         => false
 }
 
 fn PlainBoat.can_lift(self, seen: PlacedTub) -> Bool {

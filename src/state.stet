@@ -96,7 +96,12 @@ pub fn State.has_room_on_deck(self) -> Bool {
   @deck.size() < limit
 }
 
-pub fn State.add_to_log(edit self, edit tx: saved_state.Tx, take event: Event, is_undo: Bool = false) {
+pub fn State.add_to_log(
+  edit self,
+  edit tx: saved_state.Tx,
+  take event: Event,
+  is_undo: Bool = false,
+) {
   @log.insert((@trip, tx.new_id()), Private(tx.user_id, LogRow { at: tx.now, event, is_undo }))
 }
 

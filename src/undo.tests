@@ -1,7 +1,6 @@
 import calls { Edit }
 import test_tabs { css }
 import server/scenarios { TestClient }
-import ../share/stacks { Spot }
 import ../share/sketch { lot }
 import ./boat {
   contents, mate_with_hold, move_tub, place, resize_hold, set_in_port, set_order, stow_all,

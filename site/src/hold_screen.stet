@@ -37,7 +37,11 @@ view HoldScreen() at "/" in Shell {
 view Stowing(chart: Chart) {
   var next = NextTub {}
   var opened: Spot? = none
-  live highlight = @next.place.map(place => Highlight { place, incoming: @next.lot(chart.today) })
+  live highlights: List<Highlight> = if @next.place is some(place) {
+    [Highlight { place, incoming: @next.lot(chart.today) }]
+  } else {
+    []
+  }
 
   <div class="workbench">
     <StowPanel chart={chart} next={edit @next}/>
@@ -46,7 +50,7 @@ view Stowing(chart: Chart) {
       <SideView
         stacks={chart.stacks}
         order={chart.order}
-        highlight={@highlight}
+        highlights={@highlights}
         on.pick={if @next.species is none { @opened = :stack(value) } else { @next.place = value }}
       />
     </div>

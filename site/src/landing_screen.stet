@@ -1,5 +1,5 @@
 // Unloading in port. At sea, it shows what that would take.
-import ../../share/lifts { Lift, lift_list }
+import ../../share/lifts { Boat, Lift, lift_list }
 import ../../share/stacks { Spot }
 import ../../src/hold { Chart }
 import ./last_lifts { LastLifts }
@@ -12,7 +12,7 @@ import ./voyage { VoyageButton, VoyageHeading }
 
 view LandingScreen() at "/landing" in Shell {
   live chart = await Server.hold.chart()
-  live planned = lift_list(@chart.stacks, @chart.deck, @chart.order)
+  live planned = lift_list(Boat { stacks: @chart.stacks, deck: @chart.deck, order: @chart.order })
   live next = if @chart.voyage.is_in_port { @planned.first() } else { none }
   var opened: Spot? = none
 
@@ -24,12 +24,13 @@ view LandingScreen() at "/landing" in Shell {
         <Figure label="Landed" count={@chart.landed_count}/>
         <Figure label="To land" count={@planned.count(lift => lift.to is :ashore)}/>
         <Figure label="To set aside" count={@planned.count(lift => lift.to is :deck)}/>
+        <Figure label="To restack" count={@planned.count(lift => lift.to is :stack(_))}/>
       </dl>
     </header>
     <div class="workbench screen-only">
       <div class="card stack">
         if @next is some(lift) {
-          <NextLift lift={lift} order={@chart.order}/>
+          <NextLift lift={lift}/>
         } else {
           <Idle chart={@chart}/>
         }
@@ -43,7 +44,7 @@ view LandingScreen() at "/landing" in Shell {
           <SideView
             stacks={@chart.stacks}
             order={@chart.order}
-            highlight={source_of(@next)}
+            highlights={stacks_of(@next)}
             on.pick={@opened = :stack(value)}
           />
         </div>
@@ -57,9 +58,12 @@ view LandingScreen() at "/landing" in Shell {
   }
 }
 
-fn source_of(lift: Lift?) -> Highlight? {
-  :stack(place) = (try lift).from else return none
-  Highlight { place }
+fn stacks_of(next: Lift?) -> List<Highlight> {
+  lift = next else return []
+  var marked = List<Highlight>()
+  if lift.from is :stack(place) { marked.push(Highlight { place }) }
+  if lift.to is :stack(place) { marked.push(Highlight { place, incoming: lift.tub.lot }) }
+  marked
 }
 
 // Says why there's no next lift.

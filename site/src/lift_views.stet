@@ -2,7 +2,6 @@
 import calls
 import icons { Icon }
 import ../../share/lifts { Lift }
-import ../../share/species { Species }
 import ../../share/stacks { PlacedTub }
 import ../../src/hold { Chart }
 import ../../src/tubs { Instruction }
@@ -11,20 +10,16 @@ import ./log_entries { spot_name }
 
 // If someone else ticks a lift off or changes the order, another takes its place here.
 // `deciding_on` then stops one press, so that a lift which nobody has made isn't recorded.
-pub view NextLift(lift: Lift, order: [Species]) {
+pub view NextLift(lift: Lift) {
   live decision = calls.deciding_on(instruction(lift))
 
   <h2>"Next lift"</h2>
-  <div class="advice" class.risky={lift.to is :deck} role="status">
+  <div class="advice" class.risky={lift.to is not :ashore} role="status">
     <b class="target">{source(lift)}</b>
     <div>
-      <b>"{verb(lift)} {lot_text(lift.tub.lot)}"</b>
+      <b>"{verb(lift)} {lot_text(lift.tub.lot)}{onto(lift)}"</b>
       <p>
-        if lift.to is :deck {
-          "There's {order[lift.turn].noun()} under it."
-        } else {
-          "It goes ashore."
-        }
+        if lift.to is :ashore { "It goes ashore." } else { "There's {lift.due.noun()} under it." }
       </p>
     </div>
   </div>
@@ -42,18 +37,21 @@ pub view LiftList(planned: [Lift], chart: Chart) {
       </button>
     </header>
     <div class="turns">
-      for turn, species in chart.order key species {
-        in_turn = planned.filter(lift => lift.turn == turn)
+      for species in chart.order key species {
+        in_turn = planned.filter(lift => lift.due == species)
         if in_turn.is_empty() { continue }
-        is_under_way = chart.voyage.is_in_port and planned.first()?.turn == turn
+        is_under_way = chart.voyage.is_in_port and planned.first()?.due == species
         <div class="turn species-{species.name}">
           <h3>
             <SpeciesName species={species}/>
             <small>" {tub_count(in_turn.count(lift => lift.to is :ashore))}"</small>
           </h3>
           <ol>
-            for lift in in_turn key lift.tub.number {
-              <LiftRow lift={lift} is_ready={is_under_way and is_within_reach(lift, chart)}/>
+            for at, lift in in_turn key lift.tub.number {
+              // Stacks can be landed in any order, but each dig depends on the lifts before it.
+              is_ready =
+                is_under_way and (at == 0 or (lift.to is :ashore and is_within_reach(lift, chart)))
+              <LiftRow lift={lift} is_ready={is_ready}/>
             }
           </ol>
         </div>
@@ -62,26 +60,27 @@ pub view LiftList(planned: [Lift], chart: Chart) {
   </section>
 }
 
-// The stacks can be taken in any order, so several lifts may be ready at once.
 view LiftRow(lift: Lift, is_ready: Bool) {
-  live decision = calls.deciding_on(instruction(lift))
-
-  <li class.aside={lift.to is :deck}>
+  <li class.aside={lift.to is not :ashore}>
     <p>
       <b>{source(lift)}</b>
-      " {verb(lift)} {lift.tub.lot.species.noun()} "
+      " {verb(lift)} {lift.tub.lot.species.noun()}{onto(lift)} "
       <small>"{day_text(lift.tub.lot.caught)} · tub {lift.tub.number}"</small>
     </p>
-    if is_ready {
-      <button
-        class="screen-only"
-        aria-label="Done: tub {lift.tub.number} from {spot_name(lift.from)}"
-        on.click={await Server.tubs.tick_off(@decision.seen)}
-      >
-        "Done"
-      </button>
-    }
+    if is_ready { <DoneButton lift={lift}/> }
   </li>
+}
+
+view DoneButton(lift: Lift) {
+  live decision = calls.deciding_on(instruction(lift))
+
+  <button
+    class="screen-only"
+    aria-label="Done: tub {lift.tub.number} from {spot_name(lift.from)}{onto(lift, word: "to")}"
+    on.click={await Server.tubs.tick_off(@decision.seen)}
+  >
+    "Done"
+  </button>
 }
 
 fn instruction(lift: Lift) -> Instruction {
@@ -93,7 +92,16 @@ fn is_within_reach(lift: Lift, chart: Chart) -> Bool {
 }
 
 fn verb(lift: Lift) -> Str {
-  if lift.to is :deck { "Set aside" } else { "Land" }
+  match lift.to {
+    :stack(_) => "Restack"
+    :deck => "Set aside"
+    :ashore => "Land"
+  }
+}
+
+// Names a restack's second stack.
+fn onto(lift: Lift, word: Str = "on") -> Text {
+  if lift.to is :stack(place) { " {word} {place.name()}" } else { "" }
 }
 
 fn source(lift: Lift) -> Text {

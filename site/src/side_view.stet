@@ -4,13 +4,13 @@ import ../../share/species { Species }
 import ../../share/stacks { DeckLimit, Lot, Place, Row, row_letter, Stack, Tub }
 import ./labels { lot_text }
 
-// The stack to draw attention to, and the tub that's about to go on it, if one is.
+// A stack to draw attention to, and the tub that's about to go on it, if one is.
 pub data Highlight { place: Place, incoming: Lot? = none }
 
 pub view SideView(
   stacks: [Stack],
   order: [Species],
-  highlight: Highlight? = none,
+  highlights: [Highlight] = [],
   can_pick: Bool = true,
   on.pick: Place,
 ) {
@@ -30,7 +30,7 @@ pub view SideView(
               <StackColumn
                 stack={stack}
                 order={order}
-                highlight={if highlight?.place == stack.place { highlight } else { none }}
+                highlight={highlights.first_where(it => it.place == stack.place)}
                 disabled={not can_pick}
                 on.click={on.pick(stack.place)}
               />
