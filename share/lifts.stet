@@ -4,26 +4,38 @@
 // just the rest of what it was.
 import ./landing_order { LandingOrder }
 import ./species { Species }
-import ./stacks { Spot, Stack, Tub }
+import ./stacks { DeckLimit, Spot, Stack, Tub }
 import ./suggestion { buried_by, suggest }
 
 // The stacks go by row and bay.
-pub data Boat { stacks: List<Stack>, deck: List<Tub>, order: LandingOrder }
+pub data Boat { stacks: List<Stack>, deck: List<Tub>, deck_limit: DeckLimit?, order: LandingOrder }
 
-// `due` is the species that's being landed or dug for.
-pub data Lift { tub: Tub, from: Spot, to: Spot, due: Species }
+// `due` is the species that's being landed or dug for. Only a restack has any `buried` tubs.
+pub data Lift { tub: Tub, from: Spot, to: Spot, due: Species, buried: List<Tub> = [] }
 
-pub fn lift_list(start: Boat) -> List<Lift> {
+// The species that can't be reached, and how many tubs of any species would stay aboard.
+pub data Stop { species: Species, left: Int }
+
+// `stop` is none if the lifts empty the boat.
+pub data Unloading { lifts: List<Lift>, stop: Stop? }
+
+pub fn lift_list(start: Boat) -> Unloading {
   var boat = copy start, lifts = List<Lift>()
   for due in start.order {
     while boat.next_lift(due) is some(lift) {
       boat.make(lift)
       lifts.push(lift)
     }
+
+    if boat.stacks.any(stack => cover_of(stack, due) is not none) {
+      return Unloading { lifts, stop: Stop { species: due, left: boat.tub_count() } }
+    }
   }
 
-  lifts
+  Unloading { lifts, stop: none }
 }
+
+pub fn Boat.tub_count(self) -> Int { @stacks.sum(stack => stack.tubs.size) + @deck.size }
 
 fn Boat.next_lift(self, due: Species) -> Lift? { @next_landing(due) else @next_dig(due) }
 
@@ -47,23 +59,32 @@ fn Boat.next_dig(self, due: Species) -> Lift? {
   (tub, from) = (source.tubs[source.tubs.size - 1], Spot.stack(source.place))
   others = @stacks.filter(stack => stack.place != source.place)
   if suggest(others, tub.lot, @order) is some(target) {
-    if buried_by(target, tub.lot.species, @order).is_empty() {
-      return Lift { tub, from, to: :stack(target.place), due }
+    buried = buried_by(target, tub.lot.species, @order)
+    if buried.is_empty() or @deck_limit == @deck.size {
+      return Lift { tub, from, to: :stack(target.place), due, buried }
     }
   }
 
   Lift { tub, from, to: :deck, due }
 }
 
-// The index of the first stack with the smallest cover.
+// Of the stacks whose cover fits somewhere else, the index of the first with the smallest.
 fn Boat.stack_to_dig(self, due: Species) -> Size? {
+  free = @free_places()
   var best: Size? = none, smallest = Int.max_value()
   for at, stack in @stacks {
     cover = cover_of(stack, due) else continue
+    if free is some(places) and places - (stack.height - stack.tubs.size) < cover { continue }
     if cover < smallest { (best, smallest) = (at, cover) }
   }
 
   best
+}
+
+// In the stacks and on deck together. It's none if the deck has no limit.
+fn Boat.free_places(self) -> Int? {
+  limit = try @deck_limit
+  @stacks.sum(stack => stack.height - stack.tubs.size) + limit - @deck.size
 }
 
 // How many tubs are above its highest tub of this species.

@@ -1,7 +1,7 @@
 import ./sketch { lot, row_of, shuffled }
 
 // One row of stacks, 3 high. Tubs are numbered from 1, up each stack in turn.
-fn boat_with(contents: [List<Species>]) -> Boat {
+fn boat_with(contents: [List<Species>], deck_limit: DeckLimit? = none) -> Boat {
   var stacks = row_of(3, contents), count = 0
   for edit stack in stacks {
     for edit tub in stack.tubs {
@@ -10,17 +10,19 @@ fn boat_with(contents: [List<Species>]) -> Boat {
     }
   }
 
-  Boat { stacks, deck: [], order: shuffled([]) }
+  Boat { stacks, deck: [], deck_limit, order: shuffled([]) }
 }
 
 fn described(boat: Boat) -> Text {
-  lift_list(boat)
-    .map(lift => match lift.to {
-      :ashore => "land {lift.tub.number}"
-      :deck => "set aside {lift.tub.number}"
-      :stack(place) => "{lift.tub.number} to {place.name()}"
-    })
-    .join(", ")
+  unloading = lift_list(boat)
+  var steps = unloading.lifts.map(lift => match lift.to {
+    :ashore => "land {lift.tub.number}"
+    :deck => "set aside {lift.tub.number}"
+    :stack(place) => "{lift.tub.number} to {place.name()}"
+  })
+
+  if unloading.stop is some(stop) { steps.push("stop at {stop.species.name} with {stop.left}") }
+  steps.join(", ")
 }
 
 test "an empty boat needs no lifts" { expect described(boat_with([[]])) == "" }
@@ -43,6 +45,28 @@ test "tubs are moved only when what's under them is wanted, and the deck is land
   boat = boat_with([[:cod, :ling]])
   boat.deck.push(Tub { number: 6, lot: lot(:ling) })
   expect described(boat) == "set aside 2, land 1, land 2, land 6"
+}
+
+test "once the deck is full, a tub is restacked anyway, and dug off again later" {
+  stacks: List<List<Species>> = [[:cod, :ling, :tusk], [:haddock]]
+  expect described(boat_with(stacks, deck_limit: 1))
+    == "set aside 3, 2 to A2, land 1, 2 to A1, land 4, land 2, land 3"
+  expect described(boat_with(stacks, deck_limit: 0))
+    == "3 to A2, 2 to A2, land 1, 2 to A1, 3 to A1, land 4, 3 to A2, land 2, land 3"
+}
+
+test "the list stops where no stack can be dug, until there's more room" {
+  stacks: List<List<Species>> = [[:cod, :ling, :ling], [:haddock, :haddock, :cod]]
+  expect described(boat_with(stacks, deck_limit: 0)) == "land 6, stop at cod with 5"
+  expect described(boat_with(stacks, deck_limit: 1))
+    == "land 6, set aside 3, 2 to A2, land 1, 2 to A1, land 5, land 4, land 3, land 2"
+}
+
+test "a smaller cover waits if there's nowhere to put it" {
+  var boat = boat_with([[:cod, :ling], [:cod, :ling, :ling]], deck_limit: 0)
+  boat.stacks[0].height = 4
+  expect described(boat)
+    == "5 to A1, 4 to A1, land 3, 4 to A2, 5 to A2, 2 to A2, land 1, land 2, land 5, land 4"
 }
 
 // Does what a crane would, which can only reach a top tub.
@@ -70,8 +94,8 @@ test "following the list empties any boat in order, with no needless lift" (
   moves: List<Species>,
 ) {
   deck = List.filled_by(waiting.size, i => Tub { number: 1000 + i, lot: lot(waiting[i]) })
-  var boat = Boat { stacks: row_of(8, contents), deck, order: shuffled(moves) }
-  lifts = lift_list(boat)
+  var boat = Boat { stacks: row_of(8, contents), deck, deck_limit: none, order: shuffled(moves) }
+  lifts = lift_list(boat).lifts
   for lift in lifts {
     carry_out(lift, edit boat)
     earlier = boat.order[..(boat.order.find(lift.tub.lot.species) else never)]

@@ -152,12 +152,21 @@ fn Shift.compare(self) {
 // Ticks off this many lifts as the page lists them, none of which may be refused.
 fn Shift.unload(edit self, limit: Int) {
   expect @take_step(:sigrun, :set_in_port(true, was_warned: false))
-  expect @take_step(:sigrun, :set_deck_limit(none))  // The list doesn't heed the limit yet.
   chart = @crew[Int(Person.jon)].send(Server.hold.chart())
-  var lifts = lift_list(Boat { stacks: chart.stacks, deck: chart.deck, order: chart.order })
+  boat = Boat {
+    stacks: chart.stacks,
+    deck: chart.deck,
+    deck_limit: chart.deck_limit,
+    order: chart.order,
+  }
+
+  var lifts = lift_list(boat).lifts
   lifts.truncate(limit)
   for lift in lifts {
-    expect @take_step(:jon, :tick_off(PlacedTub { tub: lift.tub, spot: lift.from }, lift.to, []))
+    expect @take_step(
+      :jon,
+      :tick_off(PlacedTub { tub: lift.tub, spot: lift.from }, lift.to, lift.buried),
+    )
   }
 }
 
@@ -237,7 +246,10 @@ test "the server agrees with a plain model" (seed: u64) with scenarios {
       }
     }
 
-    // Whatever has happened, the lift list empties the boat, and the next trip starts afresh.
+    // Whatever has happened, the lift list empties the boat if it has room, and the next trip
+    // starts afresh.
+    shift.unload(limit: Int.max_value())
+    expect shift.take_step(:sigrun, :set_deck_limit(none))
     shift.unload(limit: Int.max_value())
     expect shift.take_step(:sigrun, :start_next_trip)
     for step in history[history.size - 5..] { _ = shift.take_step(:jon, step) }

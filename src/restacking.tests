@@ -3,8 +3,8 @@ import test_tabs { BrowserTab, css }
 import server/scenarios { TestClient, becomes_true, wait }
 import ../share/species { Species }
 import ./boat {
-  advice, contents, deckhand, drawn, figures, listed, mate_with_hold, move_tub, place, set_in_port,
-  stow_all,
+  advice, contents, deckhand, drawn, figures, listed, mate_with_hold, move_tub, place,
+  set_deck_limit, set_in_port, stow_all,
 }
 import ./main { play }
 
@@ -99,5 +99,98 @@ test "a tub that's been carried to one stack isn't ticked off as on another" {
     expect contents(mate) == "A1: cod ling; A2: haddock"
     tab.click(button)
     expect contents(mate) == "A1: cod; A2: haddock; A3: ling"
+  })
+}
+
+// ## With a limit on deck
+
+fn mate_with_little_room(deck_limit: Int) -> TestClient {
+  mate = mate_in_port([[:cod, :ling, :tusk], [:haddock]])
+  set_deck_limit(mate, deck_limit)
+  mate
+}
+
+fn rows(tab: BrowserTab) -> List<Text> { tab.texts(css(".turn p")) }
+
+test "a restack that buries a tub says so, and asks first" {
+  play(() => {
+    mate = mate_with_little_room(deck_limit: 1)
+    tab = deckhand("jon").open_tab("/landing")
+    expect rows(tab)[..4] == [
+      "A1 Set aside tusk Mar 1 · tub 3",
+      "A1 Restack ling on A2 Mar 1 · tub 2 Buries 1 tub of haddock",
+      "A1 Land cod Mar 1 · tub 1",
+      "A2 Restack ling on A1 Mar 1 · tub 2",
+    ]
+
+    tab.click("It's on deck")
+    expect advice(tab).ends_with("There's cod under it. | Buries 1 tub of haddock.")
+    button = each("It's on A2", "Done: tub 2 from A1 to A2")
+    tab.click(button)
+    expect tab.is_visible("Bury 1 tub of haddock?")
+    tab.click("Cancel")
+    expect contents(mate) == "A1: cod ling; A2: haddock; deck: tusk"
+    tab.click(button)
+    tab.click("Put it there anyway")
+    expect contents(mate) == "A1: cod; A2: haddock ling; deck: tusk"
+  })
+}
+
+test "after each tick, by either button, the list is the rest of what it was" {
+  play(() => {
+    deck_limit = each(0, 1)
+    _ = mate_with_little_room(deck_limit)
+    tab = deckhand("jon").open_tab("/landing")
+    expect figures(tab)
+      .ends_with(if deck_limit == 0 { "0, To restack 5" } else { "1, To restack 2" })
+    (all, parity) = (rows(tab), each(0, 1))
+    for at, row in all {
+      expect rows(tab) == all[at..]
+      tab.click(
+        css(
+          if at % 2 == parity {
+            ".card .primary"
+          } else {
+            ".turn:first-child li:first-child button"
+          }
+        )
+      )
+      if row.contains("Buries") { tab.click("Put it there anyway") }
+    }
+
+    expect tab.is_visible("Everything is ashore")
+  })
+}
+
+test "a lift that comes up while the warning is open isn't recorded" {
+  play(() => {
+    mate = mate_with_little_room(deck_limit: 0)
+    (jon, ari) = (deckhand("jon").open_tab("/landing"), deckhand("ari").open_tab("/landing"))
+    jon.click(each("It's on A2", "Done: tub 3 from A1 to A2"))
+    for button in ["It's on A2", "Put it there anyway"] { ari.click(button) }
+    wait(5s)
+    jon.click("Put it there anyway")
+    expect contents(mate) == "A1: cod ling; A2: haddock tusk"
+  })
+}
+
+test "a list that stops short says so from the start, and the trip can't end on it" {
+  play(() => {
+    mate = mate_in_port([[:cod, :ling, :ling], [:haddock, :haddock, :cod]])
+    set_deck_limit(mate, 0)
+    set_in_port(mate, false)
+    tab = mate.open_tab("/landing")
+    notice = "The lift list stops short, since the cod can't be reached. 5 tubs would stay aboard. More room or another order is needed."
+    expect tab.is_visible(notice) and rows(tab) == ["A2 Land cod Mar 1 · tub 6"]
+    expect tab.count(css(".screen-only .stop")) == 0
+    expect figures(tab) == "Landed 0, To land 6, To set aside 0, To restack 0"
+
+    for button in ["We're in port", "It's ashore"] { tab.click(button) }
+    expect tab.is_visible(notice) and figures(tab).starts_with("Landed 1, To land 5,")
+    expect tab.is_visible("No next lift") and not tab.is_visible("Everything is ashore")
+    expect not tab.is_visible("Start trip 2")
+
+    set_deck_limit(mate, 1)
+    expect becomes_true(15s, () => rows(tab).size == 8) and not tab.is_visible(notice)
   })
 }

@@ -1,10 +1,10 @@
 // Unloading in port. At sea, it shows what that would take.
-import ../../share/lifts { Boat, Lift, lift_list }
+import ../../share/lifts { Lift, lift_list }
 import ../../share/stacks { Spot }
 import ../../src/hold { Chart }
 import ./last_lifts { LastLifts }
 import ./layout { Shell }
-import ./lift_views { LiftList, NextLift }
+import ./lift_views { boat_of, LiftList, NextLift, StopNotice }
 import ./side_view { Deck, Highlight, SideView }
 import ./spot_dialog { SpotDialog }
 import ./totals { Figure }
@@ -12,7 +12,9 @@ import ./voyage { VoyageButton, VoyageHeading }
 
 view LandingScreen() at "/landing" in Shell {
   live chart = await Server.hold.chart()
-  live planned = lift_list(Boat { stacks: @chart.stacks, deck: @chart.deck, order: @chart.order })
+  live boat = boat_of(@chart)
+  live unloading = lift_list(@boat)
+  live planned = @unloading.lifts
   live next = if @chart.voyage.is_in_port { @planned.first() } else { none }
   var opened: Spot? = none
 
@@ -22,20 +24,21 @@ view LandingScreen() at "/landing" in Shell {
       <VoyageHeading title="Landing" voyage={@chart.voyage}/>
       <dl class="totals">
         <Figure label="Landed" count={@chart.landed_count}/>
-        <Figure label="To land" count={@planned.count(lift => lift.to is :ashore)}/>
+        <Figure label="To land" count={@boat.tub_count()}/>
         <Figure label="To set aside" count={@planned.count(lift => lift.to is :deck)}/>
         <Figure label="To restack" count={@planned.count(lift => lift.to is :stack(_))}/>
       </dl>
     </header>
+    if @unloading.stop is some(stop) { <StopNotice stop={stop}/> }
     <div class="workbench screen-only">
       <div class="card stack">
         if @next is some(lift) {
           <NextLift lift={lift}/>
         } else {
-          <Idle chart={@chart}/>
+          <Idle chart={@chart} is_empty={@boat.tub_count() == 0}/>
         }
         if @chart.is_mate {
-          <VoyageButton voyage={@chart.voyage} is_empty={@planned.is_empty()}/>
+          <VoyageButton voyage={@chart.voyage} is_empty={@boat.tub_count() == 0}/>
         }
       </div>
       if not @chart.stacks.is_empty() {
@@ -67,12 +70,15 @@ fn stacks_of(next: Lift?) -> List<Highlight> {
 }
 
 // Says why there's no next lift.
-view Idle(chart: Chart) {
-  if chart.voyage.is_in_port {
+view Idle(chart: Chart, is_empty: Bool) {
+  if not chart.voyage.is_in_port {
+    <h2>"Still at sea"</h2>
+    <p class="muted">"Lifts can be ticked off once the mate says that the boat is in port."</p>
+  } else if is_empty {
     <h2>"Everything is ashore"</h2>
     <p class="muted">"The mate can start the next trip."</p>
   } else {
-    <h2>"Still at sea"</h2>
-    <p class="muted">"Lifts can be ticked off once the mate says that the boat is in port."</p>
+    <h2>"No next lift"</h2>
+    <p class="muted">"The mate can make more room under Layout, or change the order."</p>
   }
 }

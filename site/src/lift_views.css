@@ -7,3 +7,4 @@
 .turn li p { margin: 0 }
 .turn li b { display: inline-block; width: 2.4rem }
 .aside { background: color-mix(in srgb, var(--hazard) 12%, transparent); font-weight: 600 }
+.turn .buries { display: block; margin-left: 2.65rem; color: var(--foreground) }

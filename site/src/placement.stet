@@ -87,7 +87,7 @@ fn outcome(stack: Stack, lot: Lot, buried: [Tub]) -> Text {
   "On {top.lot.species.noun()}. Buries nothing that's landed sooner."
 }
 
-fn summary(tubs: [Tub]) -> Text {
+pub fn summary(tubs: [Tub]) -> Text {
   kinds = Species.all.filter(species => tubs.any(tub => tub.lot.species == species))
   "{tub_count(tubs.size)} of {locale.list(kinds.map(species => Text(species.noun())))}"
 }
