@@ -1,6 +1,8 @@
 import test_tabs { BrowserTab, css }
 import server/scenarios
-import ./boat { deckhand, drawn, mate_with_hold, move_tub, set_order, starting_with, stow_all }
+import ./boat {
+  deckhand, drawn, mate_with_hold, move_tub, set_deck_limit, set_order, starting_with, stow_all,
+}
 import ./hold
 import ./main { play }
 
@@ -70,6 +72,29 @@ test "the mate sees what an order would put in the way before saving it" with sc
     move_down(tab, "Cod")
     expect tab.is_visible("This order would leave 2 tubs in the way. The saved one leaves 0.")
     expect drawn(tab, "A1", ".in-the-way").size == 2
+  })
+}
+
+test "the mate is told if an order would stop the list short, and can still save it"
+    with scenarios, test_tabs {
+  set_time_limit(2m)
+  play(() => {
+    mate = mate_with_hold(1, 2, 3)
+    stow_all(mate, "A1", [:cod, :ling, :ling])
+    stow_all(mate, "A2", [:haddock, :haddock, :cod])
+    set_deck_limit(mate, 0)
+    tab = mate.open_tab("/order")
+    move_down(tab, "Cod")
+    warning = "would stop short, since the haddock can't be reached. 6 tubs would stay aboard."
+    expect first_three(tab) == "Haddock Cod Ling" and tab.has_text(css(".alert"), warning)
+
+    for species in ["Cod", "Haddock"] { move_down(tab, species) }
+    expect first_three(tab) == "Ling Haddock Cod" and tab.count(css(".alert")) == 0
+
+    move_down(tab, "Ling")
+    expect tab.has_text(css(".alert"), warning)
+    tab.click("Save order")
+    expect mate.send(Server.hold.chart()).order == starting_with([:haddock, :ling])
   })
 }
 

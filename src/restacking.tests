@@ -180,7 +180,7 @@ test "a list that stops short says so from the start, and the trip can't end on 
     set_deck_limit(mate, 0)
     set_in_port(mate, false)
     tab = mate.open_tab("/landing")
-    notice = "The lift list stops short, since the cod can't be reached. 5 tubs would stay aboard. More room or another order is needed."
+    notice = "In this order the lift list would stop short, since the cod can't be reached. 5 tubs would stay aboard. More room or another order is needed."
     expect tab.is_visible(notice) and rows(tab) == ["A2 Land cod Mar 1 · tub 6"]
     expect tab.count(css(".screen-only .stop")) == 0
     expect figures(tab) == "Landed 0, To land 6, To set aside 0, To restack 0"

@@ -74,8 +74,8 @@ fn row_key(lifts: [Lift], at: Size) -> Text {
 }
 
 pub view StopNotice(stop: Stop) {
-  <p class="alert warning stop">
-    "The lift list stops short, since the {stop.species.noun()} can't be reached. "
+  <p class="alert warning stop" role="status">
+    "In this order the lift list would stop short, since the {stop.species.noun()} can't be reached. "
     "{tub_count(stop.left)} would stay aboard. More room or another order is needed."
   </p>
 }

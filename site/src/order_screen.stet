@@ -3,11 +3,13 @@ import calls
 import extra/sortable { Sortable }
 import widgets/toasts
 import ../../share/landing_order { count_in_the_way, LandingOrder }
+import ../../share/lifts { Boat, lift_list }
 import ../../share/species { Species }
 import ../../src/hold { Chart }
 import ../../src/order
 import ./labels { SpeciesName, tub_count }
 import ./layout { Shell }
+import ./lift_views { boat_of, StopNotice }
 import ./side_view { SideView }
 
 // An order that hasn't been saved yet, and the one that it began from.
@@ -17,6 +19,9 @@ view OrderScreen() at "/order" in Shell {
   live chart = await Server.hold.chart()
   var proposal: Proposal? = none
   live shown = @proposal?.order else @chart.order
+
+  // Only a limit on deck can stop the list.
+  live stop = if @chart.deck_limit is none { none } else { lift_list(Boat { ..boat_of(@chart), order: @shown }).stop }
 
   fn rearrange(move: sortable.Move<Int>) {
     var species: List<Species> = @shown
@@ -44,6 +49,7 @@ view OrderScreen() at "/order" in Shell {
       <div class="stack">
         <Turns shown={@shown} chart={@chart} on.move={rearrange(value)}/>
         <p class="cost" role="status">{cost_text(@chart, @shown)}</p>
+        if @stop is some(stop) { <StopNotice stop={stop}/> }
         if @proposal is some(proposal) {
           <SaveButtons
             proposal={proposal}
