@@ -1,4 +1,6 @@
+import random
 import ./sketch { lot, row_of, shuffled }
+import ./stacks { Place }
 
 // One row of stacks, 3 high. Tubs are numbered from 1, up each stack in turn.
 fn boat_with(contents: [List<Species>], deck_limit: DeckLimit? = none) -> Boat {
@@ -108,4 +110,119 @@ test "following the list empties any boat in order, with no needless lift" (
   }
 
   expect tubs_of(boat).is_empty()
+}
+
+// ## Crowded boats
+
+// One row of nearly full stacks of differing heights, with four species and a small deck.
+fn crowded_boat(seed: u64, bays: Int, tallest: Int) -> Boat {
+  var rng = random.new(seed), numbers = List.filled_by(bays * tallest + 2, i => i + 1)
+  rng.shuffle(edit numbers)
+  var tubs = numbers.map(number => Tub {
+    number,
+    lot: lot(Species.all[rng.below(4)], day: 1 + rng.below(2)),
+  })
+
+  var stacks = List<Stack>()
+  for bay in 1..=bays {
+    height = max(rng.below(tallest + 1), rng.below(tallest + 1))
+    count = if rng.below(3) == 0 { rng.below(height + 1) } else { height }
+    stacks.push(Stack { place: Place { row: 1, bay }, height, tubs: tubs[..count] })
+    tubs.remove_range(0, count)
+  }
+
+  limit = rng.below(3)
+  Boat {
+    stacks,
+    deck: tubs[..rng.below(limit + 1)],
+    deck_limit: if rng.below(8) == 0 { none } else { limit },
+    order: shuffled([Species.all[rng.below(4)], Species.all[rng.below(4)]]),
+  }
+}
+
+fn due_on(boat: Boat) -> Species? {
+  boat.order.first_where(species => tubs_of(boat).any(tub => tub.lot.species == species))
+}
+
+fn room_on_deck(boat: Boat) -> Int { (boat.deck_limit else 1000) - boat.deck.size }
+
+// The tubs on deck by number, and then those on top of the stacks.
+fn within_reach(boat: Boat) -> List<(Tub, Spot)> {
+  boat.deck.sorted_by(tub => tub.number).map(tub => (tub, Spot.deck))
+    + boat.stacks.filter_map(stack => stack.tubs.last().map(tub => (tub, Spot.stack(stack.place))))
+}
+
+// The next lift, in the words of NOTES.md.
+fn plain_next_lift(boat: Boat) -> Lift? {
+  due = try due_on(boat)
+  if within_reach(boat).first_where(((tub, _)) => tub.lot.species == due) is some((tub, from)) {
+    return Lift { tub, from, to: :ashore, due }
+  }
+
+  for cover in 1..8 {
+    for stack in boat.stacks {
+      others = boat.stacks.filter(other => other != stack)
+      free = others.sum(other => other.height - other.tubs.size) + room_on_deck(boat)
+      from_top = stack.tubs.reversed()
+      if from_top.find_where(tub => tub.lot.species == due) != cover or free < cover { continue }
+
+      aside = Lift { tub: from_top[0], from: :stack(stack.place), to: :deck, due }
+      target = suggest(others, aside.tub.lot, boat.order) else return aside
+      sooner = boat.order[..(boat.order.find(aside.tub.lot.species) else never)]
+      buried = target.tubs.filter(tub => sooner.has(tub.lot.species))
+      if not buried.is_empty() and room_on_deck(boat) > 0 { return aside }
+      return Lift { ..aside, to: :stack(target.place), buried }
+    }
+  }
+
+  none
+}
+
+test "each lift is the one that the rules choose, and leaves just the rest of the list" (
+  seed: u64,
+) {
+  var boat = crowded_boat(seed, bays: 5, tallest: 6)
+  whole = lift_list(boat)
+  for at, lift in whole.lifts {
+    expect plain_next_lift(boat) == lift
+    carry_out(lift, edit boat)
+    expect room_on_deck(boat) >= 0
+    expect lift_list(boat) == Unloading { lifts: whole.lifts[at + 1..], stop: whole.stop }
+  }
+
+  expect plain_next_lift(boat) is none
+  expect whole.stop == due_on(boat).map(species => Stop { species, left: tubs_of(boat).size })
+}
+
+// Tries every sequence of lifts, even those from the deck to a stack.
+fn fewest_left_aboard(start: Boat) -> Int {
+  var waiting: List<Boat> = [start], seen = Set<List<List<Int>>>(), fewest = tubs_of(start).size
+  while waiting.pop() is some(boat) {
+    layout = (
+      boat.stacks.map(stack => stack.tubs) + [boat.deck.sorted_by(tub => tub.lot.species.name)]
+    ).map(tubs => tubs.map(tub => Int(tub.lot.species)))
+    if seen.has(layout) { continue }
+    seen.add(layout)
+    fewest = min(fewest, tubs_of(boat).size)
+    due = due_on(boat) else break
+
+    for (tub, from) in within_reach(boat) {
+      var spots = boat.stacks.filter(stack => stack.has_room()).map(it => Spot.stack(it.place))
+      if room_on_deck(boat) > 0 { spots.push(:deck) }
+      if tub.lot.species == due { spots.push(:ashore) }
+      for to in spots {
+        if to == from { continue }
+        var next = copy boat
+        carry_out(Lift { tub, from, to, due }, edit next)
+        waiting.push(next)
+      }
+    }
+  }
+
+  fewest
+}
+
+test "no sequence of lifts leaves fewer tubs aboard than the list does" (seed: u64) {
+  boat = crowded_boat(seed, bays: 3, tallest: 4)
+  expect (lift_list(boat).stop?.left else 0) == fewest_left_aboard(boat)
 }
