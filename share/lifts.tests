@@ -1,6 +1,6 @@
 import random
 import ./sketch { lot, row_of, shuffled }
-import ./stacks { Place }
+import ./stacks { max_bays, max_height, max_rows, Place }
 
 // One row of stacks, 3 high. Tubs are numbered from 1, up each stack in turn.
 fn boat_with(contents: [List<Species>], deck_limit: DeckLimit? = none) -> Boat {
@@ -225,4 +225,22 @@ fn fewest_left_aboard(start: Boat) -> Int {
 test "no sequence of lifts leaves fewer tubs aboard than the list does" (seed: u64) {
   boat = crowded_boat(seed, bays: 3, tallest: 4)
   expect (lift_list(boat).stop?.left else 0) == fewest_left_aboard(boat)
+}
+
+// Each stack has the first species at the bottom and the last on top, and seven have a cod up there
+// too, which is just enough to start digging with no deck.
+test "the largest hold, full and upside down, is landed in a list that a page can show" {
+  stacks = List.filled_by(max_rows * max_bays, index => Stack {
+    place: Place { row: index / max_bays + 1, bay: index % max_bays + 1 },
+    height: max_height,
+    tubs: List.filled_by(max_height, level => Tub {
+      number: index * max_height + level + 1,
+      lot: lot(if index < 7 and level == 7 { :cod } else { Species.all[level] }),
+    }),
+  })
+
+  deck_limit: DeckLimit? = each(none, some(0), some(99))
+  unloading = lift_list(Boat { stacks, deck: [], deck_limit, order: shuffled([]) })
+  expect unloading.stop is none and unloading.lifts.count(lift => lift.to is :ashore) == 768
+  expect unloading.lifts.size < 2 * 768
 }

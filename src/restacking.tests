@@ -182,7 +182,9 @@ test "a list that stops short says so from the start, and the trip can't end on 
     tab = mate.open_tab("/landing")
     notice = "In this order the lift list would stop short, since the cod can't be reached. 5 tubs would stay aboard. More room or another order is needed."
     expect tab.is_visible(notice) and rows(tab) == ["A2 Land cod Mar 1 · tub 6"]
-    expect tab.count(css(".screen-only .stop")) == 0
+    tab.set_printing(true)
+    expect tab.is_visible(notice) and not tab.is_visible("Still at sea")
+    tab.set_printing(false)
     expect figures(tab) == "Landed 0, To land 6, To set aside 0, To restack 0"
 
     for button in ["We're in port", "It's ashore"] { tab.click(button) }

@@ -1,5 +1,5 @@
 #!/usr/bin/env python3
-"""Overfills the largest hold from eight threads on the built server, lands it all and sails."""
+"""Overfills the largest hold and deck from eight threads on the built server, and lands it all."""
 import datetime
 import json
 import os
@@ -10,6 +10,7 @@ import uuid
 from concurrent.futures import ThreadPoolExecutor
 
 ROWS, BAYS, HEIGHT = 6, 16, 8
+DECK_LIMIT = 99
 SKIPPER = {"email": "skipper@example.com", "password": "a-password"}
 
 browser = urllib.request.build_opener(
@@ -45,6 +46,45 @@ def overfill():
     places = [stack["place"] for stack in call("hold/chart")["stacks"] for _ in range(HEIGHT + 2)]
     with ThreadPoolExecutor(8) as deckhands:
         assert sum(deckhands.map(try_stow, places)) == ROWS * BAYS * HEIGHT
+
+
+def tick_off(tub, spot, to):
+    call("tubs/tick_off", seen={"placed": {"tub": tub, "spot": spot}, "to": to, "may_bury": []})
+
+
+def try_setting_aside(stack):
+    """Tries the top two tubs, and returns those that are now on deck."""
+    lifted = []
+    for tub in reversed(stack["tubs"][-2:]):
+        try:
+            tick_off(tub, {"stack": stack["place"]}, "deck")
+        except urllib.error.HTTPError as refusal:
+            message = json.load(refusal)["message"]
+            assert "The deck is full" in message, message
+            break
+        lifted.append(tub)
+    return lifted
+
+
+def overfill_the_deck():
+    """Also restacks a tub and undoes that, and then puts everything back."""
+    call("hold_plan/set_deck_limit", change={"was": None, "now": DECK_LIMIT})
+    chart = call("hold/chart")
+    call("trips/set_in_port", seen=chart["voyage"], is_in_port=True)
+    with ThreadPoolExecutor(8) as deckhands:
+        lifted = list(deckhands.map(try_setting_aside, chart["stacks"]))
+    assert sum(map(len, lifted)) == len(call("hold/chart")["deck"]) == DECK_LIMIT
+
+    stacks = call("hold/chart")["stacks"]
+    source, target = [stack for stack in stacks if len(stack["tubs"]) < HEIGHT][:2]
+    tick_off(source["tubs"][-1], {"stack": source["place"]}, {"stack": target["place"]})
+    call("undo/lift", entry_id=call("undo/offered")[0]["entry"]["id"], may_bury=[])
+
+    for stack, tubs in zip(chart["stacks"], lifted):
+        for tub in reversed(tubs):
+            seen = {"tub": tub, "spot": "deck"}
+            call("tubs/move", seen=seen, to={"stack": stack["place"]}, may_bury=[])
+    assert call("hold/chart")["stacks"] == chart["stacks"]
 
 
 def land_everything():
@@ -86,6 +126,7 @@ try:
     assert server.stdout.readline().startswith(b"ready")
     call("account/sign_in", **SKIPPER)
     overfill()
+    overfill_the_deck()
     tubs = [tub for stack in call("hold/chart")["stacks"] for tub in stack["tubs"]]
     land_everything()
     sail_to_next_port(tubs)

@@ -74,7 +74,7 @@ fn row_key(lifts: [Lift], at: Size) -> Text {
 }
 
 pub view StopNotice(stop: Stop) {
-  <p class="alert warning stop" role="status">
+  <p class="alert warning" role="status">
     "In this order the lift list would stop short, since the {stop.species.noun()} can't be reached. "
     "{tub_count(stop.left)} would stay aboard. More room or another order is needed."
   </p>
@@ -86,7 +86,9 @@ view LiftRow(lift: Lift, is_ready: Bool) {
       <b>{source(lift)}</b>
       " {verb(lift)} {lift.tub.lot.species.noun()}{onto(lift)} "
       <small>"{day_text(lift.tub.lot.caught)} · tub {lift.tub.number}"</small>
-      if not lift.buried.is_empty() { <small class="buries">" Buries {summary(lift.buried)}"</small> }
+      if not lift.buried.is_empty() {
+        <small class="buries">" Buries {summary(lift.buried)}"</small>
+      }
     </p>
     if is_ready { <DoneButton lift={lift}/> }
   </li>
@@ -104,13 +106,18 @@ view DoneButton(lift: Lift) {
   </button>
 }
 
-// `seen` is from the press, so a lift that takes its place while the warning is open isn't recorded.
+// `seen` is from the press, so a lift that takes its place while the warning is open isn't
+// recorded.
 fn tick_off(seen: Seen<Instruction>) {
   if await confirm_burying(seen.value.may_bury) { await Server.tubs.tick_off(seen) }
 }
 
 fn instruction(lift: Lift) -> Instruction {
-  Instruction { placed: PlacedTub { tub: lift.tub, spot: lift.from }, to: lift.to, may_bury: lift.buried }
+  Instruction {
+    placed: PlacedTub { tub: lift.tub, spot: lift.from },
+    to: lift.to,
+    may_bury: lift.buried,
+  }
 }
 
 fn is_within_reach(lift: Lift, chart: Chart) -> Bool {

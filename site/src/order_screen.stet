@@ -21,7 +21,11 @@ view OrderScreen() at "/order" in Shell {
   live shown = @proposal?.order else @chart.order
 
   // Only a limit on deck can stop the list.
-  live stop = if @chart.deck_limit is none { none } else { lift_list(Boat { ..boat_of(@chart), order: @shown }).stop }
+  live stop = if @chart.deck_limit is none {
+    none
+  } else {
+    lift_list(Boat { ..boat_of(@chart), order: @shown }).stop
+  }
 
   fn rearrange(move: sortable.Move<Int>) {
     var species: List<Species> = @shown
