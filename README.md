@@ -1,6 +1,6 @@
 # Tubs in the Hold
 
-A stowage chart for one longliner's crew. Deckhands record each tub of iced fish in two presses, and are shown a stack where it won't bury anything that's landed sooner. The mate sets the landing order, and sees what it would put in the way. In port, the app lists every lift, including the tubs to set aside, for the crew to tick off or print. Each trip keeps its catch and its log.
+A stowage chart for one longliner's crew. Deckhands record each tub of iced fish in two presses, and are shown a stack where it won't bury anything that's landed sooner. The mate sets the landing order, and sees what it would put in the way. In port, the app lists every lift for the crew to tick off or print. A tub that's in the way is restacked in the hold where that buries nothing, and the list fits the room on deck, or says where it has to stop. Each trip keeps its catch and its log.
 
     ADMIN_EMAIL=you@example.com ADMIN_PASSWORD=… stet run --watch
 
@@ -12,28 +12,32 @@ NOTES.md has the rules. src/state.stet has the data and enforces them, src/where
 For every call that the server takes, in whatever order they arrive:
 - Only a stack's top tub is removed.
 - As many tubs are in stacks, on deck, landed or taken back as were recorded. None is in two places or made up, and no number is used twice.
+- The deck never holds more than its limit.
 - A tub keeps its species and catch day when it's moved.
 - A new tub's catch day is never after today, and a correction never changes one to after the day that was found for the tub's recording. Finding that day in the log is only tested.
 - Tubs are only landed in port, never while an earlier species is aboard, and a trip can't end with tubs aboard.
 - A landed tub never comes back aboard once the log shows the boat leaving port after that tub's last landing, or once its trip has ended.
-- Only the mate or a skipper changes the order, the layout, the trip or whether the boat is in port.
+- Only the mate or a skipper changes the order, the layout, the deck's limit, the trip or whether the boat is in port.
 - A change to the hold adds a log entry in its maker's name, and no entry is changed or removed.
 
 For each thing that the crew do:
 - A stow, a move, a tick on the lift list or a taking back is accepted just when NOTES.md allows it. That tub then goes where it was sent, and no other tub changes.
-- A stow, a move or an Undo only buries tubs that the call itself listed as ones that it may.
-- A correction changes one tub's label and moves nothing. An Undo moves one tub. Laying out the hold changes no tub.
+- A stow, a move, a tick or an Undo only buries tubs that the call itself listed as ones that it may.
+- A correction changes one tub's label and moves nothing. An Undo moves one tub. Laying out the hold or setting the deck's limit changes no tub.
 - A resize leaves a stack in just the places within its rows and bays. Each has the height that the mate gave it, or else the usual one, and no such height is forgotten.
 - Going back to sea while one of this stay's landings could still be undone is refused, unless the call says that the person was warned.
-- The chart that's sent to the page has the saved stacks, deck and landing order.
+- The chart that's sent to the page has the saved stacks, deck, deck limit and landing order.
 
 For the suggestion and the lift list:
 - There's a suggestion whenever a stack has room. It's a stack with room, and never buries an earlier species if another with room would avoid it.
-- The lift list lands each tub once, and never ahead of an earlier species. It takes each stack from the top down, and only takes a tub from the deck once it's there. It sets a tub aside just if that's on top of an earlier species.
+- Every lift on the list can be made when its turn comes. Its tub is then on deck or on top of its stack, there's room where it goes, and it isn't landed ahead of an earlier species.
+- Only a tub that's on top of an earlier species is set aside or restacked, so none goes from the deck to a stack.
+- The list lands each tub once, unless it says that it stops. It then gives the true number left aboard, and no sequence of lifts could land more in that order and that room.
 
 ### Where the proofs stop
 - They're about calls that end without a panic, and they take Stet's store on trust.
-- What's said of moves, corrections, taking back and the lift list's top tubs rests on no two tubs sharing a number. That's proved of a new boat and of every change, and checked in data that another release has saved.
+- What's said of the lift list is for a boat whose stacks each have a place of their own, and whose stacks and deck are within their limits, as the server's are. That working the list out always ends is only tested.
+- What's said of moves, corrections and taking back rests on no two tubs sharing a number. That's proved of a new boat and of every change, and checked in data that another release has saved.
 - They don't cover signing in, or the page.
 
 ## What's checked as it runs
@@ -41,15 +45,16 @@ For the suggestion and the lift list:
 - Only the mate or a skipper sets someone else's name.
 - No invitation stays open while its sender is disabled, or has a lower role than when they sent it.
 - Whenever the boat leaves port, the log shows that after every landing so far, which is what makes them final.
-- A release won't start on another's data unless the tubs add up, and each has a number of its own. That the check of the numbers misses nothing is proved. That it lets good data through is only tested.
+- A release won't start on another's data unless the tubs add up, the deck is within its limit, and each tub has a number of its own. That the check of the numbers misses nothing is proved. That it lets good data through is only tested.
 
 ## What's only tested
-- Which lifts can be undone, what each is said to bury, and that Undo puts the right tub back where it was. That a valid correction, layout, order or end of a trip is accepted, and saved as it was asked for. What the log's entries say, and the catch's tally. src/model.tests compares all of these with a plain model, on generated shifts of a mate and a deckhand.
-- Which of several good stacks is suggested, and that the lift list sets a tub aside no sooner than it has to.
+- Which lifts can be undone, what each is said to bury, and that Undo puts the right tub back where it was. That a valid correction, layout, deck limit, order or end of a trip is accepted, and saved as it was asked for. What the log's entries say, and the catch's tally. src/model.tests compares all of these with a plain model, on generated shifts of a mate and a deckhand.
+- Which of several good stacks is suggested.
+- Which lift the list picks next, what it says that a restack buries, which species it says can't be reached, and that a tick leaves just the rest of the list. share/lifts.tests compares these with a plain model, on generated boats.
 - That nobody joins uninvited, that visitors and people who have left see nothing, that deckhands see no email addresses, and who may invite, disable and give roles.
 - That an invitation is saved under the right sender, that any demotion ends it, and that no other invitation ends with it.
 - Races, lost replies, stale screens, crashes and restarts.
-- Everything on the page, including that it passes the right hold to the proved functions, only lists tubs to bury that it has asked about, and asks before it makes landings final.
+- Everything on the page, including that it passes the right hold to the proved functions, only ticks off the lift that was shown, only lists tubs to bury that it has asked about, and asks before it makes landings final.
 
 ## Stet's parts
 The page uses the look, data_table, sortable, dialog, toasts, relative_time, avatar and icons. It leaves out zoomable, since a wide chart scrolls and its stacks have to stay large enough to press, and tooltips, since the crew use touch screens. Species are nine large buttons and not a combobox, which needs typing. The lift list is an ordered list and not a data_table, since sorting it would make it wrong.
@@ -57,7 +62,7 @@ The page uses the look, data_table, sortable, dialog, toasts, relative_time, ava
 ## Putting it online
 The page needs its server, so on a boat with a poor link, run that aboard. Only invitations and forgotten passwords need the internet, since they go by mail.
 
-Earlier releases didn't save who sent an invitation. One that they sent is left alone when its sender is disabled or demoted, and works until its week is up. So after upgrading, look under Crew, and delete or send again any that's still open. An earlier release may refuse the data once this one has sent an invitation, so take a backup first.
+Earlier releases didn't save who sent an invitation. One that they sent is left alone when its sender is disabled or demoted, and works until its week is up. So after upgrading, look under Crew, and delete or send again any that's still open. An earlier release refuses the data once this one has used it, since it doesn't know of the deck's limit, so take a backup first.
 
 For a hosting service, run `stet release --verify --target x86_64-linux-gnu` and then `stet deploy docker`, which adds a Dockerfile and out/backup. Ship everything in out/, and give it these settings. `stet doc DEPLOY BACKUPS` has the rest.
 - HOST=0.0.0.0 serves other machines, and PORT is 8080 by default. HOSTS lists the names that people call it by, separated by commas, such as notes.example.com or a router's nas.lan or nas.fritz.box. The server refuses any other, apart from an address or a local name such as localhost.
