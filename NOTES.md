@@ -15,7 +15,9 @@ The hold:
 - Only a stack's top tub can be removed.
 - No stack exceeds its height, even when two deckhands save at once.
 - The deck never holds more than its limit, even when two people save at once.
-- A suggestion never buries an earlier species if some stack with room would avoid it.
+- A suggestion never buries an earlier species if some stack with room would avoid it, even to level the boat.
+- "Port" and "Starboard" are always the numbers of tubs in those sides' stacks, on the chart that's shown.
+- The sides only sway the suggestion for a new tub, and only while they're at least 4 tubs apart. They never sway the one for a move, or the lift list.
 - Nobody stows, moves or puts back a tub onto an earlier species without being warned of each tub that it buries, even if their screen is out of date.
 - No tub goes missing. Each one that was recorded is in a stack, on deck, landed or taken back, and in only one of those.
 - Only a correction changes a tub's species or catch day.
@@ -37,7 +39,10 @@ The hold:
 - Putting a tub on a full deck is refused, with the reason, at sea and in port.
 - A tub buries every tub under it whose species is landed sooner, and not just the one that it rests on.
 - Of the stacks that bury the fewest tubs, the suggestion is the one that will be dug into soonest, which saves empty stacks for later species. Ties go to a top tub of the same species and catch day, then to the taller stack, and then to the first by name.
-- A deckhand may use any stack with room, whatever is suggested. For a tub that's being moved, the suggestion is the best of the other stacks.
+- The first half of the rows is the port side, and the last half is the starboard side. With an odd number, the middle row belongs to neither. A row counts even if all its stacks are closed.
+- The Hold screen totals the tubs in each side's stacks, and not those on deck or ashore. A hold of one row shows neither total. When one side has at least 4 more than the other, it says "Heavy to port" or "Heavy to starboard", at sea and in port.
+- While it says so, the suggestion for a new tub prefers the lighter side, then the middle row, and then the heavier side. That comes after burying the fewest tubs, and ahead of being dug into soonest and the ties.
+- A deckhand may use any stack with room, whatever is suggested, and isn't asked anything more for choosing the heavier side. For a tub that's being moved, the suggestion is the best of the other stacks.
 - Once a species is picked, the stack on the Stow button never changes by itself, since the tub may be on its way there.
 - A catch day is today or one of the 30 days before, by Iceland's clock, which is UTC. A correction is also held to the day that the tub was recorded, and its refusal names that day.
 - A correction that leaves the catch day alone is never refused on account of it, even if it's now over 30 days old, or an earlier release let it be set too late.
