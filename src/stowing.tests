@@ -43,6 +43,7 @@ test "a deckhand picks another stack, and is asked before burying anything" {
     expect advice(tab)
       == "A1 | Not a good place | Buries 2 tubs of cod and haddock, to be landed sooner."
     tab.click("Stow ling on A1")
+    expect tab.is_visible("This tub will have to be lifted off again in port.")
     tab.click("Cancel")
     expect contents(mate) == "A1: tusk haddock cod"
     tab.click("Stow ling on A1")

@@ -97,7 +97,7 @@ pub fn confirm_burying(buried: [Tub]) -> Bool {
   if buried.is_empty() { return true }
   await dialog.confirm(
     "Bury {summary(buried)}?",
-    detail: "This tub will have to be set aside in port.",
+    detail: "This tub will have to be lifted off again in port.",
     accept: "Put it there anyway",
   )
 }
