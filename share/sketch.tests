@@ -23,6 +23,14 @@ pub fn row_of(height: Int, contents: [List<Species>]) -> List<Stack> {
   stacks
 }
 
+// The same stacks, in the same order, with this many to a row.
+pub fn in_rows(bays: Int, stacks: [Stack]) -> List<Stack> {
+  List.filled_by(stacks.size, index => Stack {
+    ..stacks[index],
+    place: Place { row: index / bays + 1, bay: index % bays + 1 },
+  })
+}
+
 // The usual order, with each of these species moved to the front in turn.
 pub fn shuffled(moves: [Species]) -> LandingOrder {
   var order = Species.all.map(species => species)

@@ -50,11 +50,16 @@
 
 @media print { .screen-only { display: none } }
 
-header > hgroup:has(+ .totals) { flex: 1 1 6rem }
+header > hgroup:has(~ .totals) { flex: 1 1 6rem }
 .totals { display: flex; gap: 0 min(2rem, 4vw) }
-.totals > div { display: flex; flex-direction: column-reverse; text-align: end }
+.totals > div { display: flex; flex-direction: column-reverse; justify-content: flex-end; text-align: end }
 .totals dt { color: var(--muted-foreground); font-size: .8rem }
 .totals dd { margin: 0; font-size: 1.5rem; font-weight: 700; line-height: 1.1 }
+
+/* Its room is kept while it's empty, so that the buttons below don't move as it comes and goes. */
+.heavy { flex: none; width: 10.5rem; text-align: end }
+.heavy .badge { font-size: 1rem; font-weight: 600 }
+@media (min-width: 640px) { .heavy { margin-inline-end: 2rem } }
 
 .gangway { display: grid; gap: 1.5rem; max-width: 26rem; margin: 0 auto; padding: 12dvh 1rem 2rem }
 .gangway > hgroup { text-align: center }

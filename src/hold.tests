@@ -37,10 +37,10 @@ test "the chart draws each stack from the floor up, and marks what's in the way"
     expect drawn(tab, "A2") == ["Cod 2", "Tusk 2"]
     expect ["A1", "A2", "B1", "B2"].map(stack => drawn(tab, stack, ".free").size) == [2, 2, 1, 4]
     expect drawn(tab, "B1", ".in-the-way") == ["Had 1", "Ling 1"]
-    expect figures(tab) == "In the hold 5, Room left 9, In the way 2"
+    expect figures(tab) == "In the hold 5, Room left 9, In the way 2, Port 2, Starboard 3"
 
     set_order(mate, [:haddock])
     expect becomes_true(15s, () => drawn(tab, "B1", ".in-the-way") == ["Ling 1"])
-    expect figures(tab) == "In the hold 5, Room left 9, In the way 1"
+    expect figures(tab) == "In the hold 5, Room left 9, In the way 1, Port 2, Starboard 3"
   })
 }
