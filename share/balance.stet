@@ -29,3 +29,11 @@ pub fn Balance.heavy_side(self) -> Side? {
   if @starboard - @port >= heavy_difference { return :starboard }
   none
 }
+
+// How much the boat would rather not have another tub in this row. It's 0 for the lighter side, 1
+// for the middle row and 2 for the heavier side, or 0 for every row while neither side is heavy.
+pub fn Balance.reluctance(self, row: Row) -> Int {
+  heavy = @heavy_side() else return 0
+  side = side_of(row, @rows) else return 1
+  if side == heavy { 2 } else { 0 }
+}

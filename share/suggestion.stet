@@ -1,4 +1,5 @@
 // Where the next tub should go.
+import ./balance { balance_of }
 import ./landing_order { first_turn, lands_before, turn_of }
 import ./species { Species }
 import ./stacks { Lot, Stack, Tub }
@@ -18,6 +19,7 @@ pub fn buried_by(stack: Stack, species: Species, order: [Species]) -> List<Tub> 
   stack.tubs.filter(tub => turn_of(order, tub.lot.species) < turn_of(order, species))
 }
 
+// For a tub that's already aboard. It takes no notice of the boat's sides.
 pub fn suggest(stacks: [Stack], lot: Lot, order: [Species]) -> Stack? {
   // There's a suggestion unless the hold is full, and it's a stack that has room.
   claim (result is none) == every stack in stacks { stack.tubs.size >= stack.height }
@@ -31,6 +33,15 @@ pub fn suggest(stacks: [Stack], lot: Lot, order: [Species]) -> Stack? {
   }
 
   stacks.filter(stack => stack.has_room()).min_by(stack => drawbacks(stack, lot, order))
+}
+
+// For a new tub, which is also used to keep the boat level. It takes all of the hold's stacks.
+pub fn suggest_new(stacks: [Stack], lot: Lot, order: [Species]) -> Stack? {
+  balance = balance_of(stacks)
+  stacks.filter(stack => stack.has_room()).min_by(stack => {
+    (buried, turn, is_other_lot, shortness) = drawbacks(stack, lot, order)
+    (buried, balance.reluctance(stack.place.row), turn, is_other_lot, shortness)
+  })
 }
 
 // What counts against a stack, with the worst first. Smaller is better.

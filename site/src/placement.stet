@@ -3,7 +3,7 @@ import locale
 import widgets/dialog
 import ../../share/species { Species }
 import ../../share/stacks { Lot, Place, Stack, Tub }
-import ../../share/suggestion { buried_by, suggest }
+import ../../share/suggestion { buried_by }
 import ./labels { tub_count }
 
 pub data Choice { place: Place, may_bury: List<Tub> }
@@ -14,11 +14,11 @@ pub view Placement(
   stacks: [Stack],
   order: [Species],
   lot: Lot,
+  suggested: Place?,
   edit place: Place?,
   verb: Str,
   on.put: Choice,
 ) {
-  live suggested = suggest(stacks, lot, order)?.place
   live chosen = stacks.first_where(stack => stack.place == @place)
 
   if @chosen is some(stack) {
@@ -26,7 +26,7 @@ pub view Placement(
     <div class="advice" class.risky={not stack.has_room() or not buried.is_empty()} role="status">
       <b class="target">{stack.place.name()}</b>
       <div>
-        <b>{heading(stack, @suggested, buries: not buried.is_empty())}</b>
+        <b>{heading(stack, suggested, buries: not buried.is_empty())}</b>
         <p>{outcome(stack, lot, buried)}</p>
       </div>
     </div>
@@ -41,7 +41,7 @@ pub view Placement(
       "{verb} {lot.species.noun()} on {stack.place.name()}"
     </button>
   }
-  if @suggested is some(best) {
+  if suggested is some(best) {
     <div class="row others">
       <StackSelect stacks={stacks} order={order} species={lot.species} place={edit @place}/>
       if best != @place {

@@ -3,7 +3,7 @@ import time
 import widgets/toasts
 import ../../share/species { Species }
 import ../../share/stacks { Lot, Place }
-import ../../share/suggestion { suggest }
+import ../../share/suggestion { suggest_new }
 import ../../src/hold { Chart }
 import ../../src/tubs
 import ./lot_fields { CatchDay, SpeciesButtons }
@@ -26,7 +26,7 @@ pub view StowPanel(chart: Chart, edit next: NextTub) {
     @next.species = species
     @next.picks += 1
     lot = @next.lot(chart.today) else return
-    @next.place = suggest(chart.stacks, lot, chart.order)?.place
+    @next.place = suggest_new(chart.stacks, lot, chart.order)?.place
   }
 
   fn clear() { @next = NextTub { ..@next, species: none, place: none } }
@@ -53,6 +53,7 @@ pub view StowPanel(chart: Chart, edit next: NextTub) {
         stacks={chart.stacks}
         order={chart.order}
         lot={lot}
+        suggested={suggest_new(chart.stacks, lot, chart.order)?.place}
         place={edit @next.place}
         verb="Stow"
         on.put={await stow(lot, value)}

@@ -10,12 +10,14 @@ import ./placement { Choice, Placement }
 
 pub view MoveForm(chart: Chart, placed: PlacedTub, on.put: Choice, on.close) {
   live others = chart.stacks.filter(stack => placed.spot != :stack(stack.place))
-  var place = suggest(@others, placed.tub.lot, chart.order)?.place
+  live suggested = suggest(@others, placed.tub.lot, chart.order)?.place
+  var place = @suggested
 
   <Placement
     stacks={@others}
     order={chart.order}
     lot={placed.tub.lot}
+    suggested={@suggested}
     place={edit @place}
     verb="Put"
     on.put={await on.put(value)}
