@@ -1,5 +1,5 @@
 import random
-import ./sketch { lot, row_of, shuffled }
+import ./sketch { in_rows, lot, row_of, shuffled }
 import ./stacks { max_bays, max_height, max_rows, Place }
 
 // One row of stacks, 3 high. Tubs are numbered from 1, up each stack in turn.
@@ -192,6 +192,26 @@ test "each lift is the one that the rules choose, and leaves just the rest of th
 
   expect plain_next_lift(boat) is none
   expect whole.stop == due_on(boat).map(species => Stop { species, left: tubs_of(boat).size })
+}
+
+test "the list is the same whichever side of the boat each stack is on" (seed: u64) {
+  boat = crowded_boat(seed, bays: 6, tallest: 8)
+  whole = lift_list(boat)
+  for bays in 1..=3 {
+    stacks = in_rows(bays, boat.stacks)
+    lifts = whole.lifts.map(lift => Lift {
+      ..lift,
+      from: moved_to(stacks, lift.from),
+      to: moved_to(stacks, lift.to),
+    })
+
+    expect lift_list(Boat { ..boat, stacks }) == Unloading { lifts, stop: whole.stop }
+  }
+}
+
+// Where a spot in a hold of one row is, once its stacks have been put in several.
+fn moved_to(stacks: [Stack], spot: Spot) -> Spot {
+  if spot is :stack(place) { :stack(stacks[place.bay - 1].place) } else { spot }
 }
 
 // Tries every sequence of lifts, even those from the deck to a stack.
