@@ -37,6 +37,32 @@ pub fn suggest(stacks: [Stack], lot: Lot, order: [Species]) -> Stack? {
 
 // For a new tub, which is also used to keep the boat level. It takes all of the hold's stacks.
 pub fn suggest_new(stacks: [Stack], lot: Lot, order: [Species]) -> Stack? {
+  // There's a suggestion unless the hold is full, and it's a stack that has room.
+  claim (result is none) == every stack in stacks { stack.tubs.size >= stack.height }
+  claim if result is some(chosen) { stacks.has(chosen) and chosen.tubs.size < chosen.height }
+
+  // However heavy a side is, it never buries an earlier species if some stack with room would
+  // avoid it.
+  claim if result is some(chosen) and would_bury(chosen, lot.species, order) {
+    every stack in stacks {
+      stack.tubs.size >= stack.height or would_bury(stack, lot.species, order)
+    }
+  }
+
+  // No stack with room buries fewer tubs, or buries as few and is better for the boat's balance.
+  spec sides = balance_of(stacks)
+  claim if result is some(chosen) {
+    every stack in stacks {
+      more = buried_by(stack, lot.species, order).size - buried_by(chosen, lot.species, order).size
+      stack.tubs.size >= stack.height
+        or more > 0
+        or (more == 0 and sides.reluctance(chosen.place.row) <= sides.reluctance(stack.place.row))
+    }
+  }
+
+  // While the sides are fewer than 4 tubs apart, they make no difference.
+  claim if -4 < sides.port - sides.starboard < 4 { result == suggest(stacks, lot, order) }
+
   balance = balance_of(stacks)
   stacks.filter(stack => stack.has_room()).min_by(stack => {
     (buried, turn, is_other_lot, shortness) = drawbacks(stack, lot, order)
