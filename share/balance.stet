@@ -52,16 +52,12 @@ pub fn Balance.heavy_side(self) -> Side? {
 // for the middle row and 2 for the heavier side, or 0 for every row while neither side is heavy.
 pub fn Balance.reluctance(self, row: Row) -> Int {
   spec is_to_port = is_on(:port, row, @rows)
-  claim result
-    == if @heavy_side() is none {
-      0
-    } else if not is_to_port and not is_on(:starboard, row, @rows) {
-      1
-    } else if is_to_port == (@port > @starboard) {
-      2
-    } else {
-      0
-    }
+  spec is_to_starboard = is_on(:starboard, row, @rows)
+  claim result == match @heavy_side() {
+    none => 0
+    some(:port) => if is_to_starboard { 0 } else if is_to_port { 2 } else { 1 }
+    some(:starboard) => if is_to_port { 0 } else if is_to_starboard { 2 } else { 1 }
+  }
 
   heavy = @heavy_side() else return 0
   side = side_of(row, @rows) else return 1

@@ -9,9 +9,14 @@ spec fn would_bury(stack: Stack, species: Species, order: [Species]) -> Bool {
   any tub in stack.tubs { lands_before(order, tub.lot.species, species) }
 }
 
+spec fn count_buried(stack: Stack, species: Species, order: [Species]) -> Int {
+  stack.tubs.count(tub => lands_before(order, tub.lot.species, species))
+}
+
 // The tubs that it would cover.
 pub fn buried_by(stack: Stack, species: Species, order: [Species]) -> List<Tub> {
   claim result.is_empty() != would_bury(stack, species, order)
+  claim result.size == count_buried(stack, species, order)
   claim every tub: Tub {
     result.has(tub) == (stack.tubs.has(tub) and lands_before(order, tub.lot.species, species))
   }
@@ -53,7 +58,7 @@ pub fn suggest_new(stacks: [Stack], lot: Lot, order: [Species]) -> Stack? {
   spec sides = balance_of(stacks)
   claim if result is some(chosen) {
     every stack in stacks {
-      more = buried_by(stack, lot.species, order).size - buried_by(chosen, lot.species, order).size
+      more = count_buried(stack, lot.species, order) - count_buried(chosen, lot.species, order)
       stack.tubs.size >= stack.height
         or more > 0
         or (more == 0 and sides.reluctance(chosen.place.row) <= sides.reluctance(stack.place.row))
