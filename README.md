@@ -1,12 +1,12 @@
 # Tubs in the Hold
 
-A stowage chart for one longliner's crew. Deckhands record each tub of iced fish in two presses, and are shown a stack where it won't bury anything that's landed sooner. The mate sets the landing order, and sees what it would put in the way. In port, the app lists every lift for the crew to tick off or print. A tub that's in the way is restacked in the hold where that buries nothing, and the list fits the room on deck, or says where it has to stop. Each trip keeps its catch and its log.
+A stowage chart for one longliner's crew. Deckhands record each tub of iced fish in two presses, and are shown a stack where it won't bury anything that's landed sooner. The screen says when the boat is heavy to one side, and the suggestions then lean to the other. The mate sets the landing order, and sees what it would put in the way. In port, the app lists every lift for the crew to tick off or print. A tub that's in the way is restacked in the hold where that buries nothing, and the list fits the room on deck, or says where it has to stop. Each trip keeps its catch and its log.
 
     ADMIN_EMAIL=you@example.com ADMIN_PASSWORD=… stet run --watch
 
 Open http://127.0.0.1:8081 and sign in with those, as the skipper. Lay out the hold, and invite the others under Crew. `stet run` prints their invitations in place of mailing them. It needs Node 22.15 or later, and `stet test --scripts` also needs Chromium and Python.
 
-NOTES.md has the rules. src/state.stet has the data and enforces them, src/whereabouts.stet has the terms that the server's claims use, share/ has the suggestion and the lift list, and site/ is the page.
+NOTES.md has the rules. src/state.stet has the data and enforces them, src/whereabouts.stet has the terms that the server's claims use, share/ has the suggestion, the boat's balance and the lift list, and site/ is the page.
 
 ## What's proved
 For every call that the server takes, in whatever order they arrive:
@@ -28,8 +28,13 @@ For each thing that the crew do:
 - Going back to sea while one of this stay's landings could still be undone is refused, unless the call says that the person was warned.
 - The chart that's sent to the page has the saved stacks, deck, deck limit and landing order.
 
+For the boat's balance:
+- The totals for port and starboard are the numbers of tubs in those sides' stacks. A side is heavy just when it has at least 4 more than the other.
+- A new tub's suggestion buries as few tubs as any stack with room would. While a side is heavy, it's on the lighter side if one of those stacks is, and otherwise in the middle row if one is.
+- While the sides are fewer than 4 tubs apart, a new tub's suggestion is just the one that takes no notice of them.
+
 For the suggestion and the lift list:
-- There's a suggestion whenever a stack has room. It's a stack with room, and never buries an earlier species if another with room would avoid it.
+- There's a suggestion whenever a stack has room. It's a stack with room, and never buries an earlier species if another with room would avoid it. That goes for a new tub, however heavy a side is, and for a move.
 - Every lift on the list can be made when its turn comes. Its tub is then on deck or on top of its stack, there's room where it goes, and it isn't landed ahead of an earlier species.
 - Only a tub that's on top of an earlier species is set aside or restacked, so none goes from the deck to a stack.
 - The list lands each tub once, unless it says that it stops. It then gives the true number left aboard, and no sequence of lifts could land more in that order and that room.
@@ -49,12 +54,12 @@ For the suggestion and the lift list:
 
 ## What's only tested
 - Which lifts can be undone, what each is said to bury, and that Undo puts the right tub back where it was. That a valid correction, layout, deck limit, order or end of a trip is accepted, and saved as it was asked for. What the log's entries say, and the catch's tally. src/model.tests compares all of these with a plain model, on generated shifts of a mate and a deckhand.
-- Which of several good stacks is suggested.
+- Which of several equally preferred stacks is suggested, and that the sides make no difference to a move's suggestion or to the lift list.
 - Which lift the list picks next, what it says that a restack buries, which species it says can't be reached, and that a tick leaves just the rest of the list. share/lifts.tests compares these with a plain model, on generated boats.
 - That nobody joins uninvited, that visitors and people who have left see nothing, that deckhands see no email addresses, and who may invite, disable and give roles.
 - That an invitation is saved under the right sender, that any demotion ends it, and that no other invitation ends with it.
 - Races, lost replies, stale screens, crashes and restarts.
-- Everything on the page, including that it passes the right hold to the proved functions, only ticks off the lift that was shown, only lists tubs to bury that it has asked about, and asks before it makes landings final.
+- Everything on the page, including that it passes the right hold to the proved functions, shows their totals under the right labels, only ticks off the lift that was shown, only lists tubs to bury that it has asked about, and asks before it makes landings final.
 
 ## Stet's parts
 The page uses the look, data_table, sortable, dialog, toasts, relative_time, avatar and icons. It leaves out zoomable, since a wide chart scrolls and its stacks have to stay large enough to press, and tooltips, since the crew use touch screens. Species are nine large buttons and not a combobox, which needs typing. The lift list is an ordered list and not a data_table, since sorting it would make it wrong.
