@@ -14,27 +14,28 @@ For every call that the server takes, in whatever order they arrive:
 - As many tubs are in stacks, on deck, landed or taken back as were recorded. None is in two places or made up, and no number is used twice.
 - The deck never holds more than its limit.
 - A tub keeps its species and catch day when it's moved.
-- A new tub's catch day is never after today, and a correction never changes one to after the day that was found for the tub's recording. Finding that day in the log is only tested.
+- A new tub's catch day is never after today, and a correction never changes it to a day after the tub was recorded. Looking up when that was is only tested.
 - Tubs are only landed in port, never while an earlier species is aboard, and a trip can't end with tubs aboard.
-- A landed tub never comes back aboard once the log shows the boat leaving port after that tub's last landing, or once its trip has ended.
+- A landed tub never comes back aboard once its trip has ended, or once the log shows that the boat has left port without it.
 - Only the mate or a skipper changes the order, the layout, the deck's limit, the trip or whether the boat is in port.
 - A change to the hold adds a log entry in its maker's name, and no entry is changed or removed.
 
 For each thing that the crew do:
-- A stow, a move, a tick on the lift list or a taking back is accepted just when NOTES.md allows it. That tub then goes where it was sent, and no other tub changes.
-- A stow, a move, a tick or an Undo only buries tubs that the call itself listed as ones that it may.
-- A correction changes one tub's label and moves nothing. An Undo moves one tub. Laying out the hold or setting the deck's limit changes no tub.
-- A resize leaves a stack in just the places within its rows and bays. Each has the height that the mate gave it, or else the usual one, and no such height is forgotten.
-- Going back to sea while one of this stay's landings could still be undone is refused, unless the call says that the person was warned.
+- A stow, a move, a tick on the lift list or a taking back is accepted just when it can be done: the tub is as the person saw it and can be lifted, there's room where it's going, and no rule here is broken. A new tub's catch day also has to be within the last 30 days.
+- When one of those is accepted, its tub goes where it was sent, and no other tub changes.
+- A stow, a move, a tick or an Undo only buries tubs that the page says the person was warned of.
+- A correction changes one tub's label and moves nothing. An Undo moves no more than one tub. Laying out the hold or setting the deck's limit changes no tub.
+- After a resize, the hold has just the rows and bays that were saved. A stack that's noted as having a height of its own keeps that, and the rest get the usual one. Noting that height when the mate sets it is only tested.
+- "Back to sea on this trip" is refused if it would make a landing final, unless the page says that the person was warned.
 - The chart that's sent to the page has the saved stacks, deck, deck limit and landing order.
 
 For the boat's balance:
 - The totals for port and starboard are the numbers of tubs in those sides' stacks. A side is heavy just when it has at least 4 more than the other.
-- A new tub's suggestion buries as few tubs as any stack with room would. While a side is heavy, it's on the lighter side if one of those stacks is, and otherwise in the middle row if one is.
-- While the sides are fewer than 4 tubs apart, a new tub's suggestion is just the one that takes no notice of them.
+- A new tub's suggestion buries as few tubs as any stack with room would. While a side is heavy, it chooses among the stacks that bury that few: the lighter side first, then the middle row, and then the heavier side.
+- While the sides are fewer than 4 tubs apart, a new tub's stack is chosen by the same rule as a moved tub's. That this rule favors neither side is only tested.
 
 For the suggestion and the lift list:
-- There's a suggestion whenever a stack has room. It's a stack with room, and never buries an earlier species if another with room would avoid it. That goes for a new tub, however heavy a side is, and for a move.
+- There's a suggestion whenever a stack has room. It's a stack with room, and never buries an earlier species if another with room would avoid it. That goes for a new tub, however heavy a side is, and for a move, among the other stacks.
 - Every lift on the list can be made when its turn comes. Its tub is then on deck or on top of its stack, there's room where it goes, and it isn't landed ahead of an earlier species.
 - Only a tub that's on top of an earlier species is set aside or restacked, so none goes from the deck to a stack.
 - The list lands each tub once, unless it says that it stops. It then gives the true number left aboard, and no sequence of lifts could land more in that order and that room.
@@ -44,6 +45,7 @@ For the suggestion and the lift list:
 - What's said of the lift list is for a boat whose stacks each have a place of their own, and whose stacks and deck are within their limits, as the server's are. That working the list out always ends is only tested.
 - What's said of moves, corrections and taking back rests on no two tubs sharing a number. That's proved of a new boat and of every change, and checked in data that another release has saved.
 - They don't cover signing in, or the page.
+- The server treats a tick like any other move, and doesn't compare it with the lift list. So only the page makes sure that a tick records the lift that the person read, and that isn't proved.
 
 ## What's checked as it runs
 - No stack is over its height. That's part of a saved stack's type, so it's checked whenever one is made. Refusing a full stack is proved.
