@@ -36,3 +36,42 @@ None of these breaks a rule, but each was seen, and could hurt someone.
 - A repeated call, 20 stows at once for two places, `kill -9` and a restart, an upgrade from e917cb4 in port, and an ADMIN_EMAIL that's already in use.
 - Double clicks on "Done", "Undo", "Set aside" and "We're in port". Outages of up to 20 minutes during a stow, edits during a slow save, and a tab hidden over midnight.
 - A browser in a far time zone, and odd catch days, deck limits and trip numbers.
+
+## 2027-01-08, second review, of 86dffdc
+This looked where the review above didn't, and found two more bugs. The code hasn't changed since, so that review's two are still open.
+
+### 1. A tub that's stowed as "Today" gets yesterday's catch day, if the link was down over midnight
+This was seen in a scene, since the built server's clock can't be moved here.
+
+1. With a hold of 1 × 2 stacks, 3 high, open the Hold screen at 23:50 on 1 March, and leave "Caught" alone. In a scene, `wait(14h + 50m)` gets there.
+2. The link drops, by `tab.set_network(:offline)`. At 00:10 on 2 March, press "Cod" and "Stow cod on A1".
+3. Five seconds later the link comes back, by `:ok`, and the stow is saved.
+
+The right answer is a catch day of 2 March, or else that the press is stopped with a reason. The deckhand picked no earlier day, and NOTES.md says "'Today' moves on at midnight." The panel still said "Today, Mar 1", and **the tub was saved as caught on 1 March,** with a log entry at 00:10 on the 2nd. The panel then cleared and moved on to 2 March, with no word about the tub's day.
+
+The only sign beforehand is "This page couldn't be brought up to date", and the result is the same if that was dismissed before midnight. It's also the same for a tab that's hidden and offline from 23:50, and is shown at 00:30 and used at once, as when a phone is taken out before it has found the network. The day is right if the link is back ten seconds before the press.
+
+### 2. The large button records a lift that nobody made, if the list stopped short in between
+This was seen in Chromium on the built server, by touch and by mouse. It's like the first review's first bug, but for the large button, which that review found to be safe.
+
+1. In port, with the usual order and room for 2 on deck, the hold's one stack has haddock 1, cod 2, tusk 3 and ling 4, from the floor up. Jón's Landing says "Set aside ling", and he carries tub 4 to the deck.
+2. The mate saves an order with haddock first, which stops the list, so Jón's screen says "No next lift". Two seconds later the mate saves one with ling first.
+3. Three seconds after that, Jón presses where "It's on deck" was, which now says "It's ashore".
+
+The right answer is that the press is stopped once, as NOTES.md says of a next lift that changes by a new order or a new limit. It is stopped if the mate only saves the second order. Here there was no message, and **tub 4 was recorded as landed,** though it's on deck. The same happens with cod 1 under ling 2, if the mate sets the deck's limit to 0 and then puts ling first.
+
+### For the owner to decide
+None of these breaks a rule, but each was seen in Chromium, and could hurt someone.
+- **A late "We're in port" lands a tub.** If the skipper has just pressed it, "It's ashore" takes its place on the mate's screen. A tap there 1.2 seconds later landed the first tub, and asked nothing.
+- **A new order is dropped unasked if the mate leaves without saving.** On a screen of 390 × 667, the list shows the dragged order as if it were set, and "Save order" is out of sight below it. Pressing "Landing" loses it, so the crew go on stowing by the old one.
+- **A long trip's catch is cut off in print.** On upright A4, a trip of 25 catch days lost its last 8, and the "Total" and "Landed" columns, with no sign that there's more. With 18 days it lost "Landed".
+- **A printed restack can look like two lifts.** When its line wraps, the second stack falls in the column of stacks to lift from, as in "A6 Restack other fish on" above "C7 Dec 26 · tub 159". That list's first sheet also had only the headings.
+
+### What else was tried, and was right
+- Catch, while others stowed and corrected tubs, and its log's search and sorting.
+- Two people correcting one tub, or saving the layout. A tub that's moved while "Take back" is being asked, a height that's refused, and Back or a reload with a catch day picked.
+- The large button after someone else's tick, twice running, on a page that had been frozen, and after an order that came during the person's own save. Enter held down on it, and a second tap on a slow "We're in port".
+- Touch screens of three sizes, dragging the order by finger, browsers set to five other languages, and plain http by a local name.
+- A mate who is demoted and then disabled with pages open, someone else signing in there, a change of password, and Back after signing out. Odd names and addresses in invitations, and an ADMIN_EMAIL that has an open invitation.
+- Sixty trips of the largest hold, which is 46,080 tubs. The server then started in 0.4 seconds. With 760 tubs on deck, a tick took under 0.2.
+- A second server on the same data, a missing data folder, and a journal that's changed, emptied or removed, each of which stops the start. One that's cut short either does that, or starts and says in its log what it dropped.
