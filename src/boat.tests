@@ -90,6 +90,14 @@ pub fn set_in_port(mate: TestClient, is_in_port: Bool) {
   mate.send(Server.trips.set_in_port(voyage(mate), is_in_port, was_warned: true))
 }
 
+// One row of stacks. Tubs are numbered from 1, up each stack in turn.
+pub fn mate_in_port(stacks: [List<Species>], height: Height = 3) -> TestClient {
+  mate = mate_with_hold(1, stacks.size, height)
+  for index, species in stacks { stow_all(mate, "A{index + 1}", species) }
+  set_in_port(mate, true)
+  mate
+}
+
 // What's drawn in a stack, from the top down. `part` narrows that down, as ".in-the-way" does.
 pub fn drawn(tab: BrowserTab, stack: Str, part: Str = ".tub") -> List<Text> {
   tab.texts(css("[aria-label='Stack {stack}'] {part}"))

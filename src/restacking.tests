@@ -1,22 +1,13 @@
 // Scenes in which the lift list restacks tubs.
 import test_tabs { BrowserTab, css }
 import server/scenarios { TestClient, becomes_true, wait }
-import ../share/species { Species }
 import ./boat {
-  advice, contents, deckhand, drawn, figures, listed, mate_with_hold, move_tub, place,
-  set_deck_limit, set_in_port, stow_all,
+  advice, contents, deckhand, drawn, figures, listed, mate_in_port, move_tub, place,
+  set_deck_limit, set_in_port,
 }
 import ./main { play }
 
 with scenarios, test_tabs
-
-// One row of stacks, 3 high. Tubs are numbered from 1, up each stack in turn.
-fn mate_in_port(stacks: [List<Species>]) -> TestClient {
-  mate = mate_with_hold(1, stacks.size, 3)
-  for index, species in stacks { stow_all(mate, "A{index + 1}", species) }
-  set_in_port(mate, true)
-  mate
-}
 
 // Once tub 5 is ashore, the ling can go on A3.
 fn mate_with_spare_stack() -> TestClient {
