@@ -3,7 +3,7 @@ import calls { Edit }
 import test_tabs { BrowserTab, css }
 import server/scenarios { TestClient, wait }
 import ../share/sketch { lot }
-import ./boat { aboard, contents, deckhand, mate_in_port, set_order }
+import ./boat { aboard, contents, deckhand, mate_in_port, set_deck_limit, set_order }
 import ./logbook
 import ./main { play }
 import ./tubs
@@ -92,5 +92,30 @@ test "one person lands six tubs in six presses, with the two buttons by turns" {
     }
 
     expect tab.is_visible("Everything is ashore")
+  })
+}
+
+test "a press is stopped once, however long there was no next lift in between" {
+  play(() => {
+    is_by_limit = each(true, false)
+    mate = if is_by_limit {
+      mate_in_port([[:cod, :ling]])
+    } else {
+      mate_in_port([[:haddock, :cod, :tusk, :ling]], height: 4)
+    }
+
+    set_deck_limit(mate, 2)
+    tab = deckhand("jon").open_tab("/landing")
+    expect tab.is_visible("It's on deck")
+    if is_by_limit { set_deck_limit(mate, 0) } else { set_order(mate, [:haddock]) }
+    wait(if is_by_limit { 15m } else { 1m })
+    expect tab.is_visible("No next lift")
+    set_order(mate, [:ling])
+
+    button = each("It's ashore", css(first_done))
+    was_stopped = is_stopped(tab, button)
+    expect lifted(mate) == "" and was_stopped
+    expect not is_stopped(tab, button)
+    expect lifted(mate) == if is_by_limit { "2 ashore" } else { "4 ashore" }
   })
 }
