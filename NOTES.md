@@ -1,7 +1,7 @@
 # Notes
 
 ## Open questions
-None.
+- Should the mate's "We're in port" stop anyone's first press? For now, on a screen that has only shown the boat at sea, it doesn't stop the next lift's, since the ticket leaves the review's late "We're in port" as it is. It does stop each other "Done" once, since someone else has brought those onto the screen.
 
 ## Rules that always hold
 Who may see and do what:
@@ -27,6 +27,7 @@ The hold:
 - Every lift on the list can be made when its turn comes, and only a tub that's on top of an earlier species is set aside or restacked.
 - The lift list lands every tub, unless no sequence of lifts could do so in that order and that room.
 - A tick records only the tub and the destination that the person was shown.
+- If someone else changes which lift is next, the next press to tick it off is stopped once, on either button.
 - A trip can't end with tubs aboard.
 - Every change to the hold is logged in the name of whoever made it, and the log is never rewritten.
 
@@ -64,7 +65,9 @@ The hold:
 - A lift is a landing, a setting aside or a move from stack to stack, by the list or by hand. An Undo isn't one, so it can't itself be undone. Moving a tub back to its last stack by hand or by the list is one.
 - In port, a recent lift can be undone if it was made since the boat last came in, its tub and its stacks haven't been touched since, and the stack or the deck that it came from has room. A correction doesn't count as touching. The tub goes back where it was, after the usual warning if that buries anything, as it does for a tub that was in the way. A landed tub can't be corrected or taken back until it's aboard again.
 - The page offers the last three such lifts. The server also lets any of the crew move any tub that was landed in this stay back aboard, and logs that.
-- If the next lift changes while it's on the screen, by someone else's tick, a new order, a new limit or a correction, the next press on its button is stopped once.
+- A press that's stopped records nothing and says why, and the next one works. The next lift's two buttons share one stop, however long there was no next lift in between, and even if the same lift has come back. A press that the server refuses counts as the stop.
+- Any other "Done" is stopped once if someone else has brought it onto the screen or changed it, and not if it has only moved up the list.
+- Nobody is stopped for what they did on that same screen, whether by a tick, an Undo or by hand. Their other tabs and devices count as someone else.
 - A boat that has landed part of its catch can go back to sea on the same trip. Those landings are then final, and still count as landed and in the trip's catch.
 - "Back to sea on this trip" asks first if a tub that was landed in this stay is ashore. If the first is landed while a press is on its way, that press is refused, and the next one asks.
 - The hold has up to 6 rows, lettered from port to starboard, and 16 bays, numbered from the bow. A stack is up to 8 tubs high, and a height of 0 closes its place, as for a ladder.

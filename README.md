@@ -57,9 +57,10 @@ For the suggestion and the lift list:
 ## What's only tested
 - Which lifts can be undone, what each is said to bury, and that Undo puts the right tub back where it was. That a valid correction, layout, deck limit, order or end of a trip is accepted, and saved as it was asked for. What the log's entries say, and the catch's tally. src/model.tests compares all of these with a plain model, on generated shifts of a mate and a deckhand.
 - Which of several equally preferred stacks is suggested, and that the sides make no difference to a move's suggestion or to the lift list.
-- Which lift the list picks next, what it says that a restack buries, which species it says can't be reached, and that a tick leaves just the rest of the list. share/lifts.tests compares these with a plain model, on generated boats.
+- Which lift the list picks next, which others can be ticked off, what it says that a restack buries, which species it says can't be reached, and that a tick leaves just the rest of the list. share/lifts.tests compares these with a plain model, on generated boats.
 - That nobody joins uninvited, that visitors and people who have left see nothing, that deckhands see no email addresses, and who may invite, disable and give roles.
 - That an invitation is saved under the right sender, that any demotion ends it, and that no other invitation ends with it.
+- Which presses on the lift list are stopped. src/ticking_model.tests compares that with a plain model, on generated landings.
 - Races, lost replies, stale screens, crashes and restarts.
 - Everything on the page, including that it passes the right hold to the proved functions, shows their totals under the right labels, only ticks off the lift that was shown, only lists tubs to bury that it has asked about, and asks before it makes landings final.
 

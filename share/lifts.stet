@@ -67,6 +67,20 @@ pub fn lift_list(start: Boat) -> Unloading {
 
 pub fn Boat.tub_count(self) -> Int { @stacks.sum(stack => stack.tubs.size) + @deck.size }
 
+// The lifts that can be made now: the list's first, and then each other tub that can be landed.
+// Stacks can be landed in any order, but each dig depends on the lifts before it.
+pub fn Boat.ready_lifts(self) -> List<Lift> {
+  held = @stacks.flat_map(stack => stack.tubs) + @deck
+  due = @order.first_where(species => held.any(tub => tub.lot.species == species)) else return []
+  next = @next_lift(due) else return []
+  landings = @deck.map(tub => Lift { tub, from: :deck, to: :ashore, due })
+    + @stacks.filter_map(stack => {
+      Lift { tub: try stack.tubs.last(), from: :stack(stack.place), to: :ashore, due }
+    })
+
+  [next] + landings.filter(lift => lift.tub.lot.species == due and lift != next)
+}
+
 fn Boat.next_lift(self, due: Species) -> Lift? {
   claim if is_sound(self) and result is some(lift) { works_toward(self, lift, due) }
   claim if result is none { is_out_of_reach(self, due) }

@@ -185,12 +185,19 @@ test "each lift is the one that the rules choose, and leaves just the rest of th
   whole = lift_list(boat)
   for at, lift in whole.lifts {
     expect plain_next_lift(boat) == lift
+
+    // The others that are ready are the list's landings of this species from the deck or a top.
+    tops = boat.deck + boat.stacks.filter_map(stack => stack.tubs.last())
+    others = whole.lifts[at + 1..].filter(it => it.tub.lot.species == lift.due and tops.has(it.tub))
+    ready = boat.ready_lifts()
+    expect ready[0] == lift
+    expect ready[1..].sorted_by(it => it.tub.number) == others.sorted_by(it => it.tub.number)
     carry_out(lift, edit boat)
     expect room_on_deck(boat) >= 0
     expect lift_list(boat) == Unloading { lifts: whole.lifts[at + 1..], stop: whole.stop }
   }
 
-  expect plain_next_lift(boat) is none
+  expect plain_next_lift(boat) is none and boat.ready_lifts().is_empty()
   expect whole.stop == due_on(boat).map(species => Stop { species, left: tubs_of(boat).size })
 }
 

@@ -2,8 +2,8 @@
 import test_tabs { BrowserTab, css }
 import server/scenarios { TestClient, becomes_true, wait }
 import ./boat {
-  advice, contents, deckhand, drawn, figures, listed, mate_in_port, move_tub, place,
-  set_deck_limit, set_in_port,
+  advice, contents, deckhand, drawn, figures, listed, mate_in_port, move_tub, place, set_deck_limit,
+  set_in_port,
 }
 import ./main { play }
 

@@ -3,7 +3,9 @@ import calls { Edit }
 import test_tabs { BrowserTab, css }
 import server/scenarios { TestClient, wait }
 import ../share/sketch { lot }
-import ./boat { aboard, contents, deckhand, mate_in_port, set_deck_limit, set_order }
+import ./boat {
+  aboard, contents, deckhand, mate_in_port, move_tub, set_deck_limit, set_in_port, set_order,
+}
 import ./logbook
 import ./main { play }
 import ./tubs
@@ -117,5 +119,125 @@ test "a press is stopped once, however long there was no next lift in between" {
     expect lifted(mate) == "" and was_stopped
     expect not is_stopped(tab, button)
     expect lifted(mate) == if is_by_limit { "2 ashore" } else { "4 ashore" }
+  })
+}
+
+test "a change is stopped for once, whichever button is pressed first" {
+  play(() => {
+    mate = mate_with_six_cod()
+    tab = deckhand("jon").open_tab("/landing")
+    move_tub(mate, 3, :ashore)
+
+    // Landing from another stack in between doesn't use it up, however much later that is.
+    wait(15m)
+    expect not is_stopped(tab, "Done: tub 6 from A2")
+    (first, second) = each(("It's ashore", css(first_done)), (css(first_done), "It's ashore"))
+    expect is_stopped(tab, first) and not is_stopped(tab, second)
+    expect lifted(mate) == "3 ashore, 6 ashore, 2 ashore"
+  })
+}
+
+test "a double click or a double tap doesn't get past the stop" {
+  play(() => {
+    mate = mate_with_six_cod()
+    tab = deckhand("jon").open_tab("/landing")
+    move_tub(mate, 3, :ashore)
+    wait(2s)
+    button = each("It's ashore", "Done: tub 2 from A1")
+    if each(true, false) {
+      tab.double_click(button)
+    } else {
+      for _ in 0..2 { tab.tap(button) }
+    }
+
+    expect lifted(mate) == "3 ashore" and tab.is_visible(reason)
+    expect tab.is_focused(button) and not is_stopped(tab, button)
+  })
+}
+
+// ## While a tick is on its way
+
+test "someone else's change that comes with the answer to a tick isn't taken for one's own" {
+  play(() => {
+    mate = mate_with_six_cod()
+    tab = deckhand("jon").open_tab("/landing")
+    tab.set_network(:late_request(1500ms))
+    (own, other, stopped, unstopped) =
+      each(("3 from A1", 6, "5 from A2", "2 from A1"), ("6 from A2", 3, "2 from A1", "5 from A2"))
+    tab.click("Done: tub {own}")
+    move_tub(mate, other, :ashore)
+    expect not is_stopped(tab, "Done: tub {unstopped}")
+    expect is_stopped(tab, "Done: tub {stopped}")
+  })
+}
+
+test "a press that's overtaken is refused with a reason, and the next works" {
+  play(() => {
+    mate = mate_with_six_cod()
+    tab = deckhand("jon").open_tab("/landing")
+    (top, stack) = each((3, "A1"), (6, "A2"))
+    tab.set_network(:late_request(1500ms))
+    tab.click("Done: tub {top} from {stack}")
+    move_tub(mate, top, :ashore)
+    wait(2s)
+    expect tab.is_visible("Someone got to tub {top} first. It's now cod, ashore.")
+    expect not is_stopped(tab, "Done: tub {top - 1} from {stack}")
+    expect lifted(mate) == "{top} ashore, {top - 1} ashore"
+  })
+}
+
+test "trying a lost tick again doesn't land the tub below, if someone else has made it meanwhile" {
+  play(() => {
+    mate = mate_with_six_cod()
+    tab = deckhand("jon").open_tab("/landing")
+    tab.set_network(each(:lost_request(1000), :offline))
+    tab.click("It's ashore")
+    move_tub(mate, 3, :ashore)
+    wait(1m)
+    tab.set_network(:ok)
+    wait(20s)
+    if tab.is_visible("Dismiss") { tab.click("Dismiss") }
+    tab.click("It's ashore")
+    expect lifted(mate) == "3 ashore"
+  })
+}
+
+test "a restack isn't recorded if the next lift changes while its warning is open" {
+  play(() => {
+    mate = mate_in_port([[:cod, :ling], [:haddock]])
+    set_deck_limit(mate, 0)
+    tab = deckhand("jon").open_tab("/landing")
+    tab.click("It's on A2")
+    set_deck_limit(mate, 1)
+    expect is_stopped(tab, "Put it there anyway") and not is_stopped(tab, "It's on deck")
+    expect lifted(mate) == "2 on deck"
+  })
+}
+
+// ## Coming into port
+
+test "whoever brings the boat in isn't stopped, and nor is anyone's first next lift" {
+  play(() => {
+    mate = mate_with_six_cod()
+    set_in_port(mate, false)
+    (bridge, jon) = (mate.open_tab("/landing"), deckhand("jon").open_tab("/landing"))
+    bridge.click("We're in port")
+    if each(true, false) {
+      expect not is_stopped(bridge, "Done: tub 6 from A2") and not is_stopped(bridge, "It's ashore")
+    } else {
+      expect is_stopped(jon, "Done: tub 6 from A2") and not is_stopped(jon, "It's ashore")
+    }
+  })
+}
+
+test "a lift that changes while the boat is back at sea is stopped for" {
+  play(() => {
+    mate = mate_in_port([[:cod, :ling]])
+    tab = deckhand("jon").open_tab("/landing")
+    set_in_port(mate, false)
+    wait(2s)
+    set_order(mate, [:ling])
+    set_in_port(mate, true)
+    expect is_stopped(tab, "It's ashore") and not is_stopped(tab, "It's ashore")
   })
 }

@@ -2,7 +2,7 @@
 // A plain model goes by the words on his screen, and says which of his presses have to be stopped.
 import calls { Edit, Seen }
 import random
-import test_tabs { BrowserTab, css, in_row, role }
+import test_tabs { BrowserTab, css, role }
 import server/scenarios { TestClient, wait }
 import ../share/sketch { lot }
 import ../share/species { Species }
@@ -50,7 +50,8 @@ fn Landing.tick(edit self, edit rng: random.Rng) {
   (row, log_size) = (copy @rows[at], @log_size())
   must_stop = if at == 0 { @is_next_new } else { @new_rows.has(row) }
   is_large = at == 0 and rng.below(2) == 0
-  @click(if is_large { css(".card .primary") } else { in_row(row, css("button")) })
+  number = (row.cut_text("· tub ").1 else panic("each row names its tub")).cut(' ').0
+  @click(css(if is_large { ".card .primary" } else { "[aria-label^='Done: tub {number} ']" }))
   expect (row, @log_size()) == (row, if must_stop { log_size } else { log_size + 1 })
   if must_stop {
     expect @jon.is_visible(role(:alert))
@@ -59,7 +60,7 @@ fn Landing.tick(edit self, edit rng: random.Rng) {
   } else {
     expect @mate.send(Server.logbook.latest())[0].event is :moved(tub, from, to)
       and row.starts_with(wording(tub.lot.species, from, to))
-      and row.contains("tub {tub.number}")
+      and number == "{tub.number}"
   }
 }
 

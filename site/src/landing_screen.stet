@@ -5,8 +5,10 @@ import ../../src/hold { Chart }
 import ./last_lifts { LastLifts }
 import ./layout { Shell }
 import ./lift_views { boat_of, LiftList, NextLift, StopNotice }
+import ./lift_watch { Situation }
 import ./side_view { Deck, Highlight, SideView }
 import ./spot_dialog { SpotDialog }
+import ./ticking { ticking }
 import ./totals { Figure }
 import ./voyage { VoyageButton, VoyageHeading }
 
@@ -16,6 +18,7 @@ view LandingScreen() at "/landing" in Shell {
   live unloading = lift_list(@boat)
   live planned = @unloading.lifts
   live next = if @chart.voyage.is_in_port { @planned.first() } else { none }
+  live ticks = ticking(Situation { boat: @boat, is_in_port: @chart.voyage.is_in_port })
   var opened: Spot? = none
 
   <title>"Landing"</title>
@@ -33,7 +36,7 @@ view LandingScreen() at "/landing" in Shell {
     <div class="workbench screen-only">
       <div class="card stack">
         if @next is some(lift) {
-          <NextLift lift={lift}/>
+          <NextLift lift={lift} ticks={@ticks}/>
         } else {
           <Idle chart={@chart} is_empty={@boat.tub_count() == 0}/>
         }
@@ -54,7 +57,9 @@ view LandingScreen() at "/landing" in Shell {
       }
       <LastLifts/>
     </div>
-    if not @planned.is_empty() { <LiftList planned={@planned} chart={@chart}/> }
+    if not @planned.is_empty() {
+      <LiftList planned={@planned} chart={@chart} ticks={@ticks}/>
+    }
   </main>
   if @opened is some(spot) {
     <SpotDialog chart={@chart} spot={spot} on.close={@opened = none}/>

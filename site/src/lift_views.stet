@@ -1,23 +1,17 @@
 // The lifts that are still to be made.
-import calls { Seen }
 import icons { Icon }
 import ../../share/lifts { Boat, Lift, Stop }
-import ../../share/stacks { PlacedTub }
 import ../../src/hold { Chart }
-import ../../src/tubs { Instruction }
 import ./labels { day_text, lot_text, SpeciesName, tub_count }
 import ./log_entries { spot_name }
-import ./placement { confirm_burying, summary }
+import ./placement { summary }
+import ./ticking { TickButton, ticking }
 
 pub fn boat_of(chart: Chart) -> Boat {
   Boat { stacks: chart.stacks, deck: chart.deck, deck_limit: chart.deck_limit, order: chart.order }
 }
 
-// If someone else ticks a lift off or changes the order, another takes its place here.
-// `deciding_on` then stops one press, so that a lift which nobody has made isn't recorded.
-pub view NextLift(lift: Lift) {
-  live decision = calls.deciding_on(instruction(lift))
-
+pub view NextLift(lift: Lift, ticks: ticking) {
   <h2>"Next lift"</h2>
   <div class="advice" class.risky={lift.to is not :ashore} role="status">
     <b class="target">{source(lift)}</b>
@@ -29,12 +23,10 @@ pub view NextLift(lift: Lift) {
       if not lift.buried.is_empty() { <p>"Buries {summary(lift.buried)}."</p> }
     </div>
   </div>
-  <button class="primary big" on.click={await tick_off(@decision.seen)}>
-    "It's {lift.to.phrase()}"
-  </button>
+  <TickButton class="primary big" ticks={ticks} lift={lift}>"It's {lift.to.phrase()}"</TickButton>
 }
 
-pub view LiftList(planned: [Lift], chart: Chart) {
+pub view LiftList(planned: [Lift], chart: Chart, ticks: ticking) {
   <section>
     <header>
       <h2>"Lift list"</h2>
@@ -46,7 +38,6 @@ pub view LiftList(planned: [Lift], chart: Chart) {
       for species in chart.order key species {
         in_turn = planned.filter(lift => lift.due == species)
         if in_turn.is_empty() { continue }
-        is_under_way = chart.voyage.is_in_port and planned.first()?.due == species
         <div class="turn species-{species.name}">
           <h3>
             <SpeciesName species={species}/>
@@ -54,10 +45,9 @@ pub view LiftList(planned: [Lift], chart: Chart) {
           </h3>
           <ol>
             for at, lift in in_turn key row_key(in_turn, at) {
-              // Stacks can be landed in any order, but each dig depends on the lifts before it.
-              is_ready =
-                is_under_way and (at == 0 or (lift.to is :ashore and is_within_reach(lift, chart)))
-              <LiftRow lift={lift} is_ready={is_ready}/>
+              // The same dig can come up again later.
+              is_ready = ticks.is_ready(lift) and (at == 0 or lift.to is :ashore)
+              <LiftRow lift={lift} is_ready={is_ready} ticks={ticks}/>
             }
           </ol>
         </div>
@@ -67,7 +57,7 @@ pub view LiftList(planned: [Lift], chart: Chart) {
 }
 
 // A tub is landed once, but may be dug off several times. The next dig always has the same row, so
-// that its button notices when the lift changes.
+// that a warning which its button has opened stays open.
 fn row_key(lifts: [Lift], at: Size) -> Text {
   if lifts[at].to is :ashore { return "tub {lifts[at].tub.number}" }
   if at == 0 { "next dig" } else { "{lifts.size - at} from the end" }
@@ -80,7 +70,7 @@ pub view StopNotice(stop: Stop) {
   </p>
 }
 
-view LiftRow(lift: Lift, is_ready: Bool) {
+view LiftRow(lift: Lift, is_ready: Bool, ticks: ticking) {
   <li class.aside={lift.to is not :ashore}>
     <p>
       <b>{source(lift)}</b>
@@ -90,38 +80,17 @@ view LiftRow(lift: Lift, is_ready: Bool) {
         <small class="buries">" Buries {summary(lift.buried)}"</small>
       }
     </p>
-    if is_ready { <DoneButton lift={lift}/> }
+    if is_ready {
+      <TickButton
+        class="screen-only"
+        aria-label="Done: tub {lift.tub.number} from {spot_name(lift.from)}{onto(lift, word: "to")}"
+        ticks={ticks}
+        lift={lift}
+      >
+        "Done"
+      </TickButton>
+    }
   </li>
-}
-
-view DoneButton(lift: Lift) {
-  live decision = calls.deciding_on(instruction(lift))
-
-  <button
-    class="screen-only"
-    aria-label="Done: tub {lift.tub.number} from {spot_name(lift.from)}{onto(lift, word: "to")}"
-    on.click={await tick_off(@decision.seen)}
-  >
-    "Done"
-  </button>
-}
-
-// `seen` is from the press, so a lift that takes its place while the warning is open isn't
-// recorded.
-fn tick_off(seen: Seen<Instruction>) {
-  if await confirm_burying(seen.value.may_bury) { await Server.tubs.tick_off(seen) }
-}
-
-fn instruction(lift: Lift) -> Instruction {
-  Instruction {
-    placed: PlacedTub { tub: lift.tub, spot: lift.from },
-    to: lift.to,
-    may_bury: lift.buried,
-  }
-}
-
-fn is_within_reach(lift: Lift, chart: Chart) -> Bool {
-  chart.deck.has(lift.tub) or chart.stacks.any(stack => stack.tubs.last() == lift.tub)
 }
 
 fn verb(lift: Lift) -> Str {
