@@ -1,7 +1,9 @@
 // Scenes in which the mate has rearranged the order, and hasn't saved it.
+import random
 import test_tabs { BrowserTab, css }
 import server/scenarios { TestClient, wait }
-import ./boat { mate_with_hold }
+import ../share/species { Species }
+import ./boat { mate_with_hold, set_order }
 import ./hold
 import ./main { play }
 
@@ -71,5 +73,52 @@ test "nothing is asked after Cancel, or after dragging the order back" {
       and not tab.is_visible("Not saved yet")
     tab.click("Landing")
     expect tab.address() == "/landing"
+  })
+}
+
+// With only the first three species moving, the two orders often come to agree again.
+test "the screen warns and asks just while its order isn't the saved one" (seed: u64) {
+  set_time_limit(5m)
+  play(() => {
+    var rng = random.new(seed)
+    mate = mate_with_hold(3, 4, 8)
+    tab = mate.open_tab("/catch")
+    tab.click("Order")
+    (width, height) = [(390, 667), (320, 480), (667, 390), (1280, 800)][rng.below(4)]
+    tab.resize(width, height)
+    for _ in 0..8 {
+      match rng.below(7) {
+        0 => set_order(mate, [[Species.cod, :haddock, :ling][rng.below(3)]])
+        1 => if tab.is_visible("Cancel") { tab.click("Cancel") }
+        2 => if tab.is_visible("Save order") { tab.click("Save order") }
+        else => {
+          tab.press_in(css(".turns li:nth-child({1 + rng.below(2)}) button"), "space")
+          for key in ["down", "space"] { tab.press(key) }
+        }
+      }
+
+      wait(2s)
+      tab.scroll_by(css("h1"), 0.0, F64(rng.below(3) * 500))
+      shown = shown_order(tab)
+      is_unsaved = shown != saved_order(mate)
+      expect tab.is_visible("Not saved yet") == is_unsaved
+      if is_unsaved {
+        for target in [css("b", text: "Not saved yet"), css("main .primary")] {
+          expect is_in_sight(tab, target, height)
+        }
+      }
+
+      // One way in four is Back, and the rest are links.
+      if rng.below(2) == 0 { continue }
+      if ["Hold", "Landing", "Your account"].get(rng.below(4)) is some(link) {
+        tab.click(link)
+      } else {
+        tab.back()
+      }
+
+      expect (tab.address() == "/order", tab.is_visible(question)) == (is_unsaved, is_unsaved)
+      tab.click(if is_unsaved { "Stay" } else { "Order" })
+      expect shown_order(tab) == shown
+    }
   })
 }
