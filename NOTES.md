@@ -62,6 +62,7 @@ The hold:
 - Every tub that can be landed now has its "Done". Setting aside and restacking have one only as the next lift.
 - "To land" counts every tub aboard, even if the list stops short. "To set aside" and "To restack" count lifts.
 - Order says so if the order on the screen, saved or not, would stop the list short. It can still be saved.
+- While the order on the screen isn't the saved one, "Not saved yet" and "Save order" stay in sight, and going to another screen asks first. Staying keeps that order. Once the two agree again, however that comes about, nothing is said or asked.
 - A lift is a landing, a setting aside or a move from stack to stack, by the list or by hand. An Undo isn't one, so it can't itself be undone. Moving a tub back to its last stack by hand or by the list is one.
 - In port, a recent lift can be undone if it was made since the boat last came in, its tub and its stacks haven't been touched since, and the stack or the deck that it came from has room. A correction doesn't count as touching. The tub goes back where it was, after the usual warning if that buries anything, as it does for a tub that was in the way. A landed tub can't be corrected or taken back until it's aboard again.
 - The page offers the last three such lifts. The server also lets any of the crew move any tub that was landed in this stay back aboard, and logs that.

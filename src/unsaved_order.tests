@@ -3,7 +3,7 @@ import random
 import test_tabs { BrowserTab, css }
 import server/scenarios { TestClient, wait }
 import ../share/species { Species }
-import ./boat { mate_with_hold, set_order }
+import ./boat { mate_in_port, mate_with_hold, set_deck_limit, set_order }
 import ./hold
 import ./main { play }
 
@@ -73,6 +73,29 @@ test "nothing is asked after Cancel, or after dragging the order back" {
       and not tab.is_visible("Not saved yet")
     tab.click("Landing")
     expect tab.address() == "/landing"
+  })
+}
+
+test "someone who is asked during a slow save goes on once it's saved" {
+  play(() => {
+    mate = mate_with_hold(1, 2, 3)
+    tab = on_a_phone(mate)
+    tab.drag(row("ling"), row("cod"))
+    tab.set_network(:late_request(1500ms))
+    for button in ["Save order", "Landing"] { tab.click(button) }
+    expect tab.is_visible(question)
+    wait(3s)
+    expect tab.address() == "/landing" and saved_order(mate)[0] == "Ling"
+  })
+}
+
+test "the warning that an order stops the list short is in sight with its button" {
+  play(() => {
+    mate = mate_in_port([[:ling, :cod]])
+    set_deck_limit(mate, 0)
+    tab = on_a_phone(mate)
+    tab.drag(row("ling"), row("cod"))
+    expect is_in_sight(tab, css(".alert")) and is_in_sight(tab, "Save order")
   })
 }
 

@@ -1,9 +1,11 @@
 // The landing order, which everyone can read and the mate can rearrange.
 import calls
+import router
 import extra/sortable { Sortable }
+import widgets/dialog
 import widgets/toasts
 import ../../share/landing_order { count_in_the_way, LandingOrder }
-import ../../share/lifts { Boat, lift_list }
+import ../../share/lifts { Boat, lift_list, Stop }
 import ../../share/species { Species }
 import ../../src/hold { Chart }
 import ../../src/order
@@ -40,6 +42,13 @@ view OrderScreen() at "/order" in Shell {
     @proposal = if latest == saved { none } else { Proposal { seen: saved, order: latest } }
   }
 
+  // Once the two agree there's nothing to save, unless a save that's on its way will part them.
+  task drop_if_saved {
+    run while @proposal?.order == @chart.order and Server.order.set.pending.is_empty()
+
+    @proposal = none
+  }
+
   <title>"Landing order"</title>
   <main class="flow">
     <hgroup>
@@ -53,21 +62,23 @@ view OrderScreen() at "/order" in Shell {
       <div class="stack">
         <Turns shown={@shown} chart={@chart} on.move={rearrange(value)}/>
         <p class="cost" role="status">{cost_text(@chart, @shown)}</p>
-        if @stop is some(stop) { <StopNotice stop={stop}/> }
-        if @proposal is some(proposal) {
-          <SaveButtons
-            proposal={proposal}
-            saved={@chart.order}
-            on.save={finish_saving(value)}
-            on.cancel={@proposal = none}
-          />
-        }
+        if @proposal is none and @stop is some(stop) { <StopNotice stop={stop}/> }
       </div>
       if not @chart.stacks.is_empty() {
         <div class="chart"><SideView stacks={@chart.stacks} order={@shown} can_pick={false}/></div>
       }
     </div>
+    if @proposal is some(proposal) {
+      <SaveBar
+        proposal={proposal}
+        saved={@chart.order}
+        stop={@stop}
+        on.save={finish_saving(value)}
+        on.cancel={@proposal = none}
+      />
+    }
   </main>
+  <AskBeforeLeaving is_unsaved={@proposal is not none}/>
 }
 
 fn cost_text(chart: Chart, shown: [Species]) -> Text {
@@ -111,26 +122,57 @@ view Turn(species: Species, chart: Chart) {
   </div>
 }
 
-view SaveButtons(proposal: Proposal, saved: LandingOrder, on.save: LandingOrder, on.cancel) {
+// It has the warnings too, so that they're in sight whenever its button is.
+view SaveBar(proposal: Proposal, saved: LandingOrder, stop: Stop?, on.save: LandingOrder, on.cancel) {
   live decision = calls.deciding_on(saved)
   live is_overtaken = proposal.seen != saved and proposal.order != saved
 
-  if @is_overtaken {
-    names = saved.map(species => species.label).join(", ")
-    <p class="alert warning">"Meanwhile, someone else has changed the order to {names}."</p>
-  }
-  <div class="row">
-    <button
-      class="primary"
-      on.click={
-        sent = copy proposal.order
-        await Server.order.set(@decision.seen, sent)
-        toasts.show("The landing order is saved.", kind: :success)
-        await on.save(sent)
-      }
-    >
-      if @is_overtaken { "Save mine instead" } else { "Save order" }
-    </button>
-    <button on.click={on.cancel()}>"Cancel"</button>
+  <div class="card stack save-bar">
+    if stop is some(short) { <StopNotice stop={short}/> }
+    if @is_overtaken {
+      names = saved.map(species => species.label).join(", ")
+      <p class="alert warning">"Meanwhile, someone else has changed the order to {names}."</p>
+    }
+    <div class="row">
+      <b role="status">"Not saved yet"</b>
+      <button
+        class="primary end"
+        on.click={
+          sent = copy proposal.order
+          await Server.order.set(@decision.seen, sent)
+          toasts.show("The landing order is saved.", kind: :success)
+          await on.save(sent)
+        }
+      >
+        if @is_overtaken { "Save mine instead" } else { "Save order" }
+      </button>
+      <button on.click={on.cancel()}>"Cancel"</button>
+    </div>
   </div>
+}
+
+const leaving_question = "Leave without saving the order?"
+
+view AskBeforeLeaving(is_unsaved: Bool) {
+  live leaving = router.hold_before_leaving(is_unsaved, leaving_question)
+
+  // A slow save may end while they're being asked.
+  task go_once_saved {
+    run while @leaving.is_held and not is_unsaved
+
+    @leaving.go_on()
+  }
+
+  if @leaving.is_held {
+    <dialog.AlertDialog aria-label={leaving_question} on.close={@leaving.cancel()}>
+      <div class="stack">
+        <h2>{leaving_question}</h2>
+        <p>"The crew would go on stowing by the old one."</p>
+        <div class="row">
+          <button class="primary end" autofocus on.click={@leaving.cancel()}>"Stay"</button>
+          <button on.click={@leaving.go_on()}>"Leave without saving"</button>
+        </div>
+      </div>
+    </dialog.AlertDialog>
+  }
 }
