@@ -99,6 +99,19 @@ test "the warning that an order stops the list short is in sight with its button
   })
 }
 
+test "the notice that a save failed doesn't cover the button" {
+  play(() => {
+    tab = on_a_phone(mate_with_hold(1, 2, 3))
+    tab.drag(row("ling"), row("cod"))
+    tab.set_network(:offline)
+    tab.click("Save order")
+    wait(45s)
+    notices = css("#notices")
+    expect is_in_sight(tab, notices) and is_in_sight(tab, "Save order")
+    expect not tab.bounding_box(notices).overlaps(tab.bounding_box(css(".save-bar")))
+  })
+}
+
 // With only the first three species moving, the two orders often come to agree again.
 test "the screen warns and asks just while its order isn't the saved one" (seed: u64) {
   set_time_limit(5m)
