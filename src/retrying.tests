@@ -1,0 +1,76 @@
+// Scenes in which a stow's replies are lost, so that the page can't say whether it was saved.
+import test_tabs { BrowserTab, css }
+import server/scenarios { TestClient, wait }
+import ./boat { contents, mate_with_hold }
+import ./hold
+import ./logbook
+import ./main { play }
+import ./tally
+
+with scenarios, test_tabs
+
+const doubt = "This may or may not have been saved. Please check."
+
+fn stow_in_doubt(tab: BrowserTab) {
+  tab.click("Cod")
+  tab.set_network(:lost_reply(1000))
+  tab.click("Stow cod on A1")
+  wait(1m)
+  tab.set_network(:ok)
+  expect tab.is_visible(doubt)
+}
+
+// How many tubs the chart, the catch and the log have.
+fn counts(crew: TestClient) -> (Int, Int, Int) {
+  (
+    crew.send(Server.hold.chart()).stacks.sum(stack => stack.tubs.size),
+    crew.send(Server.tally.of_trip(none)).rows.sum(row => row.total),
+    crew.send(Server.logbook.of_trip(none)).count(entry => entry.event is :stowed(_, _)),
+  )
+}
+
+test "pressing a species begins a new tub, though the last one like it was in doubt" {
+  play(() => {
+    mate = mate_with_hold(1, 2, 4)
+    tab = mate.open_tab("/")
+    stow_in_doubt(tab)
+    for button in ["Dismiss", "Start again"] {
+      if each(true, false) { tab.click(button) }
+    }
+
+    wait(20m)
+    for button in ["Cod", "Stow cod on A1"] { tab.click(button) }
+    expect counts(mate) == (2, 2, 2) and contents(mate) == "A1: cod cod"
+    expect tab.is_visible("Tub 2 is on A1.")
+  })
+}
+
+test "pressing only Stow again is another try for the same tub" {
+  play(() => {
+    mate = mate_with_hold(1, 2, 4)
+    tab = mate.open_tab("/")
+    stow_in_doubt(tab)
+    if each(true, false) { tab.click("Dismiss") }
+    tab.click("Stow cod on A1")
+    expect counts(mate) == (1, 1, 1) and tab.is_visible("Tub 1 is on A1.")
+  })
+}
+
+test "another try doesn't record the tub twice after midnight, or a day later" {
+  play(() => {
+    mate = mate_with_hold(1, 2, 4)
+    wait(14h + 55m)
+    tab = mate.open_tab("/")
+    stow_in_doubt(tab)
+    tab.click("Dismiss")
+    tab.hide()
+    wait(each(10m, 30h))
+    tab.show()
+    wait(5s)
+    tab.click("Stow cod on A1")
+
+    // The catch day has moved on, so the page may stop one press to say what became of the first.
+    if tab.has_text(css("body"), "Your earlier try was saved") { tab.click("Stow cod on A1") }
+    expect counts(mate) == (1, 1, 1) and tab.is_visible("Tub 1 is on A1.")
+  })
+}
