@@ -1,7 +1,8 @@
 // Scenes in which a stow's replies are lost, so that the page can't say whether it was saved.
+import random
 import test_tabs { BrowserTab, css }
-import server/scenarios { TestClient, wait }
-import ./boat { contents, mate_with_hold }
+import server/scenarios { TestClient, becomes_true, wait }
+import ./boat { contents, mate_with_hold, tubs_in }
 import ./hold
 import ./logbook
 import ./main { play }
@@ -72,5 +73,52 @@ test "another try doesn't record the tub twice after midnight, or a day later" {
     // The catch day has moved on, so the page may stop one press to say what became of the first.
     if tab.has_text(css("body"), "Your earlier try was saved") { tab.click("Stow cod on A1") }
     expect counts(mate) == (1, 1, 1) and tab.is_visible("Tub 1 is on A1.")
+  })
+}
+
+// ## Generated watches
+
+// Presses Stow on a link of any kind, waits for the outcome, and returns any success that's shown.
+fn try_stowing(tab: BrowserTab, edit rng: random.Rng) -> Text? {
+  match rng.below(5) {
+    0 | 1 => tab.set_network(:lost_reply(1000), optional: true)
+    2 => tab.set_network(:lost_request(1000), optional: true)
+    else => {}
+  }
+
+  tab.click(css(".big"))
+  _ = becomes_true(1m, () => tab.count(css(".big[aria-busy=true]")) == 0)
+  said = tab.screen().lines().first_where(line => line.starts_with("Tub "))
+  tab.set_network(:ok)
+  wait(10s)
+  said.map(line => Text(line.cut('.').0))
+}
+
+test "each press of a species is one tub at most, and the one that the page names" (seed: u64) {
+  set_time_limit(5m)
+  play(() => {
+    var rng = random.new(seed)
+    mate = mate_with_hold(1, 2, 8)
+    wait(14h + 57m)  // so that midnight comes partway through
+    tab = mate.open_tab("/")
+    for _ in 0..4 {
+      earlier = counts(mate).0
+      if tab.is_visible("Start again") and rng.below(2) == 0 { tab.click("Start again") }
+      tab.click("Cod")
+      for _ in 0..=rng.below(4) {
+        stack = tab.texts(css(".target"))[0]
+        said = try_stowing(tab, edit rng)
+        expect counts(mate).0 - earlier is 0 | 1
+        if said is some(success) {
+          expect success == "Tub {earlier + 1} is on {stack}"
+          expect tubs_in(mate, stack).last()?.number == earlier + 1
+          break
+        }
+
+        expect tab.is_visible(css("#notices"))
+        if rng.below(2) == 0 { tab.click("Dismiss") }
+        if rng.below(4) == 0 { tab.click("Stack A{1 + rng.below(2)}") }
+      }
+    }
   })
 }
