@@ -20,6 +20,7 @@ The hold:
 - The sides only sway the suggestion for a new tub, and only while they're at least 4 tubs apart. They never sway the one for a move, or the lift list.
 - Nobody stows, moves or puts back a tub onto an earlier species without being warned of each tub that it buries, even if their screen is out of date.
 - No tub goes missing. Each one that was recorded is in a stack, on deck, landed or taken back, and in only one of those.
+- Each tub that the page says was stowed is recorded once, with a number of its own.
 - Only a correction changes a tub's species or catch day.
 - No tub is ever given a catch day later than the day it was recorded.
 - Tubs are only landed in port, and never while an earlier species is still aboard.
@@ -49,6 +50,7 @@ The hold:
 - A correction that leaves the catch day alone is never refused on account of it, even if it's now over 30 days old, or an earlier release let it be set too late.
 - Whatever is picked, rearranged or corrected while a save is on its way stays on the screen, and still has to be saved.
 - An earlier catch day stays picked for the next tub, until it's changed or the person leaves the screen. "Today" moves on at midnight.
+- If a tub's earlier try was saved, a try for it with another stack or catch day is refused, and names that tub. "Today" moving on isn't another day. Once the page has said that a tub is stowed, whatever is still on the panel is for a new one.
 - Tubs are numbered as they're recorded, and a number is never used again.
 - A tub's species and catch day can be corrected while it's aboard, even if it's buried. A tub that was recorded by mistake can be taken back from the top of a stack or from the deck.
 - Tubs can be recorded, restacked and set aside both at sea and in port.

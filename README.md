@@ -2,6 +2,8 @@
 
 A stowage chart for one longliner's crew. Deckhands record each tub of iced fish in two presses, and are shown a stack where it won't bury anything that's landed sooner. The screen says when the boat is heavy to one side, and the suggestions then lean to the other. The mate sets the landing order, and sees what it would put in the way. In port, the app lists every lift for the crew to tick off or print. A tub that's in the way is restacked in the hold where that buries nothing, and the list fits the room on deck, or says where it has to stop. Each trip keeps its catch and its log.
 
+Pressing a species, even the same one, begins a new tub. Pressing Stow again with nothing else changed is another try for the same tub, and never records it twice. So if the page says that a stow may or may not have been saved, either press Stow again, or check the chart before picking again.
+
     ADMIN_EMAIL=you@example.com ADMIN_PASSWORD=… stet run --watch
 
 Open http://127.0.0.1:8081 and sign in with those, as the skipper. Lay out the hold, and invite the others under Crew. `stet run` prints their invitations in place of mailing them. It needs Node 22.15 or later, and `stet test --scripts` also needs Chromium and Python.
@@ -70,7 +72,7 @@ The page uses the look, data_table, sortable, dialog, toasts, relative_time, ava
 ## Putting it online
 The page needs its server, so on a boat with a poor link, run that aboard. Only invitations and forgotten passwords need the internet, since they go by mail.
 
-Earlier releases didn't save who sent an invitation. One that they sent is left alone when its sender is disabled or demoted, and works until its week is up. So after upgrading, look under Crew, and delete or send again any that's still open. An earlier release refuses the data once this one has used it, since it doesn't know of the deck's limit, so take a backup first.
+Earlier releases didn't save who sent an invitation. One that they sent is left alone when its sender is disabled or demoted, and works until its week is up. So after upgrading, look under Crew, and delete or send again any that's still open. An earlier release refuses the data once this one has used it, since it doesn't know of all that this one saves, so take a backup first.
 
 For a hosting service, run `stet release --verify --target x86_64-linux-gnu` and then `stet deploy docker`, which adds a Dockerfile and out/backup. Ship everything in out/, and give it these settings. `stet doc DEPLOY BACKUPS` has the rest.
 - HOST=0.0.0.0 serves other machines, and PORT is 8080 by default. HOSTS lists the names that people call it by, separated by commas, such as notes.example.com or a router's nas.lan or nas.fritz.box. The server refuses any other, apart from an address or a local name such as localhost.

@@ -20,7 +20,7 @@ import ./tubs { Instruction }
 import ./undo { Offer }
 
 type Step =
-  | stow(place: Place, lot: Lot, may_bury: List<Tub>)
+  | stow(place: Place, lot: Lot, may_bury: List<Tub>, is_today: Bool, pick: Text?)
   | move(seen: PlacedTub, to: Spot, may_bury: List<Tub>)
   | tick_off(seen: PlacedTub, to: Spot, may_bury: List<Tub>)
   | take_back(seen: PlacedTub)
@@ -66,7 +66,7 @@ fn Shift.take_step(edit self, person: Person, step: Step) -> Bool {
 
 fn apply(edit model: PlainBoat, step: Step, is_mate: Bool) -> Bool {
   match step {
-    :stow(place, lot, may_bury) => model.stow(place, lot, may_bury)
+    :stow(place, lot, may_bury, is_today, pick) => model.stow(place, lot, may_bury, is_today, pick)
     :move(seen, to, may_bury) => model.move(seen, to, may_bury)
     :tick_off(seen, to, may_bury) => model.move(seen, to, may_bury)
     :take_back(seen) => model.take_back(seen)
@@ -94,7 +94,8 @@ fn is_accepted(client: TestClient, step: Step, shown: PlainBoat) -> Bool {
 fn send(client: TestClient, step: Step, shown: PlainBoat) {
   voyage = Seen.of(Voyage { trip: shown.trip, is_in_port: shown.is_in_port })
   match step {
-    :stow(place, lot, may_bury) => _ = client.send(Server.tubs.stow(place, lot, may_bury))
+    :stow(place, lot, may_bury, is_today, pick) =>
+      _ = client.send(Server.tubs.stow(place, lot, may_bury, is_today, pick))
     :move(seen, to, may_bury) => client.send(Server.tubs.move(Seen.of(seen), to, may_bury))
     :tick_off(placed, to, may_bury) =>
       client.send(Server.tubs.tick_off(Seen.of(Instruction { placed, to, may_bury })))
@@ -198,10 +199,14 @@ fn any_warning(edit rng: random.Rng, model: PlainBoat) -> List<Tub> {
 fn any_deck_work(edit rng: random.Rng, model: PlainBoat) -> Step {
   (place, new_lot, may_bury) =
     (any_place(edit rng), any_lot(edit rng, model), any_warning(edit rng, model))
-  if model.tubs.is_empty() { return :stow(place, new_lot, may_bury) }
+
+  // An older page names no pick. Of the rest, a few have been used already.
+  pick: Text? = if rng.below(4) == 0 { none } else { "pick {rng.below(40)}" }
+  stowing = Step.stow(place, new_lot, may_bury, is_today: rng.below(2) == 0, pick)
+  if model.tubs.is_empty() { return stowing }
   seen = model.tubs[rng.below(model.tubs.size)]
   match rng.below(15) {
-    0..=3 => :stow(place, new_lot, may_bury)
+    0..=3 => stowing
     4 | 5 => :move(seen, :stack(place), may_bury)
     6 => :move(seen, :deck, may_bury)
     7 => :move(seen, :ashore, may_bury)

@@ -19,6 +19,7 @@ pub type PlainBoat {
   pub readonly today: Int = 1,  // The day in March, which is when all of the tubs are caught.
   recorded: Int = 0,
   days_recorded: Map<Int, Int> = Map(),  // by the tub's number
+  panels: Map<Text, Text> = Map(),  // What the panel said as each pick was recorded.
   left_in_port: List<Tub> = [],          // Whatever was ashore when the boat last left.
 
   // The hold has one row.
@@ -53,9 +54,19 @@ fn PlainBoat.height_at(self, place: Place) -> Height {
 
 // ## What any of the crew may do
 
-pub fn PlainBoat.stow(edit self, place: Place, lot: Lot, may_bury: [Tub]) -> Bool {
+pub fn PlainBoat.stow(
+  edit self,
+  place: Place,
+  lot: Lot,
+  may_bury: [Tub],
+  is_today: Bool,
+  pick: Text?,
+) -> Bool {
+  panel = "{lot.species.name} on {place.name()}, " + if is_today { "today" } else { "{lot.caught}" }
+  if pick is some(id) and @panels.get(id) is some(first) { return panel == first }
   tub = Tub { number: @recorded + 1, lot }
   if not @can_put(tub, :stack(place), may_bury) { return false }
+  if pick is some(id) { @panels[id] = panel }
   @recorded += 1
   @days_recorded[tub.number] = @today
   @tubs.push(PlacedTub { tub, spot: :stack(place) })

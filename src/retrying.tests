@@ -1,7 +1,7 @@
 // Scenes in which a stow's replies are lost, so that the page can't say whether it was saved.
 import random
 import test_tabs { BrowserTab, css }
-import server/scenarios { TestClient, becomes_true, wait }
+import server/scenarios { TestClient, becomes_true, move_clock, wait }
 import ./boat { contents, mate_with_hold, tubs_in }
 import ./hold
 import ./logbook
@@ -31,6 +31,7 @@ fn counts(crew: TestClient) -> (Int, Int, Int) {
 }
 
 test "pressing a species begins a new tub, though the last one like it was in doubt" {
+  set_time_limit(2m)
   play(() => {
     mate = mate_with_hold(1, 2, 4)
     tab = mate.open_tab("/")
@@ -39,7 +40,7 @@ test "pressing a species begins a new tub, though the last one like it was in do
       if each(true, false) { tab.click(button) }
     }
 
-    wait(20m)
+    wait(20m, jumps: 10)
     for button in ["Cod", "Stow cod on A1"] { tab.click(button) }
     expect counts(mate) == (2, 2, 2) and contents(mate) == "A1: cod cod"
     expect tab.is_visible("Tub 2 is on A1.")
@@ -57,22 +58,70 @@ test "pressing only Stow again is another try for the same tub" {
   })
 }
 
-test "another try doesn't record the tub twice after midnight, or a day later" {
+test "another try doesn't record the tub twice after midnight, or days later" {
+  set_time_limit(2m)
   play(() => {
     mate = mate_with_hold(1, 2, 4)
     wait(14h + 55m)
     tab = mate.open_tab("/")
     stow_in_doubt(tab)
     tab.click("Dismiss")
-    tab.hide()
-    wait(each(10m, 30h))
-    tab.show()
+    wait(5m)
+
+    // By then the server has forgotten the call itself.
+    if each(false, true) { move_clock(72h) }
     wait(5s)
     tab.click("Stow cod on A1")
 
-    // The catch day has moved on, so the page may stop one press to say what became of the first.
-    if tab.has_text(css("body"), "Your earlier try was saved") { tab.click("Stow cod on A1") }
+    // The catch day has moved on, so the page stops one press to say what it knows of the first.
+    expect tab.has_text(css("#notices"), "Your earlier try")
+    tab.click("Stow cod on A1")
     expect counts(mate) == (1, 1, 1) and tab.is_visible("Tub 1 is on A1.")
+  })
+}
+
+test "a try with another stack or day is refused, if the tub has been recorded" {
+  play(() => {
+    mate = mate_with_hold(1, 2, 4)
+    tab = mate.open_tab("/")
+    stow_in_doubt(tab)
+    if each(true, false) { tab.click("Stack A2") } else { tab.type("Caught", "Yesterday, Feb 28") }
+    for reason in ["Your earlier try was saved", "was already recorded, as tub 1 on A1"] {
+      tab.click(css(".big"))
+      expect tab.has_text(css("#notices"), reason) and counts(mate) == (1, 1, 1)
+    }
+
+    for button in ["Cod", css(".big")] { tab.click(button) }
+    expect counts(mate) == (2, 2, 2)
+  })
+}
+
+test "a species that's pressed while the last tub's replies are being lost begins a new tub" {
+  play(() => {
+    mate = mate_with_hold(1, 2, 4)
+    tab = mate.open_tab("/")
+    tab.click("Cod")
+    tab.set_network(:lost_reply(1000))
+    tab.click("Stow cod on A1")
+    wait(5s)
+    tab.click("Cod")
+    wait(1m)
+    tab.set_network(:ok)
+    tab.click("Stow cod on A1")
+    expect counts(mate) == (2, 2, 2) and tab.is_visible("Tub 2 is on A1.")
+  })
+}
+
+test "a stack that's picked during a slow save is for a new tub, once that save has succeeded" {
+  play(() => {
+    mate = mate_with_hold(1, 2, 4)
+    tab = mate.open_tab("/")
+    tab.click("Cod")
+    tab.set_network(:late_reply(1500ms))
+    for button in ["Stow cod on A1", "Stack A2"] { tab.click(button) }
+    wait(3s)
+    tab.click("Stow cod on A2")
+    expect contents(mate) == "A1: cod; A2: cod"
   })
 }
 
@@ -116,7 +165,7 @@ test "each press of a species is one tub at most, and the one that the page name
         }
 
         expect tab.is_visible(css("#notices"))
-        if rng.below(2) == 0 { tab.click("Dismiss") }
+        if rng.below(2) == 0 { tab.click(css("#notices > :last-child button")) }
         if rng.below(4) == 0 { tab.click("Stack A{1 + rng.below(2)}") }
       }
     }

@@ -103,6 +103,13 @@ pub fn no_tub_is_doubled(before: State, after: State) -> Bool {
   })
 }
 
+// A pick is only saved along with a new tub, and is never changed or forgotten.
+pub fn picks_stand(before: State, after: State) -> Bool {
+  after.picks.all_changes(before.picks, (_, was, now) => {
+    was is none and now is some(pick) and before.recorded < pick.number <= after.recorded
+  })
+}
+
 pub fn moves_keep_labels(before: State, after: State) -> Bool {
   all_arrivals(before, after, tub => {
     tub.number > before.recorded or gained(before, after, tub.number, tub.lot) == 0

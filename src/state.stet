@@ -31,6 +31,11 @@ pub data Dimensions { rows: Row = 3, bays: Bay = 8, height: UsualHeight = 4 }
 // Whoever sent an invitation last, and their rank when they did.
 pub data Sender { id: Text, rank: Int }
 
+// What a stow asked for. With no `earlier_day` that was "Today", whichever day it was.
+pub data Stowing { place: Place, species: Species, earlier_day: time.Date? }
+
+pub data RecordedPick { number: Int, stowing: Stowing }
+
 // By its event alone, the Undo of a restack looks like any other restack.
 pub data LogRow { at: Moment, event: Event, is_undo: Bool = false }
 
@@ -77,6 +82,9 @@ pub type State {
   // How many tubs have ever been recorded, which is also the last one's number.
   pub recorded: Int = 0,
   pub taken_back: Int = 0,  // How many of those were mistakes.
+
+  // The tub that each press of a species became, by the id that the page gave that press.
+  pub picks: store.Table<Text, RecordedPick> = store.Table(),
 
   // By trip and id. A row's owner is whoever made the change. These are private since they show
   // both what was caught and when each of the crew was working.
@@ -240,6 +248,12 @@ pub State is saved_state.Stored {
     kept_numbers =
       tx.keeps_rule("no tub is doubled or made up", rules.no_tub_is_doubled(before, after))
     proved require kept_numbers
+
+    kept_picks = tx.keeps_rule(
+      "a pick is recorded once, under a number of its own",
+      rules.picks_stand(before, after),
+    )
+    proved require kept_picks
 
     kept_labels = tx.keeps_rule(
       "a tub keeps its species and catch day when it's moved",

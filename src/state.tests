@@ -27,6 +27,8 @@ fn broken_rule(role: Role, is_in_port: Bool = false, make_edit: fn(edit State)) 
   before.log.insert((1, "old"), signed_by("jon"))
   stowing = LogRow { at: Moment.epoch() + 24h, event: :stowed(tub(3), a1) }
   before.log.insert((1, "stowing"), Private("jon", stowing))
+  asked = Stowing { place: a1, species: :cod, earlier_day: none }
+  before.picks.insert("old", RecordedPick { number: 3, stowing: asked })
   var after = copy before, tx = saved_state.fake_tx("jon", Moment.epoch(), role.rank())
   after.log.insert((1, "new"), signed_by("jon"))
   make_edit(edit after)
@@ -282,6 +284,20 @@ test "only the mate moves the boat, and a trip can't end with tubs aboard" {
   expect broken_rule(:deckhand, db => { db.is_in_port = true }) == rule
   expect broken_rule(:deckhand, db => { db.trip = 2 }) == rule
   expect broken_rule(:mate, db => { db.trip = 2 }) == "a trip can't end with tubs aboard"
+}
+
+test "a pick is recorded once, under a number of its own" {
+  rule = "a pick is recorded once, under a number of its own"
+  stowing = Stowing { place: a2, species: :cod, earlier_day: none }
+  (id, number, is_allowed) = each(("new", 4, true), ("new", 3, false), ("old", 4, false))
+  broken = broken_rule(:deckhand, db => {
+    db.recorded = 4
+    set_stack(edit db, a2, [4])
+    db.picks.put(id, RecordedPick { number, stowing })
+  })
+
+  expect broken == if is_allowed { none } else { some(rule) }
+  expect broken_rule(:skipper, db => db.picks.remove("old")) == rule
 }
 
 test "every change is logged in its maker's name, for good" {

@@ -6,12 +6,18 @@ import server/backend { Tx, User }
 import ../share/stacks { Lot, max_age_days, Place, PlacedTub, Spot, Tub }
 import ./access
 import ./handling
-import ./state { State }
+import ./state { RecordedPick, State, Stowing }
 import ./whereabouts {
-  buries_only, can_lift, can_put, has_each_tub_once, lies_at, moves_only, relabels_only,
+  buries_only, can_lift, can_put, has_each_tub_once, has_same_tubs, lies_at, moves_only,
+  relabels_only,
 }
 
-// Returns the tub's number. `may_bury` has the tubs that the person has been warned of, if any.
+// The page makes up a UUID for each press of a species.
+pub type PickId = Text where it.size <= 36
+
+// Returns the tub's number. `may_bury` has the tubs that the person has been warned of, if any, and
+// `is_today` says that they left the catch day at "Today". Calls that have the same `pick` are
+// tries for one tub.
 // allow(mass-assignment): The deckhand chooses all of a Place and a Lot. Tubs are only compared.
 export mutation stow(
   edit db: State,
@@ -19,23 +25,54 @@ export mutation stow(
   place: Place,
   lot: Lot,
   may_bury: List<Tub>,
+  is_today: Bool = false,
+  pick: PickId? = none,
 ) -> Int {
-  claim succeeds
-    == (is_recent(lot.caught, time.date(old tx.now))
-      and can_put(old db, lot.species, :stack(place), may_bury))
-  claim if succeeds {
-    moves_only(old db, db, Tub { number: result, lot }, from: none, to: Spot.stack(place))
+  spec earlier_try = pick.map(id => (old db).picks.row(id)) else none
+  claim if earlier_try is none {
+    succeeds
+      == (is_recent(lot.caught, time.date(old tx.now))
+        and can_put(old db, lot.species, :stack(place), may_bury))
+  }
+
+  claim if succeeds and earlier_try is none {
+    result == old db.recorded + 1
+      and moves_only(old db, db, Tub { number: result, lot }, from: none, to: Spot.stack(place))
+  }
+
+  // No pick is recorded twice. Each try that succeeds is given the same number, on the same stack.
+  claim if earlier_try is not none { has_same_tubs(old db, db) and db.recorded == old db.recorded }
+  claim if succeeds and pick is some(id) {
+    db.picks.row(id) is some(saved) and saved.number == result and saved.stowing.place == place
   }
 
   // Nobody buries a tub that they haven't been warned of.
   claim if succeeds { buries_only(old db, db, may_bury) }
+
+  earlier_day = if is_today { none } else { some(lot.caught) }
+  stowing = Stowing { place, species: lot.species, earlier_day }
+  if pick is some(id) and db.picks.get(id) is some(first) {
+    if first.stowing != stowing { fail already_recorded(first) }
+    return first.number
+  }
 
   check_catch_day(lot.caught, today: time.date(tx.now))
   db.recorded += 1
   tub = Tub { number: db.recorded, lot }
   handling.put_down(edit db, tub, :stack(place), may_bury)
   db.add_to_log(edit tx, :stowed(tub, place))
+  if pick is some(id) {
+    db.picks.insert(id, RecordedPick { number: tub.number, stowing })
+  }
+
   tub.number
+}
+
+fn already_recorded(first: RecordedPick) -> calls.CallError {
+  name = "tub {first.number} on {first.stowing.place.name()}"
+  calls.invalid(
+    "This tub was already recorded, as {name}, so nothing was changed. For a new tub, press its species."
+  )
 }
 
 // allow(mass-assignment): Tubs are only compared, and `to` only says where it goes.

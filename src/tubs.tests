@@ -101,3 +101,15 @@ test "a tub is recorded once, through a crash, a failing disk and a restart" wit
     expect same_call.send(stowing) == 1 and contents(mate) == "A1: cod"
   })
 }
+
+test "tries for one tub record it once, though they race or follow a restart" with scenarios {
+  play(() => {
+    mate = mate_with_hold(1, 1, 1)
+    stowing = Server.tubs.stow(place("A1"), lot(:cod), [], is_today: true, pick: "first")
+    replies = simulate(only: [], () => tasks.map_index(3, _ => mate.post_call(stowing)))
+    expect replies.all(reply => reply.status() == 200)
+    kill()
+    start([])
+    expect mate.send(stowing) == 1 and contents(mate) == "A1: cod"
+  })
+}

@@ -123,7 +123,13 @@ view Turn(species: Species, chart: Chart) {
 }
 
 // It has the warnings too, so that they're in sight whenever its button is.
-view SaveBar(proposal: Proposal, saved: LandingOrder, stop: Stop?, on.save: LandingOrder, on.cancel) {
+view SaveBar(
+  proposal: Proposal,
+  saved: LandingOrder,
+  stop: Stop?,
+  on.save: LandingOrder,
+  on.cancel,
+) {
   live decision = calls.deciding_on(saved)
   live is_overtaken = proposal.seen != saved and proposal.order != saved
 

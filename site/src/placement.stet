@@ -17,6 +17,7 @@ pub view Placement(
   suggested: Place?,
   edit place: Place?,
   verb: Str,
+  button_key: Text? = none,
   on.put: Choice,
 ) {
   live chosen = stacks.first_where(stack => stack.place == @place)
@@ -31,6 +32,7 @@ pub view Placement(
       </div>
     </div>
     <button
+      key={button_key}
       class="primary big"
       disabled={not stack.has_room()}
       on.click={

@@ -1,11 +1,12 @@
 // Recording a tub takes two presses: its species, and then Stow.
+import page
 import time
 import widgets/toasts
 import ../../share/species { Species }
 import ../../share/stacks { Lot, Place }
 import ../../share/suggestion { suggest_new }
 import ../../src/hold { Chart }
-import ../../src/tubs
+import ../../src/tubs { PickId }
 import ./lot_fields { CatchDay, SpeciesButtons }
 import ./placement { Choice, Placement }
 
@@ -14,7 +15,7 @@ pub data NextTub {
   species: Species? = none,
   earlier_day: time.Date? = none,
   place: Place? = none,
-  picks: Int = 0,  // Tells one tub from the next, which is often just the same otherwise.
+  pick: PickId? = none,  // Tells one tub from the next, which is often just the same otherwise.
 }
 
 pub fn NextTub.lot(self, today: time.Date) -> Lot? {
@@ -22,9 +23,13 @@ pub fn NextTub.lot(self, today: time.Date) -> Lot? {
 }
 
 pub view StowPanel(chart: Chart, edit next: NextTub) {
+  // After a save that's in doubt, the page would stop that button's next press, even for a new tub.
+  // So each tub gets its own, once the last one has finished waiting.
+  live button_key = Server.tubs.stow.pending.last()?.args.pick else @next.pick
+
   fn pick(species: Species) {
     @next.species = species
-    @next.picks += 1
+    @next.pick = page.uuid()
     lot = @next.lot(chart.today) else return
     @next.place = suggest_new(chart.stacks, lot, chart.order)?.place
   }
@@ -33,11 +38,12 @@ pub view StowPanel(chart: Chart, edit next: NextTub) {
 
   fn stow(lot: Lot, choice: Choice) {
     sent = copy @next
-    number = await Server.tubs.stow(choice.place, lot, choice.may_bury)
+    is_today = sent.earlier_day is none
+    number = await Server.tubs.stow(choice.place, lot, choice.may_bury, is_today, sent.pick)
     toasts.show("Tub {number} is on {choice.place.name()}.", kind: :success, duration: 3s)
 
     // On a slow line, they may have gone on to the next tub already.
-    if @next == sent { clear() }
+    if @next == sent { clear() } else if @next.pick == sent.pick { @next.pick = page.uuid() }
   }
 
   <div class="card stack">
@@ -56,6 +62,7 @@ pub view StowPanel(chart: Chart, edit next: NextTub) {
         suggested={suggest_new(chart.stacks, lot, chart.order)?.place}
         place={edit @next.place}
         verb="Stow"
+        button_key={@button_key}
         on.put={await stow(lot, value)}
       />
       <button class="ghost" on.click={clear()}>"Start again"</button>
