@@ -64,6 +64,7 @@ pub fn PlainBoat.stow(
 ) -> Bool {
   panel = "{lot.species.name} on {place.name()}, " + if is_today { "today" } else { "{lot.caught}" }
   if pick is some(id) and @panels.get(id) is some(first) { return panel == first }
+  if is_today and lot.caught.day != @today { return false }
   tub = Tub { number: @recorded + 1, lot }
   if not @can_put(tub, :stack(place), may_bury) { return false }
   if pick is some(id) { @panels[id] = panel }

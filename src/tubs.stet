@@ -9,7 +9,7 @@ import ./handling
 import ./state { RecordedPick, State, Stowing }
 import ./whereabouts {
   buries_only, can_lift, can_put, has_each_tub_once, has_same_tubs, lies_at, moves_only,
-  relabels_only,
+  relabels_only, stacked_at,
 }
 
 // The page makes up a UUID for each press of a species.
@@ -32,12 +32,18 @@ export mutation stow(
   claim if earlier_try is none {
     succeeds
       == (is_recent(lot.caught, time.date(old tx.now))
+        and (not is_today or lot.caught == time.date(old tx.now))
         and can_put(old db, lot.species, :stack(place), may_bury))
   }
 
   claim if succeeds and earlier_try is none {
     result == old db.recorded + 1
       and moves_only(old db, db, Tub { number: result, lot }, from: none, to: Spot.stack(place))
+  }
+
+  // A tub that's stowed as "Today" is never saved with an earlier day.
+  claim if succeeds and is_today and earlier_try is none {
+    stacked_at(db, place).last() is some(top) and top.lot.caught >= time.date(old tx.now)
   }
 
   // No pick is recorded twice. Each try that succeeds is given the same number, on the same stack.
