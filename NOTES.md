@@ -23,6 +23,7 @@ The hold:
 - Each tub that the page says was stowed is recorded once, with a number of its own.
 - Only a correction changes a tub's species or catch day.
 - No tub is ever given a catch day later than the day it was recorded.
+- A tub that's stowed as "Today" is never saved with an earlier day.
 - Tubs are only landed in port, and never while an earlier species is still aboard.
 - A tub that was ashore when the boat left port never comes back aboard.
 - Every lift on the list can be made when its turn comes, and only a tub that's on top of an earlier species is set aside or restacked.
@@ -49,7 +50,7 @@ The hold:
 - A catch day is today or one of the 30 days before, by Iceland's clock, which is UTC. A correction is also held to the day that the tub was recorded, and its refusal names that day.
 - A correction that leaves the catch day alone is never refused on account of it, even if it's now over 30 days old, or an earlier release let it be set too late.
 - Whatever is picked, rearranged or corrected while a save is on its way stays on the screen, and still has to be saved.
-- An earlier catch day stays picked for the next tub, until it's changed or the person leaves the screen. "Today" moves on at midnight.
+- An earlier catch day stays picked for the next tub, until it's changed or the person leaves the screen. "Today" moves on at midnight. A stow that's refused for that keeps its species and stack.
 - If a tub's earlier try was saved, a try for it with another stack or catch day is refused, and names that tub. "Today" moving on isn't another day. Once the page has said that a tub is stowed, whatever is still on the panel is for a new one.
 - Tubs are numbered as they're recorded, and a number is never used again.
 - A tub's species and catch day can be corrected while it's aboard, even if it's buried. A tub that was recorded by mistake can be taken back from the top of a stack or from the deck.

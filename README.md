@@ -4,6 +4,8 @@ A stowage chart for one longliner's crew. Deckhands record each tub of iced fish
 
 Pressing a species, even the same one, begins a new tub. Pressing Stow again with nothing else changed is another try for the same tub, and never records it twice. So if the page says that a stow may or may not have been saved, either press Stow again, or check the chart before picking again.
 
+A stow as "Today" is refused if the day on the panel is no longer today when it reaches the server, as after an outage. A press just before midnight can be refused too. The panel moves on to the new day, so one more press records the tub, or pick "Yesterday" first if that's when it was caught.
+
     ADMIN_EMAIL=you@example.com ADMIN_PASSWORD=… stet run --watch
 
 Open http://127.0.0.1:8081 and sign in with those, as the skipper. Lay out the hold, and invite the others under Crew. `stet run` prints their invitations in place of mailing them. It needs Node 22.15 or later, and `stet test --scripts` also needs Chromium and Python.

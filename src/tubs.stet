@@ -62,7 +62,14 @@ export mutation stow(
     return first.number
   }
 
-  check_catch_day(lot.caught, today: time.date(tx.now))
+  today = time.date(tx.now)
+  if is_today and lot.caught != today {
+    fail calls.invalid(
+      "The day has changed, so nothing was saved. Check the catch day, and press again."
+    )
+  }
+
+  check_catch_day(lot.caught, today)
   db.recorded += 1
   tub = Tub { number: db.recorded, lot }
   handling.put_down(edit db, tub, :stack(place), may_bury)
