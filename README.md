@@ -19,14 +19,16 @@ For every call that the server takes, in whatever order they arrive:
 - The deck never holds more than its limit.
 - A tub keeps its species and catch day when it's moved.
 - A new tub's catch day is never after today, and a correction never changes it to a day after the tub was recorded. Looking up when that was is only tested.
+- A tub is saved with today's date if its stow says "Today". That the page says so is only tested.
 - Tubs are only landed in port, never while an earlier species is aboard, and a trip can't end with tubs aboard.
 - A landed tub never comes back aboard once its trip has ended, or once the log shows that the boat has left port without it.
 - Only the mate or a skipper changes the order, the layout, the deck's limit, the trip or whether the boat is in port.
 - A change to the hold adds a log entry in its maker's name, and no entry is changed or removed.
 
 For each thing that the crew do:
-- A stow, a move, a tick on the lift list or a taking back is accepted just when it can be done: the tub is as the person saw it and can be lifted, there's room where it's going, and no rule here is broken. A new tub's catch day also has to be within the last 30 days.
+- A stow, a move, a tick on the lift list or a taking back is accepted just when it can be done: the tub is as the person saw it and can be lifted, there's room where it's going, and no rule here is broken. A new tub's catch day also has to be within the last 30 days, and to be today if it's stowed as "Today".
 - When one of those is accepted, its tub goes where it was sent, and no other tub changes.
+- The exception is another try for a tub that's already recorded. That changes no tub, and if it succeeds, it gives the same number and was for the same stack. Otherwise a stow gets a number that's never been used. That the page tells a new tub from another try is only tested.
 - A stow, a move, a tick or an Undo only buries tubs that the page says the person was warned of.
 - A correction changes one tub's label and moves nothing. An Undo moves no more than one tub. Laying out the hold or setting the deck's limit changes no tub.
 - After a resize, the hold has just the rows and bays that were saved. A stack that's noted as having a height of its own keeps that, and the rest get the usual one. Noting that height when the mate sets it is only tested.
@@ -49,7 +51,7 @@ For the suggestion and the lift list:
 - What's said of the lift list is for a boat whose stacks each have a place of their own, and whose stacks and deck are within their limits, as the server's are. That working the list out always ends is only tested.
 - What's said of moves, corrections and taking back rests on no two tubs sharing a number. That's proved of a new boat and of every change, and checked in data that another release has saved.
 - They don't cover signing in, or the page.
-- The server treats a tick like any other move, and doesn't compare it with the lift list. So only the page makes sure that a tick records the lift that the person read, and that isn't proved.
+- The server treats a tick like any other move, and doesn't compare it with the lift list. So only the page makes sure that a tick records the lift that the person read, and that isn't proved. It does that by stopping one press after someone else's change, and a page that was opened before an upgrade goes by its own release's rules until it's reloaded.
 
 ## What's checked as it runs
 - No stack is over its height. That's part of a saved stack's type, so it's checked whenever one is made. Refusing a full stack is proved.
@@ -60,13 +62,14 @@ For the suggestion and the lift list:
 
 ## What's only tested
 - Which lifts can be undone, what each is said to bury, and that Undo puts the right tub back where it was. That a valid correction, layout, deck limit, order or end of a trip is accepted, and saved as it was asked for. What the log's entries say, and the catch's tally. src/model.tests compares all of these with a plain model, on generated shifts of a mate and a deckhand.
+- That another try for a recorded tub succeeds just when its stack, species and catch day are as before.
 - Which of several equally preferred stacks is suggested, and that the sides make no difference to a move's suggestion or to the lift list.
 - Which lift the list picks next, which others can be ticked off, what it says that a restack buries, which species it says can't be reached, and that a tick leaves just the rest of the list. share/lifts.tests compares these with a plain model, on generated boats.
 - That nobody joins uninvited, that visitors and people who have left see nothing, that deckhands see no email addresses, and who may invite, disable and give roles.
 - That an invitation is saved under the right sender, that any demotion ends it, and that no other invitation ends with it.
 - Which presses on the lift list are stopped. src/ticking_model.tests compares that with a plain model, on generated landings.
 - Races, lost replies, stale screens, crashes and restarts.
-- Everything on the page, including that it passes the right hold to the proved functions, shows their totals under the right labels, only ticks off the lift that was shown, only lists tubs to bury that it has asked about, and asks before it makes landings final.
+- Everything on the page, including that it passes the right hold to the proved functions, shows their totals under the right labels, only ticks off the lift that was shown, keeps an unsaved order in sight and asks before leaving it, only lists tubs to bury that it has asked about, and asks before it makes landings final.
 
 ## Stet's parts
 The page uses the look, data_table, sortable, dialog, toasts, relative_time, avatar and icons. It leaves out zoomable, since a wide chart scrolls and its stacks have to stay large enough to press, and tooltips, since the crew use touch screens. Species are nine large buttons and not a combobox, which needs typing. The lift list is an ordered list and not a data_table, since sorting it would make it wrong.

@@ -31,7 +31,9 @@ def call(export, **arguments):
 def try_stow(place):
     today = datetime.datetime.now(datetime.timezone.utc).date().isoformat()
     try:
-        call("tubs/stow", place=place, lot={"species": "cod", "caught": today}, may_bury=[])
+        lot = {"species": "cod", "caught": today}
+        stowing = {"place": place, "lot": lot, "may_bury": [], "pick": str(uuid.uuid4())}
+        assert call("tubs/stow", **stowing) == call("tubs/stow", **stowing)
         return True
     except urllib.error.HTTPError as refusal:
         message = json.load(refusal)["message"]
