@@ -19,7 +19,7 @@ pub type PlainBoat {
   pub readonly today: Int = 1,  // The day in March, which is when all of the tubs are caught.
   recorded: Int = 0,
   days_recorded: Map<Int, Int> = Map(),  // by the tub's number
-  panels: Map<Text, Text> = Map(),  // What the panel said as each pick was recorded.
+  panels: Map<Text, Text> = Map(),       // What the panel said as each pick was recorded.
   left_in_port: List<Tub> = [],          // Whatever was ashore when the boat last left.
 
   // The hold has one row.

@@ -14,6 +14,7 @@ pub helper ticking(situation: Situation) {
   live ready = situation.ready()
   live offered = Server.undo.offered()
 
+  // A mutation that isn't listed here counts as someone else's, and so stops a press.
   live saving = OwnWork {
     numbers: Server.tubs.tick_off.pending.map(call => call.args.seen.value.placed.tub.number)
       + Server.tubs.move.pending.map(call => call.args.seen.value.tub.number)
