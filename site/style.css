@@ -74,6 +74,3 @@ header > hgroup:has(~ .totals) { flex: 1 1 6rem }
 .sign-in-again > .row { order: -1 }
 .sign-in-again::backdrop { background: var(--background) }
 fieldset[name=code] { display: contents }
-
-/* At the foot of the window, a notice would cover "Not saved yet" and its button. */
-body:has(.save-bar) #notices { top: 1rem; bottom: auto }

@@ -1,6 +1,6 @@
 // Scenes in which the mate has rearranged the order, and hasn't saved it.
 import random
-import test_tabs { BrowserTab, css }
+import test_tabs { BrowserTab, css, role }
 import server/scenarios { TestClient, wait }
 import ../share/species { Species }
 import ./boat { mate_in_port, mate_with_hold, set_deck_limit, set_order }
@@ -106,9 +106,10 @@ test "the notice that a save failed doesn't cover the button" {
     tab.set_network(:offline)
     tab.click("Save order")
     wait(45s)
-    notices = css("#notices")
-    expect is_in_sight(tab, notices) and is_in_sight(tab, "Save order")
-    expect not tab.bounding_box(notices).overlaps(tab.bounding_box(css(".save-bar")))
+    notices = tab.bounding_boxes(role(:alert))
+    expect tab.has_text(role(:alert), "The server can't be reached")
+      and is_in_sight(tab, "Save order")
+    expect not notices.any(notice => notice.overlaps(tab.bounding_box("Save order")))
   })
 }
 

@@ -1,5 +1,6 @@
 // The landing order, which everyone can read and the mate can rearrange.
 import calls
+import notices { Notices }
 import router
 import extra/sortable { Sortable }
 import widgets/dialog
@@ -139,6 +140,10 @@ view SaveBar(
       names = saved.map(species => species.label).join(", ")
       <p class="alert warning">"Meanwhile, someone else has changed the order to {names}."</p>
     }
+
+    // At the foot of the window, these would cover the buttons.
+    <Notices class="alert danger"/>
+    <Notices status class="alert"/>
     <div class="row">
       <b role="status">"Not saved yet"</b>
       <button
