@@ -111,3 +111,6 @@ pub fn figures(tab: BrowserTab) -> Text {
 pub fn advice(tab: BrowserTab) -> Text { tab.texts(css(".advice b, .advice p")).join(" | ") }
 
 pub fn listed(tab: BrowserTab) -> List<Text> { tab.texts(css(".turn h3, .turn p")) }
+
+// For a generated test that drives a page, where each run takes seconds.
+pub type FewSeeds = u64 where it < 32

@@ -2,7 +2,7 @@
 import random
 import test_tabs { BrowserTab, css }
 import server/scenarios { TestClient, becomes_true, move_clock, wait }
-import ./boat { contents, mate_with_hold, tubs_in }
+import ./boat { FewSeeds, contents, mate_with_hold, tubs_in }
 import ./hold
 import ./logbook
 import ./main { play }
@@ -143,7 +143,9 @@ fn try_stowing(tab: BrowserTab, edit rng: random.Rng) -> Text? {
   said.map(line => Text(line.cut('.').0))
 }
 
-test "each press of a species is one tub at most, and the one that the page names" (seed: u64) {
+test "each press of a species is one tub at most, and the one that the page names" (
+  seed: FewSeeds,
+) {
   set_time_limit(5m)
   play(() => {
     var rng = random.new(seed)

@@ -7,7 +7,7 @@ import server/scenarios { TestClient, wait }
 import ../share/sketch { lot }
 import ../share/species { Species }
 import ../share/stacks { PlacedTub, Spot }
-import ./boat { deckhand, mate_in_port, place, set_deck_limit, set_order }
+import ./boat { FewSeeds, deckhand, mate_in_port, place, set_deck_limit, set_order }
 import ./hold
 import ./logbook
 import ./main { play }
@@ -119,7 +119,7 @@ fn interfere(mate: TestClient, edit rng: random.Rng) {
   }
 }
 
-test "a press records the lift that's shown, unless someone else has brought it" (seed: u64) {
+test "a press records the lift that's shown, unless someone else has brought it" (seed: FewSeeds) {
   set_time_limit(5m)
   play(() => {
     var rng = random.new(seed)

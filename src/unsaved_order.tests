@@ -3,7 +3,7 @@ import random
 import test_tabs { BrowserTab, css, role }
 import server/scenarios { TestClient, wait }
 import ../share/species { Species }
-import ./boat { mate_in_port, mate_with_hold, set_deck_limit, set_order }
+import ./boat { FewSeeds, mate_in_port, mate_with_hold, set_deck_limit, set_order }
 import ./hold
 import ./main { play }
 
@@ -114,7 +114,7 @@ test "the notice that a save failed doesn't cover the button" {
 }
 
 // With only the first three species moving, the two orders often come to agree again.
-test "the screen warns and asks just while its order isn't the saved one" (seed: u64) {
+test "the screen warns and asks just while its order isn't the saved one" (seed: FewSeeds) {
   set_time_limit(5m)
   play(() => {
     var rng = random.new(seed)
