@@ -98,6 +98,15 @@ pub fn mate_in_port(stacks: [List<Species>], height: Height = 3) -> TestClient {
   mate
 }
 
+// For a generated test that drives a page, where each run takes seconds.
+pub type FewSeeds = u64 where it < 32
+
+// ## Reading and working the screens
+
+// Landing's two buttons for the next lift.
+pub fn large_button() -> Text { css(".card .primary") }
+pub fn first_done() -> Text { css(".turn:first-child li:first-child button") }
+
 // What's drawn in a stack, from the top down. `part` narrows that down, as ".in-the-way" does.
 pub fn drawn(tab: BrowserTab, stack: Str, part: Str = ".tub") -> List<Text> {
   tab.texts(css("[aria-label='Stack {stack}'] {part}"))
@@ -112,5 +121,4 @@ pub fn advice(tab: BrowserTab) -> Text { tab.texts(css(".advice b, .advice p")).
 
 pub fn listed(tab: BrowserTab) -> List<Text> { tab.texts(css(".turn h3, .turn p")) }
 
-// For a generated test that drives a page, where each run takes seconds.
-pub type FewSeeds = u64 where it < 32
+pub fn just_lifted(tab: BrowserTab) -> List<Text> { tab.texts(css(".latest .event")) }

@@ -6,8 +6,8 @@ import ../share/sketch { lot }
 import ../share/species { Species }
 import ../share/stacks { Spot, Tub }
 import ./boat {
-  aboard, advice, contents, deckhand, drawn, figures, listed, mate_with_hold, set_in_port,
-  set_order, stow_all,
+  aboard, advice, contents, deckhand, drawn, figures, large_button, listed, mate_in_port,
+  mate_with_hold, set_in_port, set_order, stow_all,
 }
 import ./main { play }
 import ./tubs
@@ -87,9 +87,7 @@ test "any stack can be started on, but only from its top and for the species tha
 
 test "a tub that's in the way is marked, set aside, and later landed from the deck" {
   play(() => {
-    mate = mate_with_hold(1, 1, 3)
-    stow_all(mate, "A1", [:ling, :tusk])
-    set_in_port(mate, true)
+    _ = mate_in_port([[:ling, :tusk]])
     tab = deckhand("jon").open_tab("/landing")
     expect advice(tab) == "A1 | Set aside tusk from Mar 1 | There's ling under it."
     expect drawn(tab, "A1", ".in-the-way") == ["Tusk 1"]
@@ -100,21 +98,18 @@ test "a tub that's in the way is marked, set aside, and later landed from the de
 
 test "two people who tick off the same lift only move one tub" {
   play(() => {
-    mate = mate_with_hold(1, 1, 3)
-    stow_all(mate, "A1", [:cod, each(:cod, :ling), :cod])
-    set_in_port(mate, true)
+    mate = mate_in_port([[:cod, each(:cod, :ling), :cod]])
     (jon, ari) = (deckhand("jon").open_tab("/landing"), deckhand("ari").open_tab("/landing"))
-    next_lift = css(".card .primary")
 
     // Ari's press is either overtaken on its way, or comes just after the screen has moved on.
     if each(true, false) {
       ari.set_network(:late_request(2s))
-      ari.click(next_lift)
-      jon.click(next_lift)
+      ari.click(large_button())
+      jon.click(large_button())
     } else {
-      jon.click(next_lift)
+      jon.click(large_button())
       expect becomes_true(15s, () => figures(ari).starts_with("Landed 1"))
-      ari.click(next_lift)
+      ari.click(large_button())
     }
 
     wait(10s)
@@ -124,9 +119,7 @@ test "two people who tick off the same lift only move one tub" {
 
 test "a double click only lands one tub" {
   play(() => {
-    mate = mate_with_hold(1, 1, 3)
-    stow_all(mate, "A1", [:cod, :cod])
-    set_in_port(mate, true)
+    mate = mate_in_port([[:cod, :cod]])
     mate.open_tab("/landing").double_click("It's ashore")
     expect contents(mate) == "A1: cod"
   })
@@ -146,9 +139,7 @@ test "the mate thinks better of ending the trip, and goes back to sea on it" {
 
 test "a tub that's been carried to the deck isn't ticked off as landed after a new order" {
   play(() => {
-    mate = mate_with_hold(1, 1, 3)
-    stow_all(mate, "A1", [:cod, :ling])
-    set_in_port(mate, true)
+    mate = mate_in_port([[:cod, :ling]])
     tab = deckhand("jon").open_tab("/landing")
     expect tab.is_visible("It's on deck")
     set_order(mate, [:ling])
@@ -166,10 +157,8 @@ test "a tub that's been carried to the deck isn't ticked off as landed after a n
 test "a tick records the lift that was read, or nothing" {
   set_time_limit(2m)
   play(() => {
-    mate = mate_with_hold(1, 1, 3)
     (under, top) = (each(Species.cod, :ling), each(Species.cod, :ling))
-    stow_all(mate, "A1", [under, top])
-    set_in_port(mate, true)
+    mate = mate_in_port([[under, top]])
     jon = deckhand("jon").open_tab("/landing")
     destination = if jon.is_visible("It's on deck") { Spot.deck } else { Spot.ashore }
 
@@ -182,7 +171,7 @@ test "a tick records the lift that was read, or nothing" {
     }
 
     wait(5s)
-    jon.click(css(".card .primary"))
+    jon.click(large_button())
     if mate.send(Server.logbook.latest())[0].event is :moved(tub, _, to) {
       expect (tub, to) == (Tub { number: 2, lot: lot(top) }, destination)
     } else {

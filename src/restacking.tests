@@ -2,8 +2,8 @@
 import test_tabs { BrowserTab, css }
 import server/scenarios { TestClient, becomes_true, wait }
 import ./boat {
-  advice, contents, deckhand, drawn, figures, listed, mate_in_port, move_tub, place, set_deck_limit,
-  set_in_port,
+  advice, contents, deckhand, drawn, figures, first_done, just_lifted, large_button, listed,
+  mate_in_port, move_tub, place, set_deck_limit, set_in_port,
 }
 import ./main { play }
 
@@ -13,8 +13,6 @@ with scenarios, test_tabs
 fn mate_with_spare_stack() -> TestClient {
   mate_in_port([[:cod, :ling], [:haddock, :haddock], [:cod]])
 }
-
-fn just_lifted(tab: BrowserTab) -> List<Text> { tab.texts(css(".latest .event")) }
 
 test "a restack names and marks both stacks, is one press, and can be undone" {
   play(() => {
@@ -137,15 +135,7 @@ test "after each tick, by either button, the list is the rest of what it was" {
     (all, parity) = (rows(tab), each(0, 1))
     for at, row in all {
       expect rows(tab) == all[at..]
-      tab.click(
-        css(
-          if at % 2 == parity {
-            ".card .primary"
-          } else {
-            ".turn:first-child li:first-child button"
-          }
-        )
-      )
+      tab.click(if at % 2 == parity { large_button() } else { first_done() })
       if row.contains("Buries") { tab.click("Put it there anyway") }
     }
 

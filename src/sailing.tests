@@ -6,7 +6,8 @@ import server/scenarios { TestClient, becomes_true, kill, start, wait }
 import ../share/sketch { lot }
 import ../share/stacks { PlacedTub, Spot, Tub }
 import ./boat {
-  contents, deckhand, figures, mate_with_hold, move_tub, place, set_in_port, stow_all,
+  contents, deckhand, figures, just_lifted, mate_in_port, mate_with_hold, move_tub, place,
+  set_in_port, stow_all,
 }
 import ./main { play }
 import ./tally
@@ -21,9 +22,7 @@ const cod_ashore = PlacedTub { tub: Tub { number: 1, lot: lot(:cod) }, spot: :as
 
 // The boat is in port, and tub 1 has been landed from A1.
 fn mate_with_cod_ashore() -> TestClient {
-  mate = mate_with_hold(1, 2, 4)
-  stow_all(mate, "A1", [:cod])
-  set_in_port(mate, true)
+  mate = mate_in_port([[:cod], []], height: 4)
   move_tub(mate, 1, :ashore)
   mate
 }
@@ -34,8 +33,6 @@ fn sail_to_next_port(mate: TestClient) {
   stow_all(mate, "A2", [:ling])
   set_in_port(mate, true)
 }
-
-fn just_lifted(tab: BrowserTab) -> List<Text> { tab.texts(css(".latest .event")) }
 
 test "a tub that was left in one port can't be put back aboard in the next, and still counts" {
   play(() => {
@@ -115,9 +112,7 @@ test "going back to sea asks first if a tub from this stay is ashore" {
 
 test "a tub that's landed while the mate's press is on its way isn't made final unasked" {
   play(() => {
-    (mate, jon) = (mate_with_hold(1, 2, 4), deckhand("jon"))
-    stow_all(mate, "A1", [:cod])
-    set_in_port(mate, true)
+    (mate, jon) = (mate_in_port([[:cod], []], height: 4), deckhand("jon"))
     tab = mate.open_tab("/landing")
 
     // The page is told that nothing is ashore, and Jón lands the cod before it can leave.

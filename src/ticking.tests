@@ -4,15 +4,14 @@ import test_tabs { BrowserTab, css }
 import server/scenarios { TestClient, wait }
 import ../share/sketch { lot }
 import ./boat {
-  aboard, contents, deckhand, mate_in_port, move_tub, set_deck_limit, set_in_port, set_order,
+  aboard, contents, deckhand, first_done, mate_in_port, move_tub, set_deck_limit, set_in_port,
+  set_order,
 }
 import ./logbook
 import ./main { play }
 import ./tubs
 
 with scenarios, test_tabs
-
-const first_done = ".turn:first-child li:first-child button"
 
 const reason =
   "This lift has changed, so nothing was recorded. Check it, and press again if it's been made."
@@ -64,7 +63,7 @@ test "two people who press Done for one lift land one tub, on any row" {
     (jon, ari) = two_screens()
     (top, stack) = each((3, "A1"), (6, "A2"))
     jon.click("Done: tub {top} from {stack}")
-    button = if top == 3 { css(first_done) } else { "Done: tub 5 from A2" }
+    button = if top == 3 { first_done() } else { "Done: tub 5 from A2" }
     was_stopped = is_stopped(ari, button)
     expect lifted(mate) == "{top} ashore" and was_stopped
     expect not is_stopped(ari, button)
@@ -90,7 +89,7 @@ test "one person lands six tubs in six presses, with the two buttons by turns" {
     _ = mate_with_six_cod()
     (tab, parity) = (deckhand("jon").open_tab("/landing"), each(0, 1))
     for at in 0..6 {
-      tab.click(if at % 2 == parity { css(first_done) } else { "It's ashore" })
+      tab.click(if at % 2 == parity { first_done() } else { "It's ashore" })
     }
 
     expect tab.is_visible("Everything is ashore")
@@ -114,7 +113,7 @@ test "a press is stopped once, however long there was no next lift in between" {
     expect tab.is_visible("No next lift")
     set_order(mate, [:ling])
 
-    button = each("It's ashore", css(first_done))
+    button = each("It's ashore", first_done())
     was_stopped = is_stopped(tab, button)
     expect lifted(mate) == "" and was_stopped
     expect not is_stopped(tab, button)
@@ -131,7 +130,7 @@ test "a change is stopped for once, whichever button is pressed first" {
     // Landing from another stack in between doesn't use it up, however much later that is.
     wait(15m)
     expect not is_stopped(tab, "Done: tub 6 from A2")
-    (first, second) = each(("It's ashore", css(first_done)), (css(first_done), "It's ashore"))
+    (first, second) = each(("It's ashore", first_done()), (first_done(), "It's ashore"))
     expect is_stopped(tab, first) and not is_stopped(tab, second)
     expect lifted(mate) == "3 ashore, 6 ashore, 2 ashore"
   })

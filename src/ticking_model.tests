@@ -7,7 +7,7 @@ import server/scenarios { TestClient, wait }
 import ../share/sketch { lot }
 import ../share/species { Species }
 import ../share/stacks { PlacedTub, Spot }
-import ./boat { FewSeeds, deckhand, mate_in_port, place, set_deck_limit, set_order }
+import ./boat { FewSeeds, deckhand, large_button, mate_in_port, place, set_deck_limit, set_order }
 import ./hold
 import ./logbook
 import ./main { play }
@@ -51,7 +51,7 @@ fn Landing.tick(edit self, edit rng: random.Rng) {
   must_stop = if at == 0 { @is_next_new } else { @new_rows.has(row) }
   is_large = at == 0 and rng.below(2) == 0
   number = (row.cut_text("· tub ").1 else panic("each row names its tub")).cut(' ').0
-  @click(css(if is_large { ".card .primary" } else { "[aria-label^='Done: tub {number} ']" }))
+  @click(if is_large { large_button() } else { css("[aria-label^='Done: tub {number} ']") })
   expect (row, @log_size()) == (row, if must_stop { log_size } else { log_size + 1 })
   if must_stop {
     expect @jon.is_visible(role(:alert))

@@ -1,7 +1,8 @@
 import server/scenarios { TestClient }
 import ../share/stacks { PlacedTub }
 import ./boat {
-  aboard, contents, deckhand, mate_with_hold, move_tub, place, set_in_port, stow_all, voyage,
+  aboard, contents, deckhand, mate_in_port, mate_with_hold, move_tub, place, set_in_port, stow_all,
+  voyage,
 }
 import ./main { play }
 import ./tubs
@@ -30,11 +31,9 @@ test "tubs are only landed in port, and not ahead of an earlier species" {
 
 test "a landing can be undone, but not at sea or on a later trip" {
   play(() => {
-    mate = mate_with_hold(1, 1, 3)
-    stow_all(mate, "A1", [:cod])
+    mate = mate_in_port([[:cod]])
     landed = PlacedTub { ..aboard(mate, 1), spot: :ashore }
     undoing = Server.tubs.move(Seen.of(landed), :stack(place("A1")), [])
-    set_in_port(mate, true)
     move_tub(mate, 1, :ashore)
     mate.send(undoing)
     expect contents(mate) == "A1: cod"

@@ -3,7 +3,8 @@ import test_tabs { css }
 import server/scenarios { TestClient }
 import ../share/sketch { lot }
 import ./boat {
-  contents, mate_with_hold, move_tub, place, resize_hold, set_in_port, set_order, stow_all,
+  contents, just_lifted, mate_in_port, move_tub, place, resize_hold, set_in_port, set_order,
+  stow_all,
 }
 import ./hold_plan { Dimensions }
 import ./main { play }
@@ -13,15 +14,12 @@ with scenarios
 
 test "lifts are undone one by one, until the hold is as it was" with test_tabs {
   play(() => {
-    mate = mate_with_hold(1, 2, 3)
-    stow_all(mate, "A1", [:cod, :ling])
-    stow_all(mate, "A2", [:cod])
-    set_in_port(mate, true)
+    mate = mate_in_port([[:cod, :ling], [:cod]])
     move_tub(mate, 2, :deck)
     for number in [1, 3, 2] { move_tub(mate, number, :ashore) }
 
     tab = mate.open_tab("/landing")
-    landings = tab.texts(css(".latest .event"))
+    landings = just_lifted(tab)
     expect landings == [
       "Landed tub 2 (ling) from the deck",
       "Landed tub 3 (cod) from A2",
@@ -37,9 +35,7 @@ test "lifts are undone one by one, until the hold is as it was" with test_tabs {
 
 test "an older lift is undone without the newer one" with test_tabs {
   play(() => {
-    mate = mate_with_hold(1, 2, 3)
-    for stack in ["A1", "A2"] { stow_all(mate, stack, [:cod]) }
-    set_in_port(mate, true)
+    mate = mate_in_port([[:cod], [:cod]])
     for number in [1, 2] { move_tub(mate, number, :ashore) }
     mate.open_tab("/landing").click("Undo: Landed tub 1 (cod) from A1")
     expect contents(mate) == "A1: cod"
@@ -50,9 +46,7 @@ type Meanwhile = undone | next_lifted | stack_refilled | sailed
 
 test "an undo is neither offered nor accepted once things have moved on" {
   play(() => {
-    mate = mate_with_hold(1, 1, 3)
-    stow_all(mate, "A1", [:cod, :cod])
-    set_in_port(mate, true)
+    mate = mate_in_port([[:cod, :cod]])
     move_tub(mate, 2, :ashore)
     id = copy mate.send(Server.undo.offered())[0].entry.id
     match each(Meanwhile.undone, :next_lifted, :stack_refilled, :sailed) {
@@ -69,9 +63,7 @@ test "an undo is neither offered nor accepted once things have moved on" {
 
 test "an undo isn't offered while its stack has no room, or has gone" {
   play(() => {
-    mate = mate_with_hold(1, 2, 3)
-    stow_all(mate, "A2", [:cod])
-    set_in_port(mate, true)
+    mate = mate_in_port([[], [:cod]])
     move_tub(mate, 1, :ashore)
     id = copy mate.send(Server.undo.offered())[0].entry.id
     if each(true, false) {
@@ -87,9 +79,7 @@ test "an undo isn't offered while its stack has no room, or has gone" {
 
 test "a tub that's corrected on deck goes back as corrected, and the lift before can be undone" {
   play(() => {
-    mate = mate_with_hold(1, 1, 3)
-    stow_all(mate, "A1", [:cod, :ling, :cod])
-    set_in_port(mate, true)
+    mate = mate_in_port([[:cod, :ling, :cod]])
     move_tub(mate, 3, :ashore)
     move_tub(mate, 2, :deck)
     _ = mate.send(Server.tubs.correct(2, Edit.of(lot(:ling), lot(:tusk))))
@@ -105,9 +95,7 @@ test "a tub that's corrected on deck goes back as corrected, and the lift before
 
 test "an undo asks first if a new order means that it buries something" with test_tabs {
   play(() => {
-    mate = mate_with_hold(1, 1, 3)
-    stow_all(mate, "A1", [:ling, :cod])
-    set_in_port(mate, true)
+    mate = mate_in_port([[:ling, :cod]])
     move_tub(mate, 2, :ashore)
     set_order(mate, [:ling])
     tab = mate.open_tab("/landing")
@@ -123,9 +111,7 @@ test "an undo asks first if a new order means that it buries something" with tes
 
 test "an undo's warning goes by what the tub has been corrected to" {
   play(() => {
-    mate = mate_with_hold(1, 1, 3)
-    stow_all(mate, "A1", [:ling, :cod])
-    set_in_port(mate, true)
+    mate = mate_in_port([[:ling, :cod]])
     move_tub(mate, 2, :deck)
     _ = mate.send(Server.tubs.correct(2, Edit.of(lot(:cod), lot(:tusk))))
     offer = copy mate.send(Server.undo.offered())[0]
@@ -139,9 +125,7 @@ test "an undo's warning goes by what the tub has been corrected to" {
 
 // The boat is in port, and tub 1 has been moved by hand from A1 to A2.
 fn mate_with_restack() -> TestClient {
-  mate = mate_with_hold(1, 3, 3)
-  stow_all(mate, "A1", [:cod])
-  set_in_port(mate, true)
+  mate = mate_in_port([[:cod], [], []])
   move_tub(mate, 1, :stack(place("A2")))
   mate
 }
