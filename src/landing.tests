@@ -1,17 +1,11 @@
-// Scenes of the crew unloading through the page.
-import calls { Edit }
+// Scenes of the crew unloading through the page. Stopped presses are in ticking.tests.
 import test_tabs { css }
 import server/scenarios { TestClient, becomes_true, kill, start, wait }
-import ../share/sketch { lot }
-import ../share/species { Species }
-import ../share/stacks { Spot, Tub }
 import ./boat {
-  aboard, advice, contents, deckhand, drawn, figures, large_button, listed, mate_in_port,
-  mate_with_hold, set_in_port, set_order, stow_all,
+  advice, contents, deckhand, drawn, figures, listed, mate_in_port, mate_with_hold, set_in_port,
+  set_order, stow_all,
 }
 import ./main { play }
-import ./tubs
-import ./logbook
 
 with scenarios, test_tabs
 
@@ -96,27 +90,6 @@ test "a tub that's in the way is marked, set aside, and later landed from the de
   })
 }
 
-test "two people who tick off the same lift only move one tub" {
-  play(() => {
-    mate = mate_in_port([[:cod, each(:cod, :ling), :cod]])
-    (jon, ari) = (deckhand("jon").open_tab("/landing"), deckhand("ari").open_tab("/landing"))
-
-    // Ari's press is either overtaken on its way, or comes just after the screen has moved on.
-    if each(true, false) {
-      ari.set_network(:late_request(2s))
-      ari.click(large_button())
-      jon.click(large_button())
-    } else {
-      jon.click(large_button())
-      expect becomes_true(15s, () => figures(ari).starts_with("Landed 1"))
-      ari.click(large_button())
-    }
-
-    wait(10s)
-    expect contents(mate) is "A1: cod cod" | "A1: cod ling"
-  })
-}
-
 test "a double click only lands one tub" {
   play(() => {
     mate = mate_in_port([[:cod, :cod]])
@@ -134,50 +107,5 @@ test "the mate thinks better of ending the trip, and goes back to sea on it" {
     expect tab.is_visible("Trip 1 · in port")
     tab.click("Back to sea on this trip")
     expect tab.is_visible("Trip 1 · at sea")
-  })
-}
-
-test "a tub that's been carried to the deck isn't ticked off as landed after a new order" {
-  play(() => {
-    mate = mate_in_port([[:cod, :ling]])
-    tab = deckhand("jon").open_tab("/landing")
-    expect tab.is_visible("It's on deck")
-    set_order(mate, [:ling])
-    wait(5s)
-
-    // The first press is stopped, since the button no longer says what Jón read.
-    tab.click("It's ashore")
-    expect contents(mate) == "A1: cod ling"
-    tab.click("It's ashore")
-    expect contents(mate) == "A1: cod"
-  })
-}
-
-// Someone else changes the order or a label while Jón is carrying out the lift that he read.
-test "a tick records the lift that was read, or nothing" {
-  set_time_limit(2m)
-  play(() => {
-    (under, top) = (each(Species.cod, :ling), each(Species.cod, :ling))
-    mate = mate_in_port([[under, top]])
-    jon = deckhand("jon").open_tab("/landing")
-    destination = if jon.is_visible("It's on deck") { Spot.deck } else { Spot.ashore }
-
-    (corrected, species) = (each(none, some(1), some(2)), each(Species.cod, :ling))
-    if corrected is some(number) {
-      was = aboard(mate, number).tub.lot
-      _ = mate.send(Server.tubs.correct(number, Edit.of(was, lot(species))))
-    } else {
-      set_order(mate, [species])
-    }
-
-    wait(5s)
-    jon.click(large_button())
-    if mate.send(Server.logbook.latest())[0].event is :moved(tub, _, to) {
-      expect (tub, to) == (Tub { number: 2, lot: lot(top) }, destination)
-    } else {
-      // It was stopped, so the lift has to have changed.
-      expect aboard(mate, 2).tub.lot != lot(top)
-        or not jon.is_visible("It's {destination.phrase()}")
-    }
   })
 }

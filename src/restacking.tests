@@ -1,6 +1,6 @@
 // Scenes in which the lift list restacks tubs.
 import test_tabs { BrowserTab, css }
-import server/scenarios { TestClient, becomes_true, wait }
+import server/scenarios { TestClient, becomes_true }
 import ./boat {
   advice, contents, deckhand, drawn, figures, first_done, just_lifted, large_button, listed,
   mate_in_port, move_tub, place, set_deck_limit, set_in_port,
@@ -74,23 +74,6 @@ test "a restack from a screen that's out of date buries nothing" {
   })
 }
 
-test "a tub that's been carried to one stack isn't ticked off as on another" {
-  play(() => {
-    mate = mate_in_port([[:cod, :ling], [], [], [:haddock]])
-    tab = deckhand("jon").open_tab("/landing")
-    expect tab.is_visible("It's on A2")
-    move_tub(mate, 3, :stack(place("A2")))
-    wait(5s)
-
-    // The first press is stopped, since the lift is no longer the one that Jón read.
-    button = each("It's on A3", "Done: tub 2 from A1 to A3")
-    tab.click(button)
-    expect contents(mate) == "A1: cod ling; A2: haddock"
-    tab.click(button)
-    expect contents(mate) == "A1: cod; A2: haddock; A3: ling"
-  })
-}
-
 // ## With a limit on deck
 
 fn mate_with_little_room(deck_limit: Int) -> TestClient {
@@ -140,18 +123,6 @@ test "after each tick, by either button, the list is the rest of what it was" {
     }
 
     expect tab.is_visible("Everything is ashore")
-  })
-}
-
-test "a lift that comes up while the warning is open isn't recorded" {
-  play(() => {
-    mate = mate_with_little_room(deck_limit: 0)
-    (jon, ari) = (deckhand("jon").open_tab("/landing"), deckhand("ari").open_tab("/landing"))
-    jon.click(each("It's on A2", "Done: tub 3 from A1 to A2"))
-    for button in ["It's on A2", "Put it there anyway"] { ari.click(button) }
-    wait(5s)
-    jon.click("Put it there anyway")
-    expect contents(mate) == "A1: cod ling; A2: haddock tusk"
   })
 }
 

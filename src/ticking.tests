@@ -1,11 +1,13 @@
-// Scenes in which the lift list changes under someone who is ticking it off.
+// Scenes of stopped presses, in which the lift list changes under someone who is ticking it off.
 import calls { Edit }
 import test_tabs { BrowserTab, css }
-import server/scenarios { TestClient, wait }
+import server/scenarios { TestClient, becomes_true, wait }
 import ../share/sketch { lot }
+import ../share/species { Species }
+import ../share/stacks { Spot, Tub }
 import ./boat {
-  aboard, contents, deckhand, first_done, mate_in_port, move_tub, set_deck_limit, set_in_port,
-  set_order,
+  aboard, contents, deckhand, figures, first_done, large_button, mate_in_port, move_tub, place,
+  set_deck_limit, set_in_port, set_order,
 }
 import ./logbook
 import ./main { play }
@@ -40,59 +42,66 @@ fn two_screens() -> (BrowserTab, BrowserTab) {
   (deckhand("jon").open_tab("/landing"), deckhand("ari").open_tab("/landing"))
 }
 
-test "Done doesn't land a tub that was carried to the deck, after a new order or a correction" {
+// ## When the lift changes
+
+test "a tub that's been carried to the deck isn't landed, after a new order or a correction" {
   play(() => {
     mate = mate_in_port([[:cod, :ling]])
     tab = deckhand("jon").open_tab("/landing")
+    expect tab.is_visible("It's on deck")
     if each(true, false) {
       set_order(mate, [:ling])
     } else {
       _ = mate.send(Server.tubs.correct(2, Edit.of(aboard(mate, 2).tub.lot, lot(:cod))))
     }
 
-    was_stopped = is_stopped(tab, "Done: tub 2 from A1")
+    button = each("It's ashore", "Done: tub 2 from A1")
+    was_stopped = is_stopped(tab, button)
     expect lifted(mate) == "" and was_stopped
-    expect not is_stopped(tab, "Done: tub 2 from A1")
+    expect not is_stopped(tab, button)
     expect lifted(mate) == "2 ashore" and contents(mate) == "A1: cod"
   })
 }
 
-test "two people who press Done for one lift land one tub, on any row" {
+test "a tub that's been carried to one stack isn't ticked off as on another" {
   play(() => {
-    mate = mate_with_six_cod()
-    (jon, ari) = two_screens()
-    (top, stack) = each((3, "A1"), (6, "A2"))
-    jon.click("Done: tub {top} from {stack}")
-    button = if top == 3 { first_done() } else { "Done: tub 5 from A2" }
-    was_stopped = is_stopped(ari, button)
-    expect lifted(mate) == "{top} ashore" and was_stopped
-    expect not is_stopped(ari, button)
-    expect lifted(mate) == "{top} ashore, {top - 1} ashore"
+    mate = mate_in_port([[:cod, :ling], [], [], [:haddock]])
+    tab = deckhand("jon").open_tab("/landing")
+    expect tab.is_visible("It's on A2")
+    move_tub(mate, 3, :stack(place("A2")))
+
+    button = each("It's on A3", "Done: tub 2 from A1 to A3")
+    expect is_stopped(tab, button) and contents(mate) == "A1: cod ling; A2: haddock"
+    expect not is_stopped(tab, button) and contents(mate) == "A1: cod; A2: haddock; A3: ling"
   })
 }
 
-test "two people land from different stacks, and neither is stopped" {
+// Someone else changes the order or a label while Jón is carrying out the lift that he read.
+test "a tick records the lift that was read, or nothing" {
+  set_time_limit(2m)
   play(() => {
-    mate = mate_with_six_cod()
-    (jon, ari) = two_screens()
-    for level in [3, 2] {
-      expect not is_stopped(jon, "Done: tub {level} from A1")
-      expect not is_stopped(ari, "Done: tub {level + 3} from A2")
+    (under, top) = (each(Species.cod, :ling), each(Species.cod, :ling))
+    mate = mate_in_port([[under, top]])
+    jon = deckhand("jon").open_tab("/landing")
+    destination = if jon.is_visible("It's on deck") { Spot.deck } else { Spot.ashore }
+
+    (corrected, species) = (each(none, some(1), some(2)), each(Species.cod, :ling))
+    if corrected is some(number) {
+      was = aboard(mate, number).tub.lot
+      _ = mate.send(Server.tubs.correct(number, Edit.of(was, lot(species))))
+    } else {
+      set_order(mate, [species])
     }
 
-    expect lifted(mate) == "3 ashore, 6 ashore, 2 ashore, 5 ashore"
-  })
-}
-
-test "one person lands six tubs in six presses, with the two buttons by turns" {
-  play(() => {
-    _ = mate_with_six_cod()
-    (tab, parity) = (deckhand("jon").open_tab("/landing"), each(0, 1))
-    for at in 0..6 {
-      tab.click(if at % 2 == parity { first_done() } else { "It's ashore" })
+    wait(5s)
+    jon.click(large_button())
+    if mate.send(Server.logbook.latest())[0].event is :moved(tub, _, to) {
+      expect (tub, to) == (Tub { number: 2, lot: lot(top) }, destination)
+    } else {
+      // It was stopped, so the lift has to have changed.
+      expect aboard(mate, 2).tub.lot != lot(top)
+        or not jon.is_visible("It's {destination.phrase()}")
     }
-
-    expect tab.is_visible("Everything is ashore")
   })
 }
 
@@ -154,6 +163,86 @@ test "a double click or a double tap doesn't get past the stop" {
   })
 }
 
+test "a restack isn't recorded if the next lift changes while its warning is open" {
+  play(() => {
+    mate = mate_in_port([[:cod, :ling, :tusk], [:haddock]])
+    set_deck_limit(mate, 0)
+    (jon, ari) = two_screens()
+    jon.click(each("It's on A2", "Done: tub 3 from A1 to A2"))
+    if each(true, false) {
+      for button in ["It's on A2", "Put it there anyway"] { ari.click(button) }
+      expect is_stopped(jon, "Put it there anyway")
+      expect contents(mate) == "A1: cod ling; A2: haddock tusk"
+    } else {
+      set_deck_limit(mate, 1)
+      expect is_stopped(jon, "Put it there anyway") and not is_stopped(jon, "It's on deck")
+      expect lifted(mate) == "3 on deck"
+    }
+  })
+}
+
+// ## One person, or two at once
+
+test "one person lands six tubs in six presses, with the two buttons by turns" {
+  play(() => {
+    _ = mate_with_six_cod()
+    (tab, parity) = (deckhand("jon").open_tab("/landing"), each(0, 1))
+    for at in 0..6 {
+      tab.click(if at % 2 == parity { first_done() } else { "It's ashore" })
+    }
+
+    expect tab.is_visible("Everything is ashore")
+  })
+}
+
+test "two people who tick off the same lift only move one tub" {
+  play(() => {
+    mate = mate_in_port([[:cod, each(:cod, :ling), :cod]])
+    (jon, ari) = (deckhand("jon").open_tab("/landing"), deckhand("ari").open_tab("/landing"))
+
+    // Ari's press is either overtaken on its way, or comes just after the screen has moved on.
+    if each(true, false) {
+      ari.set_network(:late_request(2s))
+      ari.click(large_button())
+      jon.click(large_button())
+    } else {
+      jon.click(large_button())
+      expect becomes_true(15s, () => figures(ari).starts_with("Landed 1"))
+      ari.click(large_button())
+    }
+
+    wait(10s)
+    expect contents(mate) is "A1: cod cod" | "A1: cod ling"
+  })
+}
+
+test "two people who press Done for one lift land one tub, on any row" {
+  play(() => {
+    mate = mate_with_six_cod()
+    (jon, ari) = two_screens()
+    (top, stack) = each((3, "A1"), (6, "A2"))
+    jon.click("Done: tub {top} from {stack}")
+    button = if top == 3 { first_done() } else { "Done: tub 5 from A2" }
+    was_stopped = is_stopped(ari, button)
+    expect lifted(mate) == "{top} ashore" and was_stopped
+    expect not is_stopped(ari, button)
+    expect lifted(mate) == "{top} ashore, {top - 1} ashore"
+  })
+}
+
+test "two people land from different stacks, and neither is stopped" {
+  play(() => {
+    mate = mate_with_six_cod()
+    (jon, ari) = two_screens()
+    for level in [3, 2] {
+      expect not is_stopped(jon, "Done: tub {level} from A1")
+      expect not is_stopped(ari, "Done: tub {level + 3} from A2")
+    }
+
+    expect lifted(mate) == "3 ashore, 6 ashore, 2 ashore, 5 ashore"
+  })
+}
+
 // ## While a tick is on its way
 
 test "someone else's change that comes with the answer to a tick isn't taken for one's own" {
@@ -198,18 +287,6 @@ test "trying a lost tick again doesn't land the tub below, if someone else has m
     if tab.is_visible("Dismiss") { tab.click("Dismiss") }
     tab.click("It's ashore")
     expect lifted(mate) == "3 ashore"
-  })
-}
-
-test "a restack isn't recorded if the next lift changes while its warning is open" {
-  play(() => {
-    mate = mate_in_port([[:cod, :ling], [:haddock]])
-    set_deck_limit(mate, 0)
-    tab = deckhand("jon").open_tab("/landing")
-    tab.click("It's on A2")
-    set_deck_limit(mate, 1)
-    expect is_stopped(tab, "Put it there anyway") and not is_stopped(tab, "It's on deck")
-    expect lifted(mate) == "2 on deck"
   })
 }
 
