@@ -1,8 +1,9 @@
-// Scenes of stowing on a bad link, as 1 March becomes 2 March.
+// Scenes of stowing as 1 March becomes 2 March.
 import test_tabs { BrowserTab, css }
-import server/scenarios { TestClient, wait }
-import ./boat { mate_with_hold, stow_all, tubs_in }
+import server/scenarios { TestClient, move_clock, wait }
+import ./boat { drawn, mate_with_hold, stow_all, tubs_in }
 import ./main { play }
+import ./retrying { counts, stow_in_doubt }
 
 with scenarios, test_tabs
 
@@ -32,6 +33,23 @@ fn stow_in_an_outage(tab: BrowserTab) {
   wait(5s)
   tab.set_network(:ok)
   wait(10s)
+}
+
+test "a screen that's left open past midnight stows the new day's catch" {
+  play(() => {
+    mate = mate_with_hold(1, 2, 3)
+    wait(14h + 58m)
+    tab = mate.open_tab("/")
+    expect tab.value("Caught") == "2027-03-01"
+    if each(false, true) {
+      for day in ["Yesterday, Feb 28", "Today, Mar 1"] { tab.type("Caught", day) }
+    }
+
+    wait(4m)
+    tab.click("Cod")
+    tab.click("Stow cod on A1")
+    expect drawn(tab, "A1") == ["Cod 2"]
+  })
 }
 
 test "a stow as Today is refused if the panel still showed yesterday, and the next press works" {
@@ -86,5 +104,27 @@ test "a press just before midnight is refused if it arrives after" {
     expect catch_days(mate) == "2027-03-01" and tab.is_visible(refusal)
     for button in ["Stow ling on A1", "Put it there anyway"] { tab.click(button) }
     expect catch_days(mate) == "2027-03-01 2027-03-02"
+  })
+}
+
+test "another try doesn't record the tub twice after midnight, or days later" {
+  set_time_limit(2m)
+  play(() => {
+    mate = mate_with_hold(1, 2, 4)
+    wait(14h + 55m)
+    tab = mate.open_tab("/")
+    stow_in_doubt(tab)
+    tab.click("Dismiss")
+    wait(5m)
+
+    // By then the server has forgotten the call itself.
+    if each(false, true) { move_clock(72h) }
+    wait(5s)
+    tab.click("Stow cod on A1")
+
+    // The catch day has moved on, so the page stops one press to say what it knows of the first.
+    expect tab.has_text(css("#notices"), "Your earlier try")
+    tab.click("Stow cod on A1")
+    expect counts(mate) == (1, 1, 1) and tab.is_visible("Tub 1 is on A1.")
   })
 }

@@ -1,7 +1,7 @@
 // Scenes in which a stow's replies are lost, so that the page can't say whether it was saved.
 import random
 import test_tabs { BrowserTab, css }
-import server/scenarios { TestClient, becomes_true, move_clock, wait }
+import server/scenarios { TestClient, becomes_true, wait }
 import ./boat { FewSeeds, contents, mate_with_hold, tubs_in }
 import ./hold
 import ./logbook
@@ -12,7 +12,7 @@ with scenarios, test_tabs
 
 const doubt = "This may or may not have been saved. Please check."
 
-fn stow_in_doubt(tab: BrowserTab) {
+pub fn stow_in_doubt(tab: BrowserTab) {
   tab.click("Cod")
   tab.set_network(:lost_reply(1000))
   tab.click("Stow cod on A1")
@@ -22,7 +22,7 @@ fn stow_in_doubt(tab: BrowserTab) {
 }
 
 // How many tubs the chart, the catch and the log have.
-fn counts(crew: TestClient) -> (Int, Int, Int) {
+pub fn counts(crew: TestClient) -> (Int, Int, Int) {
   (
     crew.send(Server.hold.chart()).stacks.sum(stack => stack.tubs.size),
     crew.send(Server.tally.of_trip(none)).rows.sum(row => row.total),
@@ -53,28 +53,6 @@ test "pressing only Stow again is another try for the same tub" {
     tab = mate.open_tab("/")
     stow_in_doubt(tab)
     if each(true, false) { tab.click("Dismiss") }
-    tab.click("Stow cod on A1")
-    expect counts(mate) == (1, 1, 1) and tab.is_visible("Tub 1 is on A1.")
-  })
-}
-
-test "another try doesn't record the tub twice after midnight, or days later" {
-  set_time_limit(2m)
-  play(() => {
-    mate = mate_with_hold(1, 2, 4)
-    wait(14h + 55m)
-    tab = mate.open_tab("/")
-    stow_in_doubt(tab)
-    tab.click("Dismiss")
-    wait(5m)
-
-    // By then the server has forgotten the call itself.
-    if each(false, true) { move_clock(72h) }
-    wait(5s)
-    tab.click("Stow cod on A1")
-
-    // The catch day has moved on, so the page stops one press to say what it knows of the first.
-    expect tab.has_text(css("#notices"), "Your earlier try")
     tab.click("Stow cod on A1")
     expect counts(mate) == (1, 1, 1) and tab.is_visible("Tub 1 is on A1.")
   })

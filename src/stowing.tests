@@ -105,23 +105,6 @@ test "a tub is stowed once, whatever the network does" {
   })
 }
 
-test "a screen that's left open past midnight stows the new day's catch" {
-  play(() => {
-    mate = mate_with_hold(1, 2, 3)
-    wait(14h + 58m)
-    tab = mate.open_tab("/")
-    expect tab.value("Caught") == "2027-03-01"
-    if each(false, true) {
-      for day in ["Yesterday, Feb 28", "Today, Mar 1"] { tab.type("Caught", day) }
-    }
-
-    wait(4m)
-    tab.click("Cod")
-    tab.click("Stow cod on A1")
-    expect drawn(tab, "A1") == ["Cod 2"]
-  })
-}
-
 test "the panel offers each catch day that's allowed, and no stack that's full" {
   play(() => {
     mate = mate_with_hold(1, 2, 2)
