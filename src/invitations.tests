@@ -1,7 +1,7 @@
-// What becomes of an invitation when its sender is disabled or given another role.
+// What becomes of an invitation when it's deleted, or its sender is disabled or given another role.
 import random
 import tasks
-import test_tabs { css }
+import test_tabs { BrowserTab, css }
 import server/scenarios { TestClient, anonymous, checkpoint, kill, start, wait }
 import ./account { mailed_code, signed_in }
 import ./boat { contents, mate_with_hold, stow_all }
@@ -19,6 +19,12 @@ fn invite(sender: TestClient, name: Str, role: Role = :deckhand) -> Text {
   mailed_code(name, since)
 }
 
+fn invite_by_form(tab: BrowserTab, name: Str) {
+  tab.type("Their name", name)
+  tab.type("Their email", "{name}@example.com")
+  tab.click("Invite")
+}
+
 // Returns whether the link worked.
 fn accept(code: Str) -> Bool {
   anonymous().send(Server.reset.set_password(code, "a-password")) catch e {
@@ -27,6 +33,21 @@ fn accept(code: Str) -> Bool {
   }
 
   true
+}
+
+test "deleting an invitation ends its link for good, and frees its address" with test_tabs {
+  play(() => {
+    (tab, since) = (invited("ann", :mate).0.open_tab("/people"), checkpoint())
+    invite_by_form(tab, "jon")
+    old_code = mailed_code("jon", since)
+    tab.click("Delete jon@example.com")
+    expect not tab.has_text(css("main"), "jon@example.com") and not accept(old_code)
+
+    since_deleting = checkpoint()
+    invite_by_form(tab, "jon")
+    new_code = mailed_code("jon", since_deleting)
+    expect not accept(old_code) and accept(new_code) and not accept(old_code)
+  })
 }
 
 test "disabling the mate ends the open invitations that they sent last, for good" with test_tabs {

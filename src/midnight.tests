@@ -63,6 +63,18 @@ test "a stow as Today is refused if the panel still showed yesterday, and the ne
   })
 }
 
+test "after that refusal, the tub can be stowed as Yesterday, which then stays picked" {
+  play(() => {
+    (mate, tab) = before_midnight()
+    stow_in_an_outage(tab)
+    expect tab.is_visible(refusal)
+    tab.type("Caught", "Yesterday, Mar 1")
+    tab.click("Stow cod on A1")
+    expect catch_days(mate) == "2027-03-01" and tab.is_visible("Tub 1 is on A1.")
+    expect day_on_panel(tab) == "Yesterday, Mar 1"
+  })
+}
+
 test "a day that was picked as an earlier one is saved as picked" {
   play(() => {
     (mate, tab) = before_midnight()

@@ -190,6 +190,20 @@ test "nothing is asked after Cancel, or after dragging the order back" {
   })
 }
 
+test "nothing is asked once someone else has saved the very order that was dragged" {
+  play(() => {
+    mate = mate_with_hold(1, 2, 3)
+    tab = on_a_phone(mate)
+    tab.drag(row("ling"), row("cod"))
+    set_order(mate, [:tusk])
+    expect test_tabs.becomes_true(15s, () => tab.is_visible("Save mine instead"))
+    set_order(mate, [:ling])
+    expect test_tabs.becomes_true(15s, () => not tab.is_visible("Not saved yet"))
+    tab.click("Landing")
+    expect tab.address() == "/landing" and not tab.is_visible(question)
+  })
+}
+
 test "someone who is asked during a slow save goes on once it's saved" {
   play(() => {
     mate = mate_with_hold(1, 2, 3)

@@ -2,7 +2,7 @@
 import random
 import test_tabs { BrowserTab, css }
 import server/scenarios { TestClient, becomes_true, wait }
-import ./boat { FewSeeds, contents, mate_with_hold, tubs_in }
+import ./boat { FewSeeds, advice, contents, mate_with_hold, tubs_in }
 import ./hold
 import ./logbook
 import ./main { play }
@@ -71,6 +71,22 @@ test "a try with another stack or day is refused, if the tub has been recorded" 
 
     for button in ["Cod", css(".big")] { tab.click(button) }
     expect counts(mate) == (2, 2, 2)
+  })
+}
+
+test "a tub in doubt that has filled its stack isn't recorded again on the next one" {
+  play(() => {
+    mate = mate_with_hold(1, 2, 1)
+    tab = mate.open_tab("/")
+    stow_in_doubt(tab)
+    expect becomes_true(15s, () => advice(tab).starts_with("A1 | No room"))
+    expect tab.is_disabled("Stow cod on A1")
+    for button in ["Use A2, as suggested", "Stow cod on A2", "Stow cod on A2"] { tab.click(button) }
+    expect tab.has_text(css("#notices"), "was already recorded, as tub 1 on A1")
+    expect counts(mate) == (1, 1, 1)
+
+    for button in ["Cod", "Stow cod on A2"] { tab.click(button) }
+    expect tab.is_visible("Tub 2 is on A2.") and contents(mate) == "A1: cod; A2: cod"
   })
 }
 

@@ -93,6 +93,20 @@ test "a suggestion that goes stale on its way to the server buries nothing" {
   })
 }
 
+test "a tub whose stack fills while it's on its way is stowed on another, with no new species" {
+  play(() => {
+    mate = mate_with_hold(1, 2, 1)
+    tab = deckhand("jon").open_tab("/")
+    tab.click("Cod")
+    tab.set_network(:late_request(1500ms))
+    tab.click("Stow cod on A1")
+    stow_all(mate, "A1", [:ling])
+    expect becomes_true(10s, () => tab.has_text(css("body"), "A1 has no room left"))
+    for button in ["Use A2, as suggested", "Stow cod on A2"] { tab.click(button) }
+    expect tab.is_visible("Tub 2 is on A2.") and contents(mate) == "A1: ling; A2: cod"
+  })
+}
+
 test "a tub is stowed once, whatever the network does" {
   play(() => {
     mate = mate_with_hold(1, 2, 3)

@@ -105,6 +105,16 @@ test "a tick records the lift that was read, or nothing" {
   })
 }
 
+test "a new order stops nobody if the next lift stays the same, though it digs for another species" {
+  play(() => {
+    mate = mate_in_port([[:haddock, :cod, :ling]])
+    tab = deckhand("jon").open_tab("/landing")
+    set_order(mate, [:haddock])
+    expect becomes_true(15s, () => tab.is_visible("There's haddock under it."))
+    expect not is_stopped(tab, each("It's on deck", first_done())) and lifted(mate) == "3 on deck"
+  })
+}
+
 test "a press is stopped once, however long there was no next lift in between" {
   play(() => {
     is_by_limit = each(true, false)
@@ -240,6 +250,39 @@ test "two people land from different stacks, and neither is stopped" {
     }
 
     expect lifted(mate) == "3 ashore, 6 ashore, 2 ashore, 5 ashore"
+  })
+}
+
+test "a Done that has only moved up stops nobody" {
+  play(() => {
+    mate = mate_in_port([[:cod], [:cod], [:cod]])
+    (jon, ari) = two_screens()
+    expect not is_stopped(jon, "Done: tub 2 from A2")
+    expect not is_stopped(ari, "Done: tub 3 from A3")
+    expect not is_stopped(jon, "It's ashore") and contents(mate) == ""
+  })
+}
+
+test "someone's other tab counts as someone else" {
+  play(() => {
+    (mate, jon) = (mate_in_port([[:cod, :cod, :cod]]), deckhand("jon"))
+    (first, second) = (jon.open_tab("/landing"), jon.open_tab("/landing"))
+    first.click("It's ashore")
+    expect is_stopped(second, "It's ashore") and not is_stopped(second, "It's ashore")
+    expect lifted(mate) == "3 ashore, 2 ashore"
+  })
+}
+
+test "a move by hand stops the others, and not whoever made it" {
+  play(() => {
+    mate = mate_in_port([[:cod, :ling], [], []])
+    (jon, ari) = two_screens()
+    expect jon.is_visible("It's on A2") and ari.is_visible("It's on A2")
+    for button in ["Stack A1", "Move tub 2"] { jon.click(button) }
+    jon.type("Another stack", "A3")
+    for button in ["Put ling on A3", "Close"] { jon.click(button) }
+    expect is_stopped(ari, "It's ashore") and not is_stopped(jon, "It's ashore")
+    expect lifted(mate) == "2 on A3, 1 ashore"
   })
 }
 
