@@ -1,4 +1,4 @@
-// Picking a tub up and putting it down, with a reason for the crew if that can't be done. Changes
+// Lifting a tub out and putting it down, with a reason for the crew if that can't be done. Changes
 // are made one at a time, so what's tested here is still true when the tub is saved.
 import calls
 import server/backend { Tx }
@@ -38,12 +38,12 @@ pub fn carry(
     fail calls.invalid("Tub {placed.tub.number} is already {to.phrase()}.")
   }
 
-  pick_up(edit db, placed)
+  lift_out(edit db, placed)
   put_down(edit db, placed.tub, to, may_bury)
   db.add_to_log(edit tx, :moved(placed.tub, placed.spot, to), is_undo)
 }
 
-pub fn pick_up(edit db: State, placed: PlacedTub) {
+pub fn lift_out(edit db: State, placed: PlacedTub) {
   claim if lies_at(old db, placed.tub, placed.spot) {
     succeeds == can_lift(old db, placed.tub, placed.spot)
   }

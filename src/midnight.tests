@@ -98,6 +98,19 @@ test "a stow that's saved just before midnight succeeds, though its reply comes 
   })
 }
 
+test "a slow save clears the panel if it's back at Today, on a screen that was opened yesterday" {
+  play(() => {
+    (mate, tab) = before_midnight()
+    wait(12m)
+    tab.click("Cod")
+    tab.set_network(:late_reply(1500ms))
+    tab.click("Stow cod on A1")
+    for day in ["Yesterday, Mar 1", "Today, Mar 2"] { tab.type("Caught", day) }
+    wait(3s)
+    expect catch_days(mate) == "2027-03-02" and not tab.is_visible("Start again")
+  })
+}
+
 test "a press just before midnight is refused if it arrives after" {
   play(() => {
     (mate, tab) = before_midnight()

@@ -9,7 +9,7 @@ import server/store
 import ../share/events { Event }
 import ../share/landing_order { LandingOrder, lands_before, turn_of }
 import ../share/species { Species }
-import ../share/stacks { Bay, DeckLimit, Height, Place, Row, Stack, Tub, UsualHeight }
+import ../share/stacks { Bay, DeckLimit, Height, Lot, Place, Row, Stack, Tub, UsualHeight }
 import ./numbering
 import ./roles { Role }
 import ./rules
@@ -31,8 +31,13 @@ pub data Dimensions { rows: Row = 3, bays: Bay = 8, height: UsualHeight = 4 }
 // Whoever sent an invitation last, and their rank when they did.
 pub data Sender { id: Text, rank: Int }
 
-// What a stow asked for. With no `earlier_day` that was "Today", whichever day it was.
+// What a stow asked for, which is only kept to compare another try with.
 pub data Stowing { place: Place, species: Species, earlier_day: time.Date? }
+
+// It leaves out the date of "Today", so that a try after midnight still asks for the same thing.
+pub fn Stowing.new(place: Place, lot: Lot, is_today: Bool) -> Stowing {
+  Stowing { place, species: lot.species, earlier_day: if is_today { none } else { lot.caught } }
+}
 
 pub data RecordedPick { number: Int, stowing: Stowing }
 

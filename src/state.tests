@@ -1,7 +1,7 @@
 // These tests break each rule on purpose. The mutations never do, so nothing else would notice if a
 // rule were weakened or removed.
 import time
-import ../share/stacks { Lot, Spot }
+import ../share/stacks { Spot }
 
 const a1 = Place { row: 1, bay: 1 }
 const a2 = Place { row: 1, bay: 2 }

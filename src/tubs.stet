@@ -12,12 +12,15 @@ import ./whereabouts {
   relabels_only, stacked_at,
 }
 
-// The page makes up a UUID for each press of a species.
+// A pick is one press of a species, which begins a new tub. The page makes up a UUID for each.
 pub type PickId = Text where it.size <= 36
 
 // Returns the tub's number. `may_bury` has the tubs that the person has been warned of, if any, and
 // `is_today` says that they left the catch day at "Today". Calls that have the same `pick` are
 // tries for one tub.
+//
+// The page always sends `is_today` and `pick`. Their defaults are for pages from earlier releases
+// that are still open, and that send neither.
 // allow(mass-assignment): The deckhand chooses all of a Place and a Lot. Tubs are only compared.
 export mutation stow(
   edit db: State,
@@ -55,37 +58,37 @@ export mutation stow(
   // Nobody buries a tub that they haven't been warned of.
   claim if succeeds { buries_only(old db, db, may_bury) }
 
-  earlier_day = if is_today { none } else { some(lot.caught) }
-  stowing = Stowing { place, species: lot.species, earlier_day }
-  if pick is some(id) and db.picks.get(id) is some(first) {
-    if first.stowing != stowing { fail already_recorded(first) }
-    return first.number
-  }
+  asked = Stowing(place, lot, is_today)
+  if pick is some(id) and db.picks.get(id) is some(first) { return answer_again(first, asked) }
 
   today = time.date(tx.now)
-  if is_today and lot.caught != today {
+  if is_today { check_is_still_today(lot.caught, today) }
+  check_catch_day(lot.caught, today)
+
+  number = record(edit db, edit tx, place, lot, may_bury)
+  if pick is some(id) { db.picks.insert(id, RecordedPick { number, stowing: asked }) }
+  number
+}
+
+// Another try for a tub that's recorded gets its number, unless it asks for something else.
+fn answer_again(first: RecordedPick, asked: Stowing) -> Int {
+  if asked != first.stowing {
+    name = "tub {first.number} on {first.stowing.place.name()}"
     fail calls.invalid(
-      "The day has changed, so nothing was saved. Check the catch day, and press again."
+      "This tub was already recorded, as {name}, so nothing was changed. For a new tub, press its species."
     )
   }
 
-  check_catch_day(lot.caught, today)
+  first.number
+}
+
+// Returns the new tub's number.
+fn record(edit db: State, edit tx: Tx, place: Place, lot: Lot, may_bury: [Tub]) -> Int {
   db.recorded += 1
   tub = Tub { number: db.recorded, lot }
   handling.put_down(edit db, tub, :stack(place), may_bury)
   db.add_to_log(edit tx, :stowed(tub, place))
-  if pick is some(id) {
-    db.picks.insert(id, RecordedPick { number: tub.number, stowing })
-  }
-
   tub.number
-}
-
-fn already_recorded(first: RecordedPick) -> calls.CallError {
-  name = "tub {first.number} on {first.stowing.place.name()}"
-  calls.invalid(
-    "This tub was already recorded, as {name}, so nothing was changed. For a new tub, press its species."
-  )
 }
 
 // allow(mass-assignment): Tubs are only compared, and `to` only says where it goes.
@@ -143,7 +146,7 @@ export mutation take_back(user: User, edit db: State, edit tx: Tx, seen: Seen<Pl
 
   placed = unchanged_tub(db, user, seen)
   if placed.spot is :ashore { fail handling.already_landed(db, placed.tub) }
-  handling.pick_up(edit db, placed)
+  handling.lift_out(edit db, placed)
   db.taken_back += 1
   db.add_to_log(edit tx, :taken_back(placed.tub, placed.spot))
 }
@@ -190,6 +193,15 @@ fn unchanged_tub(db: State, user: User, seen: Seen<PlacedTub>) -> PlacedTub {
 // The 30 is from NOTES.md, and not from the constant that the code uses.
 spec fn is_recent(caught: time.Date, today: time.Date) -> Bool {
   today.day_number() - 30 <= caught.day_number() <= today.day_number()
+}
+
+// After an outage, or just after midnight, the day that the panel called "Today" may have ended.
+fn check_is_still_today(on_panel: time.Date, today: time.Date) {
+  if on_panel != today {
+    fail calls.invalid(
+      "The day has changed, so nothing was saved. Check the catch day, and press again."
+    )
+  }
 }
 
 fn check_catch_day(caught: time.Date, today: time.Date) {

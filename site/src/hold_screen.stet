@@ -35,7 +35,7 @@ view HoldScreen() at "/" in Shell {
 }
 
 view Stowing(chart: Chart) {
-  var next = NextTub {}
+  var next = NextTub { caught: chart.today }
   var opened: Spot? = none
   live highlights: List<Highlight> = if @next.place is some(place) {
     [Highlight { place, incoming: @next.lot(chart.today) }]
@@ -46,12 +46,12 @@ view Stowing(chart: Chart) {
   <div class="workbench">
     <StowPanel chart={chart} next={edit @next}/>
     <div class="chart">
-      <Deck tubs={chart.deck} limit={chart.deck_limit} on.pick={@opened = :deck}/>
+      <Deck tubs={chart.deck} limit={chart.deck_limit} on.press={@opened = :deck}/>
       <SideView
         stacks={chart.stacks}
         order={chart.order}
         highlights={@highlights}
-        on.pick={if @next.species is none { @opened = :stack(value) } else { @next.place = value }}
+        on.press={if @next.species is none { @opened = :stack(value) } else { @next.place = value }}
       />
     </div>
     <LatestEntries/>

@@ -46,12 +46,12 @@ view LandingScreen() at "/landing" in Shell {
       </div>
       if not @chart.stacks.is_empty() {
         <div class="chart">
-          <Deck tubs={@chart.deck} limit={@chart.deck_limit} on.pick={@opened = :deck}/>
+          <Deck tubs={@chart.deck} limit={@chart.deck_limit} on.press={@opened = :deck}/>
           <SideView
             stacks={@chart.stacks}
             order={@chart.order}
             highlights={stacks_of(@next)}
-            on.pick={@opened = :stack(value)}
+            on.press={@opened = :stack(value)}
           />
         </div>
       }

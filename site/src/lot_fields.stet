@@ -6,7 +6,7 @@ import ../../share/stacks { max_age_days }
 import ./labels { day_text }
 
 // The buttons don't follow the landing order, so that each is always in the same place.
-pub view SpeciesButtons(chosen: Species?, on.pick: Species) {
+pub view SpeciesButtons(chosen: Species?, on.choose: Species) {
   <div class="species-buttons" role="group" aria-label="Species">
     for species in Species.all key species {
       <button
@@ -14,7 +14,7 @@ pub view SpeciesButtons(chosen: Species?, on.pick: Species) {
         class="species-{species.name}"
         aria-label={species.label}
         aria-pressed={chosen == species}
-        on.click={on.pick(species)}
+        on.click={on.choose(species)}
       >
         <b>{species.label}</b>
         <span lang="is">{species.icelandic}</span>
@@ -23,13 +23,16 @@ pub view SpeciesButtons(chosen: Species?, on.pick: Species) {
   </div>
 }
 
-pub view CatchDay(caught: time.Date, today: time.Date, on.pick: time.Date) {
+pub view CatchDay(caught: time.Date, today: time.Date, on.choose: time.Date) {
   // The day that's chosen stays on the list, even once it's too old to be offered.
   live oldest = min(caught, today.plus_days(-max_age_days) else today)
 
   <label class="catch-day">
     "Caught"
-    <select value={"{caught}"} on.change={if time.Date.parse(value) is some(day) { on.pick(day) }}>
+    <select
+      value={"{caught}"}
+      on.change={if time.Date.parse(value) is some(day) { on.choose(day) }}
+    >
       for day in @oldest.through(today).reversed() key day.day_number() {
         <option value="{day}">{day_name(day, today)}</option>
       }

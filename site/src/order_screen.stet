@@ -66,7 +66,7 @@ view OrderScreen() at "/order" in Shell {
         if @proposal is none and @stop is some(stop) { <StopNotice stop={stop}/> }
       </div>
       if not @chart.stacks.is_empty() {
-        <div class="chart"><SideView stacks={@chart.stacks} order={@shown} can_pick={false}/></div>
+        <div class="chart"><SideView stacks={@chart.stacks} order={@shown} can_press={false}/></div>
       }
     </div>
     if @proposal is some(proposal) {

@@ -8,7 +8,7 @@ import ./labels { tub_count }
 
 pub data Choice { place: Place, may_bury: List<Tub> }
 
-// `place` only changes when the person picks another, even if the suggestion does. They may
+// `place` only changes when the person chooses another, even if the suggestion does. They may
 // already be carrying the tub to the stack that they were shown.
 pub view Placement(
   stacks: [Stack],

@@ -11,8 +11,8 @@ pub view SideView(
   stacks: [Stack],
   order: [Species],
   highlights: [Highlight] = [],
-  can_pick: Bool = true,
-  on.pick: Place,
+  can_press: Bool = true,
+  on.press: Place,
 ) {
   live last_row = stacks.last()?.place.row else 1
 
@@ -31,8 +31,8 @@ pub view SideView(
                 stack={stack}
                 order={order}
                 highlight={highlights.first_where(it => it.place == stack.place)}
-                disabled={not can_pick}
-                on.click={on.pick(stack.place)}
+                disabled={not can_press}
+                on.click={on.press(stack.place)}
               />
             }
           </div>
@@ -48,9 +48,9 @@ pub view SideView(
 }
 
 // The tubs that have been set aside.
-pub view Deck(tubs: [Tub], limit: DeckLimit?, on.pick) {
+pub view Deck(tubs: [Tub], limit: DeckLimit?, on.press) {
   if limit is not none or not tubs.is_empty() {
-    <button class="plain deck" aria-label="On deck" on.click={on.pick()}>
+    <button class="plain deck" aria-label="On deck" on.click={on.press()}>
       <b>"On deck"</b>
       if limit is some(most) { <span class="fullness">"{tubs.size} of {most}"</span> }
       for tub in tubs { <TubShape lot={tub.lot}/> }

@@ -10,16 +10,22 @@ import ../../src/tubs { PickId }
 import ./lot_fields { CatchDay, SpeciesButtons }
 import ./placement { Choice, Placement }
 
-// What's been picked so far. With no `earlier_day` it was caught today, whichever day that is.
+// What's been chosen so far.
 pub data NextTub {
   species: Species? = none,
-  earlier_day: time.Date? = none,
+  caught: time.Date,  // Read this through `as_of`.
+  is_today: Bool = true,
   place: Place? = none,
   pick: PickId? = none,  // Tells one tub from the next, which is often just the same otherwise.
 }
 
+// "Today" moves on at midnight, and an earlier day stays as it was chosen.
+fn NextTub.as_of(self, today: time.Date) -> NextTub {
+  NextTub { ..self, caught: if @is_today { today } else { @caught } }
+}
+
 pub fn NextTub.lot(self, today: time.Date) -> Lot? {
-  Lot { species: try @species, caught: @earlier_day else today }
+  Lot { species: try @species, caught: @as_of(today).caught }
 }
 
 pub view StowPanel(chart: Chart, edit next: NextTub) {
@@ -27,7 +33,7 @@ pub view StowPanel(chart: Chart, edit next: NextTub) {
   // So each tub gets its own, once the last one has finished waiting.
   live button_key = Server.tubs.stow.pending.last()?.args.pick else @next.pick
 
-  fn pick(species: Species) {
+  fn begin_tub(species: Species) {
     @next.species = species
     @next.pick = page.uuid()
     lot = @next.lot(chart.today) else return
@@ -38,21 +44,27 @@ pub view StowPanel(chart: Chart, edit next: NextTub) {
 
   fn stow(lot: Lot, choice: Choice) {
     sent = copy @next
-    is_today = sent.earlier_day is none
-    number = await Server.tubs.stow(choice.place, lot, choice.may_bury, is_today, sent.pick)
+    number = await Server.tubs.stow(choice.place, lot, choice.may_bury, sent.is_today, sent.pick)
     toasts.show("Tub {number} is on {choice.place.name()}.", kind: :success, duration: 3s)
+    move_on_from(sent)
+  }
 
-    // On a slow line, they may have gone on to the next tub already.
-    if @next == sent { clear() } else if @next.pick == sent.pick { @next.pick = page.uuid() }
+  // On a slow line, they may have gone on to the next tub already, and what they chose then stays.
+  fn move_on_from(stowed: NextTub) {
+    if @next.as_of(chart.today) == stowed.as_of(chart.today) { return clear() }
+
+    // If they only chose another stack or day, the panel still has the stowed tub's id, and the
+    // server would refuse the next tub as another try for that one.
+    if @next.pick == stowed.pick { @next.pick = page.uuid() }
   }
 
   <div class="card stack">
     <h2>"Stow a tub"</h2>
-    <SpeciesButtons chosen={@next.species} on.pick={pick(value)}/>
+    <SpeciesButtons chosen={@next.species} on.choose={begin_tub(value)}/>
     <CatchDay
-      caught={@next.earlier_day else chart.today}
+      caught={@next.as_of(chart.today).caught}
       today={chart.today}
-      on.pick={@next.earlier_day = if value == chart.today { none } else { value }}
+      on.choose={@next = NextTub { ..@next, caught: value, is_today: value == chart.today }}
     />
     if @next.lot(chart.today) is some(lot) {
       <Placement
