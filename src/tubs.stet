@@ -100,15 +100,7 @@ export mutation move(
   to: Spot,
   may_bury: List<Tub>,
 ) {
-  spec tub = seen.value.tub
-  spec from = seen.value.spot
-  spec is_valid =
-    to != from and can_lift(old db, tub, from) and can_put(old db, tub.lot.species, to, may_bury)
-  claim if is_valid and has_each_tub_once(old db) { succeeds }
-  claim if succeeds { is_valid and moves_only(old db, db, tub, from, to) }
-
-  // Nobody buries a tub that they haven't been warned of.
-  claim if succeeds { buries_only(old db, db, may_bury) }
+  claim moves_as_asked(old db, db, seen.value, to, may_bury, succeeds)
 
   handling.carry(edit db, edit tx, unchanged_tub(db, user, seen), to, may_bury)
 }
@@ -117,22 +109,33 @@ export mutation move(
 // `may_bury` has the tubs that they were warned of, if it's a restack.
 pub data Instruction { placed: PlacedTub, to: Spot, may_bury: List<Tub> = [] }
 
+// A tick is a move. It has an export of its own since the person has seen its destination too.
 // allow(mass-assignment): Tubs are only compared, and `to` only says where it goes.
 export mutation tick_off(user: User, edit db: State, edit tx: Tx, seen: Seen<Instruction>) {
-  spec tub = seen.value.placed.tub
-  spec from = seen.value.placed.spot
-  spec to = seen.value.to
-  spec may_bury = seen.value.may_bury
-  spec is_valid =
-    to != from and can_lift(old db, tub, from) and can_put(old db, tub.lot.species, to, may_bury)
-  claim if is_valid and has_each_tub_once(old db) { succeeds }
-  claim if succeeds { is_valid and moves_only(old db, db, tub, from, to) }
+  spec asked = seen.value
+  claim moves_as_asked(old db, db, asked.placed, asked.to, asked.may_bury, succeeds)
 
-  // Nobody buries a tub that they haven't been warned of.
-  claim if succeeds { buries_only(old db, db, may_bury) }
+  move(user, edit db, edit tx, Seen.of(seen.value.placed), seen.value.to, seen.value.may_bury)
+}
 
-  placed = unchanged_tub(db, user, Seen.of(seen.value.placed))
-  handling.carry(edit db, edit tx, placed, seen.value.to, seen.value.may_bury)
+// A move is accepted just when it can be made. Then only that tub moves, and nobody buries a tub
+// that they haven't been warned of.
+spec fn moves_as_asked(
+  before: State,
+  after: State,
+  placed: PlacedTub,
+  to: Spot,
+  may_bury: [Tub],
+  is_accepted: Bool,
+) -> Bool {
+  (tub, from) = (placed.tub, placed.spot)
+  is_valid =
+    to != from and can_lift(before, tub, from) and can_put(before, tub.lot.species, to, may_bury)
+  if is_accepted {
+    is_valid and moves_only(before, after, tub, from, to) and buries_only(before, after, may_bury)
+  } else {
+    not (is_valid and has_each_tub_once(before))
+  }
 }
 
 // For a tub that was recorded by mistake.
