@@ -192,6 +192,9 @@ test "each lift is the one that the rules choose, and leaves just the rest of th
     ready = boat.ready_lifts()
     expect ready[0] == lift
     expect ready[1..].sorted_by(it => it.tub.number) == others.sorted_by(it => it.tub.number)
+
+    // The page gives a "Done" to each row that equals a ready lift, so none may come up again.
+    expect not whole.lifts[at + 1..].any(later => Lift { ..later, due: lift.due } == lift)
     carry_out(lift, edit boat)
     expect room_on_deck(boat) >= 0
     expect lift_list(boat) == Unloading { lifts: whole.lifts[at + 1..], stop: whole.stop }

@@ -18,7 +18,7 @@ view LandingScreen() at "/landing" in Shell {
   live unloading = lift_list(@boat)
   live planned = @unloading.lifts
   live next = if @chart.voyage.is_in_port { @planned.first() } else { none }
-  live ticks = ticking(Situation { boat: @boat, is_in_port: @chart.voyage.is_in_port })
+  live ticks = ticking(Situation(@boat, @chart.voyage.is_in_port))
   var opened: Spot? = none
 
   <title>"Landing"</title>

@@ -45,9 +45,7 @@ pub view LiftList(planned: [Lift], chart: Chart, ticks: ticking) {
           </h3>
           <ol>
             for at, lift in in_turn key row_key(in_turn, at) {
-              // The same dig can come up again later.
-              is_ready = ticks.is_ready(lift) and (at == 0 or lift.to is :ashore)
-              <LiftRow lift={lift} is_ready={is_ready} ticks={ticks}/>
+              <LiftRow lift={lift} ticks={ticks}/>
             }
           </ol>
         </div>
@@ -70,7 +68,7 @@ pub view StopNotice(stop: Stop) {
   </p>
 }
 
-view LiftRow(lift: Lift, is_ready: Bool, ticks: ticking) {
+view LiftRow(lift: Lift, ticks: ticking) {
   <li class.aside={lift.to is not :ashore}>
     <p>
       <b>{source(lift)}</b>
@@ -80,7 +78,7 @@ view LiftRow(lift: Lift, is_ready: Bool, ticks: ticking) {
         <small class="buries">" Buries {summary(lift.buried)}"</small>
       }
     </p>
-    if is_ready {
+    if ticks.is_ready(lift) {
       <TickButton
         class="screen-only"
         aria-label="Done: tub {lift.tub.number} from {spot_name(lift.from)}{onto(lift, word: "to")}"

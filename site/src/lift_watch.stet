@@ -1,86 +1,81 @@
 // Which lifts someone can be taken to have read: those that were there when they opened the screen,
 // those that their own work has brought, and those that they've been stopped for.
 import ../../share/lifts { Boat, Lift }
-import ../../share/stacks { PlacedTub, Stack, Tub }
-import ../../src/tubs { Instruction }
+import ../../share/stacks { Stack, Tub }
 
-pub data Situation { boat: Boat, is_in_port: Bool }
+// `ready` has the lifts that can be ticked off, and the first is the next lift.
+pub type Situation { boat: Boat, is_in_port: Bool, pub readonly ready: List<Lift> }
 
-// The lifts that can be ticked off. The first is the next lift.
-pub fn Situation.ready(self) -> List<Instruction> {
-  if @is_in_port { @boat.ready_lifts().map(instruction) } else { [] }
+pub fn Situation.new(boat: Boat, is_in_port: Bool) -> Situation {
+  Situation { boat, is_in_port, ready: if is_in_port { boat.ready_lifts() } else { [] } }
 }
 
-// What this page is saving: the numbers of the tubs that it's changing, and whether it's saying
-// where the boat is.
+// A new order may only change which species a tub is dug off for. It's then still the same lift.
+fn Situation.is_next(self, lift: Lift) -> Bool {
+  @ready.first() is some(next) and lift == Lift { ..next, due: lift.due }
+}
+
+// The tubs that some of this page's calls change, and whether one says where the boat is.
 pub data OwnWork { numbers: List<Int> = [], is_voyage: Bool = false }
 
 pub type LiftWatch {
-  situation: Situation,
+  shown: Situation,
   has_been_in_port: Bool,
-  ready: List<Instruction>,
-  read: List<Instruction>,
-  is_next_read: Bool = true,
+  is_next_read: Bool = true,  // This is for both of the next lift's buttons,
+  read: List<Lift>,           // and this for every other "Done".
 }
 
-pub fn LiftWatch.new(situation: Situation) -> LiftWatch {
-  ready = situation.ready()
-  LiftWatch { situation, has_been_in_port: situation.is_in_port, ready, read: ready }
+pub fn LiftWatch.new(shown: Situation) -> LiftWatch {
+  LiftWatch { shown, has_been_in_port: shown.is_in_port, read: shown.ready }
 }
 
-pub fn LiftWatch.is_next(self, lift: Instruction) -> Bool { @ready.first() == lift }
+pub fn LiftWatch.is_next(self, lift: Lift) -> Bool { @shown.is_next(lift) }
 
-pub fn LiftWatch.allows(self, lift: Instruction) -> Bool {
+pub fn LiftWatch.is_read(self, lift: Lift) -> Bool {
   if @is_next(lift) { @is_next_read } else { @read.has(lift) }
 }
 
 // One answer can bring both this page's change and someone else's, so they're taken in turn.
 pub fn LiftWatch.follow(edit self, now: Situation, own: OwnWork) {
-  @show(with_only(own, @situation, now).ready(), is_own: true)
-  @show(now.ready(), is_own: false)
-  @situation = now
+  @note_change(situation_after_only(own, @shown, now), is_own: true)
+  @note_change(now, is_own: false)
   @has_been_in_port = @has_been_in_port or now.is_in_port
 }
 
-fn LiftWatch.show(edit self, ready: [Instruction], is_own: Bool) {
-  // Until the boat first comes in, there has been no other next lift to mistake this one for.
-  if ready.first() != @ready.first() { @is_next_read = is_own or not @has_been_in_port }
-  @read = ready.filter(lift => if @ready.has(lift) { @read.has(lift) } else { is_own })
-  @ready = ready
+fn LiftWatch.note_change(edit self, take after: Situation, is_own: Bool) {
+  if after.ready.first() is some(next) and not @is_next(next) {
+    // Until the boat first comes in, there has been no other next lift to mistake this one for.
+    @is_next_read = is_own or not @has_been_in_port
+  }
+
+  @read = after.ready.filter(lift => if @shown.ready.has(lift) { @read.has(lift) } else { is_own })
+  @shown = after
 }
 
 // They've been told why a press recorded nothing, so the lift that's now in its place is read.
-pub fn LiftWatch.note_refusal(edit self, pressed: Instruction, was_next: Bool) {
+pub fn LiftWatch.note_refusal(edit self, pressed: Lift, was_next: Bool) {
   if was_next { @is_next_read = true }
-  @read += @ready.filter(lift => {
-    if was_next { @is_next(lift) } else { lift == pressed or is_same_stack(lift, pressed) }
+  @read += @shown.ready.filter(lift => {
+    if was_next { @is_next(lift) } else { is_in_place_of(pressed, lift) }
   })
 }
 
-fn is_same_stack(one: Instruction, other: Instruction) -> Bool {
-  one.placed.spot is :stack(_) and one.placed.spot == other.placed.spot
-}
-
-pub fn instruction(lift: Lift) -> Instruction {
-  Instruction {
-    placed: PlacedTub { tub: lift.tub, spot: lift.from },
-    to: lift.to,
-    may_bury: lift.buried,
-  }
+// A stack has one "Done" at a time, so once its top tub has gone, the one below takes that place.
+// Each tub on deck has its own.
+fn is_in_place_of(pressed: Lift, lift: Lift) -> Bool {
+  if pressed.from is :stack(_) { lift.from == pressed.from } else { lift == pressed }
 }
 
 // How things would be now if nobody else had done anything.
-fn with_only(own: OwnWork, was: Situation, now: Situation) -> Situation {
+fn situation_after_only(own: OwnWork, was: Situation, now: Situation) -> Situation {
   stacks = was.boat.stacks.map(stack => {
     tubs = now.boat.stacks.first_where(it => it.place == stack.place)?.tubs else []
     Stack { ..stack, tubs: with_changes_to(own.numbers, stack.tubs, tubs) }
   })
 
   deck = with_changes_to(own.numbers, was.boat.deck, now.boat.deck)
-  Situation {
-    boat: Boat { ..was.boat, stacks, deck },
-    is_in_port: if own.is_voyage { now.is_in_port } else { was.is_in_port },
-  }
+  is_in_port = if own.is_voyage { now.is_in_port } else { was.is_in_port }
+  Situation(Boat { ..was.boat, stacks, deck }, is_in_port)
 }
 
 fn with_changes_to(numbers: [Int], was: [Tub], now: [Tub]) -> List<Tub> {
