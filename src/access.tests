@@ -5,10 +5,10 @@ import server/two_worlds
 import ../share/sketch { lot }
 import ../share/species { Species }
 import ../share/stacks { PlacedTub, Tub }
-import ./account { joined, signed_in }
+import ./account { signed_in }
 import ./boat {
-  mate_with_hold, move_tub, place, resize_hold, set_in_port, set_order, starting_with, stow_all,
-  tubs_in,
+  deckhand, mate_with_hold, move_tub, place, resize_hold, set_in_port, set_order, starting_with,
+  stow_all, tubs_in,
 }
 import ./hold_plan { Dimensions }
 import ./main { play }
@@ -103,7 +103,7 @@ const only_for_crew = """
 // This is called for each of two users, on one server. If the test can't make an export work, it
 // prints a line to add here, and a release waits for that.
 fn set_up_users(name: Str) -> Customer {
-  (user, signed_out, admin) = (joined(name), joined("old-{name}"), signed_in("admin"))
+  (user, signed_out, admin) = (deckhand(name), deckhand("old-{name}"), signed_in("admin"))
   expect signed_out.post("/_calls/sign_out", "").status() == 204
   ((clerk, _), (leaver, leaver_id)) =
     (invited("clerk-{name}", :mate), invited("left-{name}", :skipper))

@@ -1,6 +1,6 @@
 import test_tabs { becomes_true, css, open_tab }
 import server/scenarios { anonymous }
-import ./account { join_by_form }
+import ./account { sign_in_by_form }
 import ./boat { deckhand, drawn, figures, mate_with_hold, place, set_order, stow_all }
 import ./hold_plan
 import ./main { play }
@@ -13,8 +13,8 @@ test "a visitor can't see the hold" with scenarios {
 
 test "a new boat has no stacks, and a sign-out clears every tab" with scenarios, test_tabs {
   play(() => {
-    tab = open_tab("/")
-    join_by_form(tab, "jon")
+    (_, tab) = (deckhand("jon"), open_tab("/"))
+    sign_in_by_form(tab, "jon", "a-password")
     expect tab.is_visible("The hold hasn't been laid out yet")
     other = open_tab("/account")
     other.click("Sign out")

@@ -62,15 +62,6 @@ test "a mate can disable a deckhand, but not set their role" with scenarios {
   })
 }
 
-// The other tests follow `anyone_may_join`, so they'd pass if it were switched on.
-test "nobody joins without an invitation" with scenarios {
-  play(() => {
-    joining =
-      Server.account.join("eve", "eve@example.com", "a-password", each(none, some("123456")))
-    expect anonymous().send(joining) fails e and e.message == "You need an invitation to join."
-  })
-}
-
 test "a skipper can disable another, even the first, but not themselves" with scenarios {
   play(() => {
     ((ann, ann_id), first) = (invited("ann", :skipper), signed_in("admin"))
