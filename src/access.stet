@@ -3,7 +3,7 @@
 // Nobody joins without an invitation, so every User is one of the crew, and may see all that's
 // aboard. Each function that gives rows takes a User, which a visitor's call doesn't have.
 import calls
-import server/backend { User }
+import server/backend { Staff, User }
 import server/private_rows { Private }
 import ../share/stacks { PlacedTub, Spot, Stack, Tub }
 import ./roles { Role }
@@ -17,6 +17,18 @@ pub fn check_is_mate(rank: Int) {
   if not is_mate(rank) {
     fail calls.forbidden("Only the mate or the skipper can do that.")
   }
+}
+
+pub fn is_skipper(rank: Int) -> Bool { rank >= Role.skipper.rank() }
+
+pub fn check_is_skipper(rank: Int) {
+  if not is_skipper(rank) { fail calls.forbidden("You aren't allowed to do that.") }
+}
+
+// Whether the page offers to change someone's account. The changes themselves are checked by
+// server/members.
+pub fn may_change_account(staff: Staff, id: Str, rank: Int) -> Bool {
+  rank < staff.role or (rank == staff.role and is_skipper(staff.role) and id != staff.id)
 }
 
 // Every stack, row by row from the port side, and from bow to stern in each.

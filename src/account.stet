@@ -1,7 +1,7 @@
 // Signing in, and a user's own account.
 import calls
 import server/backend { Password, Session, User }
-import ./roles { Role }
+import ./access
 import ./state { database, State }
 
 pub type UserName = state.UserName
@@ -10,8 +10,10 @@ pub fn name_of(db: State, user_id: Str) -> Text { db.names.get(user_id) else "" 
 
 export query my_name(user: User, db: State) -> Text { name_of(db, user.id) }
 
-export query is_staff(user: User) -> Bool { user.role >= Role.mate.rank() }
-export query is_admin(user: User) -> Bool { user.role >= Role.skipper.rank() }
+// "Staff" is the mate or a skipper, and an "admin" is a skipper. Pages that are already open ask by
+// these names, so renaming them would break those.
+export query is_staff(user: User) -> Bool { access.is_mate(user.role) }
+export query is_admin(user: User) -> Bool { access.is_skipper(user.role) }
 
 // Every account is one of the crew, so people only join by the invitations in people.stet. No page
 // calls this. It's here so that anyone who does is told why they can't join.

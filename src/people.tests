@@ -49,6 +49,20 @@ test "a mate can't give a role, or change another mate or the skipper" with scen
   })
 }
 
+test "Crew only offers the changes that its reader may make" with scenarios, test_tabs {
+  play(() => {
+    ((ann, _), _, _) = (invited("ann", :mate), invited("bo", :skipper), invited("jon"))
+    (bridge, office) = (ann.open_tab("/people"), signed_in("admin").open_tab("/people"))
+    for name in ["admin", "ann", "bo", "jon"] {
+      expect bridge.is_visible("Disable {name}@example.com") == (name == "jon")
+      expect office.is_visible("Disable {name}@example.com") == (name != "admin")
+    }
+
+    promoting = "Make jon@example.com mate"
+    expect office.is_visible(promoting) and not bridge.is_visible(promoting)
+  })
+}
+
 test "a mate can disable a deckhand, but not set their role" with scenarios {
   play(() => {
     ((ann, _), (jon, jon_id)) = (invited("ann", :mate), invited("jon"))

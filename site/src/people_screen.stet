@@ -6,13 +6,13 @@ import ./layout { Field, Shell }
 
 view PeopleScreen() at "/people" in Shell {
   live everyone = await Server.people.list()
-  live is_admin = await Server.account.is_admin()
+  live is_skipper = await Server.account.is_admin()
 
   <title>"The crew"</title>
   <main class="flow narrow">
     <h1>"The crew"</h1>
     <ul class="list">
-      for person in @everyone { <PersonRow person={person} is_admin={@is_admin}/> }
+      for person in @everyone { <PersonRow person={person} is_skipper={@is_skipper}/> }
     </ul>
     <h2>"Invite someone"</h2>
     <form
@@ -27,12 +27,12 @@ view PeopleScreen() at "/people" in Shell {
       <label>
         "Their role"
         <select name="role">
-          for role in Role.all.filter(it => @is_admin or it is :deckhand) key role {
+          for role in Role.all.filter(it => @is_skipper or it is :deckhand) key role {
             <option value={role}>{role.name}</option>
           }
         </select>
       </label>
-      if @is_admin {
+      if @is_skipper {
         <p class="muted">"A skipper can demote or disable any other skipper, including you."</p>
       }
       <button class="primary">"Invite"</button>
@@ -40,7 +40,7 @@ view PeopleScreen() at "/people" in Shell {
   </main>
 }
 
-view PersonRow(person: Person, is_admin: Bool) {
+view PersonRow(person: Person, is_skipper: Bool) {
   <li tabindex="-1">
     <div>
       "{person.name} ({person.email})"
@@ -50,7 +50,7 @@ view PersonRow(person: Person, is_admin: Bool) {
       </small>
     </div>
     if person.may_change {
-      for role in Role.all.filter(it => is_admin and it != person.role) key role {
+      for role in Role.all.filter(it => is_skipper and it != person.role) key role {
         <button
           aria-label="Make {person.email} {role.name}"
           on.click={await Server.people.set_role(person.id, role)}
