@@ -18,9 +18,6 @@ pub type Event =
 
 pub Event is Json
 
-// Whether it landed a tub, set one aside or restacked one.
-pub fn Event.is_lift(self) -> Bool { self is :moved(_, _, :ashore) | :moved(_, :stack(_), _) }
-
 // Whether both moved the same tub, or changed the top of the same stack.
 pub fn Event.overlaps(self, other: Event) -> Bool {
   (number, spots) = @handled() else return false

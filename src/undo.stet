@@ -86,7 +86,10 @@ fn untouched_lifts(db: State, user: User) -> List<Entry> {
   lifts
 }
 
-fn is_lift(entry: Entry) -> Bool { entry.event.is_lift() and not entry.is_undo }
+// Whether it landed a tub, set one aside or restacked one, and wasn't an Undo.
+fn is_lift(entry: Entry) -> Bool {
+  not entry.is_undo and entry.event is :moved(_, _, :ashore) | :moved(_, :stack(_), _)
+}
 
 // The mate may have lowered or removed the stack since, or the deck may have filled up.
 fn has_room_to_go_back(db: State, lift: Event) -> Bool {

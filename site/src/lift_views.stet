@@ -2,9 +2,8 @@
 import icons { Icon }
 import ../../share/lifts { Boat, Lift, Stop }
 import ../../src/hold { Chart }
-import ./labels { day_text, lot_text, SpeciesName, tub_count }
+import ./labels { day_text, lot_text, SpeciesName, tub_count, count_and_species }
 import ./log_entries { spot_name }
-import ./placement { summary }
 import ./ticking { TickButton, ticking }
 
 pub fn boat_of(chart: Chart) -> Boat {
@@ -20,7 +19,7 @@ pub view NextLift(lift: Lift, ticks: ticking) {
       <p>
         if lift.to is :ashore { "It goes ashore." } else { "There's {lift.due.noun()} under it." }
       </p>
-      if not lift.buried.is_empty() { <p>"Buries {summary(lift.buried)}."</p> }
+      if not lift.buried.is_empty() { <p>"Buries {count_and_species(lift.buried)}."</p> }
     </div>
   </div>
   <TickButton class="primary big" ticks={ticks} lift={lift}>"It's {lift.to.phrase()}"</TickButton>
@@ -75,7 +74,7 @@ view LiftRow(lift: Lift, ticks: ticking) {
       " {verb(lift)} {lift.tub.lot.species.noun()}{onto(lift)} "
       <small>"{day_text(lift.tub.lot.caught)} · tub {lift.tub.number}"</small>
       if not lift.buried.is_empty() {
-        <small class="buries">" Buries {summary(lift.buried)}"</small>
+        <small class="buries">" Buries {count_and_species(lift.buried)}"</small>
       }
     </p>
     if ticks.is_ready(lift) {

@@ -1,10 +1,9 @@
 // Says where a tub is about to go and what it would rest on, with the button that puts it there.
-import locale
 import widgets/dialog
 import ../../share/species { Species }
 import ../../share/stacks { Lot, Place, Stack, Tub }
 import ../../share/suggestion { buried_by }
-import ./labels { tub_count }
+import ./labels { tub_count, count_and_species }
 
 pub data Choice { place: Place, may_bury: List<Tub> }
 
@@ -83,22 +82,20 @@ fn heading(stack: Stack, suggested: Place?, buries: Bool) -> Str {
 
 fn outcome(stack: Stack, lot: Lot, buried: [Tub]) -> Text {
   if not stack.has_room() { return "Pick another stack." }
-  if not buried.is_empty() { return "Buries {summary(buried)}, to be landed sooner." }
+  if not buried.is_empty() {
+    return "Buries {count_and_species(buried)}, to be landed sooner."
+  }
+
   top = stack.tubs.last() else return "Starts a new stack."
   if top.lot == lot { return "On {lot.species.noun()} from the same day." }
   "On {top.lot.species.noun()}. Buries nothing that's landed sooner."
-}
-
-pub fn summary(tubs: [Tub]) -> Text {
-  kinds = Species.all.filter(species => tubs.any(tub => tub.lot.species == species))
-  "{tub_count(tubs.size)} of {locale.list(kinds.map(species => Text(species.noun())))}"
 }
 
 // Only asks if there's something to bury.
 pub fn confirm_burying(buried: [Tub]) -> Bool {
   if buried.is_empty() { return true }
   await dialog.confirm(
-    "Bury {summary(buried)}?",
+    "Bury {count_and_species(buried)}?",
     detail: "This tub will have to be lifted off again in port.",
     accept: "Put it there anyway",
   )

@@ -20,7 +20,7 @@ pub view SideView(
     for row in 1..=@last_row {
       <div class="slice" role="group" aria-label="Row {row_letter(row)}">
         <div class="topside">
-          <p><b>"Row {row_letter(row)}"</b>{side_of(row, @last_row)}</p>
+          <p><b>"Row {row_letter(row)}"</b>{outer_row_caption(row, @last_row)}</p>
           <Wheelhouse/>
         </div>
         <div class="hull">
@@ -58,7 +58,7 @@ pub view Deck(tubs: [Tub], limit: DeckLimit?, on.press) {
   }
 }
 
-fn side_of(row: Row, last_row: Row) -> Str {
+fn outer_row_caption(row: Row, last_row: Row) -> Str {
   if last_row == 1 { return "" }
   if row == 1 { " · port side" } else if row == last_row { " · starboard side" } else { "" }
 }
