@@ -18,6 +18,9 @@ pub type Bay = Int where 1 <= it <= max_bays, "Choose from 1 to 16 bays."
 pub type Height = Int where 0 <= it <= max_height, "Choose a height of up to 8 tubs."
 pub type UsualHeight = Int where 1 <= it <= max_height, "Choose a height of 1 to 8 tubs."
 
+// The hold's size. A stack that has been given a height of its own keeps that.
+pub data Dimensions { rows: Row, bays: Bay, height: UsualHeight }
+
 // How many tubs the deck takes. Wherever one is optional, none means that there's no limit.
 pub type DeckLimit = Int where 0 <= it <= 99, "Choose from 0 to 99 tubs, or leave it blank."
 
@@ -50,6 +53,7 @@ pub fn Spot.phrase(self) -> Text {
 pub data PlacedTub { tub: Tub, spot: Spot }
 
 // These are saved just as the crew see them, and have nothing private.
+pub Dimensions is Json
 pub Place is Json
 pub Lot is Json
 pub Tub is Json

@@ -4,13 +4,12 @@ import server/scenarios { TestClient, anonymous }
 import server/two_worlds
 import ../share/sketch { lot }
 import ../share/species { Species }
-import ../share/stacks { PlacedTub, Tub }
+import ../share/stacks { Dimensions, PlacedTub, Tub }
 import ./account { signed_in }
 import ./boat {
   deckhand, mate_with_hold, move_tub, place, resize_hold, set_in_port, set_order, starting_with,
   stow_all, tubs_in,
 }
-import ./hold_plan { Dimensions }
 import ./main { play }
 import ./order
 import ./people { invited }

@@ -1,11 +1,12 @@
 // Scenes of keeping the boat level.
 import test_tabs { BrowserTab, css }
 import server/scenarios { becomes_true, wait }
+import ../share/stacks { Dimensions }
 import ./boat {
   advice, contents, deckhand, figures, listed, mate_with_hold, move_tub, place, resize_hold,
   set_in_port, stow_all,
 }
-import ./hold_plan { Dimensions }
+import ./hold_plan
 import ./main { play }
 
 with scenarios, test_tabs

@@ -5,9 +5,9 @@ import server/scenarios { TestClient }
 import ../share/landing_order { LandingOrder }
 import ../share/sketch { lot }
 import ../share/species { Species }
-import ../share/stacks { Bay, DeckLimit, Height, Place, PlacedTub, Row, Spot, Tub }
+import ../share/stacks { Bay, DeckLimit, Dimensions, Height, Place, PlacedTub, Row, Spot, Tub }
 import ./hold
-import ./hold_plan { Dimensions }
+import ./hold_plan
 import ./order
 import ./people { invited }
 import ./trips { Voyage }

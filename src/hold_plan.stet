@@ -1,31 +1,23 @@
 // Laying out the hold: where stacks stand, how high each may be, and how many tubs the deck takes.
 import calls { Edit }
 import server/backend { Tx, User }
-import ../share/stacks {
-  Bay, DeckLimit, Height, max_bays, max_rows, Place, Row, Stack, Tub, UsualHeight,
-}
+import ../share/stacks { DeckLimit, Dimensions, Height, max_bays, max_rows, Place, Stack, Tub }
 import ./access
 import ./state { SavedStack, State }
 import ./whereabouts { has_same_tubs }
 
-// A stack that has been given a height of its own keeps that.
-pub data Dimensions { rows: Row, bays: Bay, height: UsualHeight }
-
 pub data HoldPlan { dimensions: Dimensions, stacks: List<Stack>, deck_limit: DeckLimit? }
-
-fn shown(saved: state.Dimensions) -> Dimensions {
-  Dimensions { rows: saved.rows, bays: saved.bays, height: saved.height }
-}
 
 export query plan(user: User, db: State) -> HoldPlan {
   access.check_is_mate(user.role)
   HoldPlan {
-    dimensions: shown(db.dimensions),
+    dimensions: db.dimensions,
     stacks: access.all_stacks(db, user),
     deck_limit: db.deck_limit,
   }
 }
 
+// allow(mass-assignment): The mate chooses all of the Dimensions.
 export mutation resize(edit db: State, edit tx: Tx, change: Edit<Dimensions>) -> Dimensions {
   claim has_same_tubs(old db, db)
 
@@ -36,7 +28,7 @@ export mutation resize(edit db: State, edit tx: Tx, change: Edit<Dimensions>) ->
   }
 
   access.check_is_mate(tx.role)
-  wanted = change.over(shown(db.dimensions))
+  wanted = change.over(db.dimensions)
   for index in 0..max_rows * max_bays {
     invariant has_same_tubs(old db, db)
     invariant identical(db.own_heights, old db.own_heights)
@@ -47,7 +39,7 @@ export mutation resize(edit db: State, edit tx: Tx, change: Edit<Dimensions>) ->
     fit(edit db, Place { row: index / max_bays + 1, bay: index % max_bays + 1 }, wanted)
   }
 
-  db.dimensions = state.Dimensions { rows: wanted.rows, bays: wanted.bays, height: wanted.height }
+  db.dimensions = wanted
   db.add_to_log(edit tx, :resized(wanted.rows, wanted.bays, wanted.height))
   wanted
 }

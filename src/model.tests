@@ -6,10 +6,12 @@ import server/scenarios { TestClient, wait }
 import ../share/lifts { Boat, lift_list }
 import ../share/sketch { lot, shuffled }
 import ../share/species { Species }
-import ../share/stacks { Bay, DeckLimit, Height, Lot, Place, PlacedTub, Spot, Tub, UsualHeight }
+import ../share/stacks {
+  Bay, DeckLimit, Dimensions, Height, Lot, Place, PlacedTub, Spot, Tub, UsualHeight,
+}
 import ./boat { deckhand, mate_with_hold, starting_with }
 import ./hold
-import ./hold_plan { Dimensions }
+import ./hold_plan
 import ./logbook
 import ./main { play }
 import ./order

@@ -9,7 +9,7 @@ import server/store
 import ../share/events { Event }
 import ../share/landing_order { LandingOrder, lands_before, turn_of }
 import ../share/species { Species }
-import ../share/stacks { Bay, DeckLimit, Height, Lot, Place, Row, Stack, Tub, UsualHeight }
+import ../share/stacks { DeckLimit, Dimensions, Height, Lot, Place, Stack, Tub }
 import ./numbering
 import ./roles { Role }
 import ./rules
@@ -25,8 +25,6 @@ pub type UserName = Text
 pub data SavedStack { height: Height, tubs: List<Tub> } where tubs.size <= height
 
 pub fn SavedStack.at(self, place: Place) -> Stack { Stack { place, height: @height, tubs: @tubs } }
-
-pub data Dimensions { rows: Row = 3, bays: Bay = 8, height: UsualHeight = 4 }
 
 // Whoever sent an invitation last, and their rank when they did.
 pub data Sender { id: Text, rank: Int }
@@ -72,7 +70,7 @@ pub type State {
   pub invitations: store.Table<Text, Sender> = store.Table(),
 
   // The mate decides these.
-  pub dimensions: Dimensions = Dimensions {},
+  pub dimensions: Dimensions = Dimensions { rows: 3, bays: 8, height: 4 },
   pub own_heights: store.Table<Place, Height> = store.Table(),  // which a resize leaves alone
   pub deck_limit: DeckLimit? = none,
   pub order: LandingOrder = Species.all.map(species => species),

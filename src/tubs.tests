@@ -1,10 +1,11 @@
 import tasks
 import server/scenarios { anonymous, kill, start }
 import ../share/sketch { lot }
+import ../share/stacks { Dimensions }
 import ./boat {
   aboard, contents, deckhand, mate_with_hold, place, resize_hold, set_order, stow_all, tubs_in,
 }
-import ./hold_plan { Dimensions }
+import ./hold_plan
 import ./main { play }
 
 test "tubs are stacked in the order that they're stowed, up to the stack's height" with scenarios {

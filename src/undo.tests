@@ -2,11 +2,12 @@ import calls { Edit }
 import test_tabs { css }
 import server/scenarios { TestClient }
 import ../share/sketch { lot }
+import ../share/stacks { Dimensions }
 import ./boat {
   contents, just_lifted, mate_in_port, move_tub, place, resize_hold, set_in_port, set_order,
   stow_all,
 }
-import ./hold_plan { Dimensions }
+import ./hold_plan
 import ./main { play }
 import ./tubs
 

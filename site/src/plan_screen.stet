@@ -1,8 +1,8 @@
 // Where the mate lays out the hold.
 import editing { Draft }
 import widgets/toasts
-import ../../share/stacks { DeckLimit, Height, max_height, Stack }
-import ../../src/hold_plan { Dimensions }
+import ../../share/stacks { DeckLimit, Dimensions, Height, max_height, Stack }
+import ../../src/hold_plan
 import ./layout { Field, Shell }
 
 view PlanScreen() at "/layout" in Shell {
