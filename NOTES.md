@@ -39,7 +39,6 @@ The layout:
 - The hold has up to 6 rows, lettered from port to starboard, and 16 bays, numbered from the bow. A stack is up to 8 tubs high, and a height of 0 closes its place, as for a ladder.
 - A stack can't be lowered below its tubs, or removed while it has any.
 - A stack that's given a height of its own keeps it through any resize, even one that removes it for a while, until the mate sets it to the usual height again.
-- If two people set one stack's height at once, the later save stands, and neither is told.
 - The deck's limit is from 0 to 99 tubs, or none, which is how a boat starts. It's set under Layout, and lasts from trip to trip. With one, the deck shows how full it is, even when it's empty.
 - The first half of the rows is the port side, and the last half is the starboard side. With an odd number, the middle row belongs to neither. A row counts even if all its stacks are closed. The Hold screen shows the sides' totals, unless there's only one row. While they're at least 4 apart it says "Heavy to port" or "Heavy to starboard", at sea and in port.
 
@@ -52,8 +51,6 @@ Stowing:
 - A catch day is today or one of the 30 days before, by Iceland's clock, which is UTC. An earlier day stays picked for the next tub, until it's changed or the person leaves the screen. A correction's refusal of too late a day names the day that the tub was recorded. One that leaves the catch day alone is never refused on account of it, even if it's now over 30 days old, or an earlier release let it be set too late.
 - A tub's species and catch day can be corrected while it's aboard, even if it's buried. A tub that was recorded by mistake can be taken back from the top of a stack or from the deck.
 - Whatever is picked, rearranged or corrected while a save is on its way stays on the screen, and still has to be saved.
-- If a tub's earlier try was saved, a try for it with another stack or catch day is refused, and names that tub. "Today" moving on isn't another day. Once the page has said that a tub is stowed, whatever is still on the panel is for a new one.
-- "Today" moves on at midnight. A stow that's refused for that keeps its species and stack.
 
 The order:
 - Order says so if the order on the screen, saved or not, would stop the list short. It can still be saved.
@@ -72,6 +69,5 @@ The lift list:
 Undoing, and leaving port:
 - A lift is a landing, a setting aside or a move from stack to stack, by the list or by hand, even back to the tub's last stack. An Undo isn't one, so it can't itself be undone.
 - In port, a recent lift can be undone if it was made since the boat last came in, its tub and its stacks haven't been touched since, and the stack or the deck that it came from has room. A correction doesn't count as touching. The page offers the last three such lifts. The tub goes back where it was, after the usual warning if that buries anything, as it does for a tub that was in the way.
-- The server also lets any of the crew move any tub that was landed in this stay back aboard, and logs that.
 - A landed tub can't be corrected or taken back until it's aboard again.
 - A boat that has landed part of its catch can go back to sea on the same trip. Those landings are then final, and still count as landed and in the trip's catch. So "Back to sea on this trip" asks first if a tub that was landed in this stay is ashore. If the first is landed while a press is on its way, that press is refused, and the next one asks.
